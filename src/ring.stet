@@ -1,0 +1,114 @@
+// A closed ring, and the ways in which it can run into itself or another. Rings may touch at a
+// point, as the format allows, but they may neither cross nor share a stretch of line.
+import ./bounds { Bounds, Tree }
+import ./plane { Point, Side, side }
+
+// `corners` leaves out the closing point, and any point that repeats the one before it. Edge n runs
+// from corner n to the next, and is item n of `edges`.
+pub type Ring { corners: List<Point>, edges: Tree }
+
+pub table Defect | description: Str {
+  unclosed       | "doesn't end where it starts"
+  too_few_points | "has too few points to enclose anything"
+}
+
+pub fn Ring.new(points: [Point]) -> Ring {
+  if points.first() != points.last() { fail Defect.unclosed }
+  var corners = copy points
+  corners.dedup()
+  _ = corners.pop()
+  if corners.size < 3 { fail Defect.too_few_points }
+
+  boxes = List.filled_by(corners.size, at => edge_at(corners, at).bounds())
+  Ring { corners, edges: Tree(boxes) }
+}
+
+pub fn Ring.bounds(self) -> Bounds { @edges.bounds() }
+
+// `before` is the corner that the ring came from to reach `start`.
+pub data Edge { before: Point, start: Point, end: Point }
+
+fn edge_at(corners: [Point], at: Int) -> Edge {
+  last = corners.size - 1
+  Edge {
+    before: corners[if at == 0 { last } else { at - 1 }],
+    start: corners[at],
+    end: corners[if at == last { 0 } else { at + 1 }],
+  }
+}
+
+fn Edge.bounds(self) -> Bounds { Bounds.between(@start, @end) }
+
+pub table Contact | verb: Str {
+  crossing        | "crosses"
+  overlap         | "runs along"
+}
+
+pub data Conflict { contact: Contact, edge: Edge }
+
+pub fn Ring.conflict_with_itself(self) -> Conflict? {
+  var worst: Conflict? = none
+  @edges.each_pair((a, b) => note_contact(edit worst, edge_at(@corners, a), edge_at(@corners, b)))
+  worst
+}
+
+// The conflict names one of this ring's edges.
+pub fn Ring.conflict_with(self, other: Ring) -> Conflict? {
+  var worst: Conflict? = none
+  @edges.each_pair_with(other.edges, (a, b) => {
+    note_contact(edit worst, edge_at(@corners, a), edge_at(other.corners, b))
+  })
+
+  worst
+}
+
+// Keeps the first crossing, or failing that the first overlap.
+fn note_contact(edit worst: Conflict?, edge: Edge, other: Edge) {
+  if worst?.contact is some(:crossing) { return }
+  contact = contact_between(edge, other) else return
+  if worst is none or contact is :crossing { worst = Conflict { contact, edge } }
+}
+
+// An edge owns its start but not its end, so a meeting at a corner is judged by the edge that
+// leaves that corner.
+fn contact_between(a: Edge, b: Edge) -> Contact? {
+  (b_start, b_end) = (side(a.start, a.end, b.start), side(a.start, a.end, b.end))
+  if b_start == b_end {
+    return if b_start is :on and share_a_stretch(a, b) { :overlap } else { none }
+  }
+
+  (a_start, a_end) = (side(b.start, b.end, a.start), side(b.start, b.end, a.end))
+  if a_start == a_end or a_end is :on or b_end is :on { return none }
+  if a_start is not :on and b_start is not :on { return :crossing }
+
+  // They meet at a corner, and cross if b arrives on one side of a and leaves on the other.
+  corner = if a_start is :on { a.start } else { b.start }
+  a_from = if a_start is :on { a.before } else { a.start }
+  b_from = if b_start is :on { b.before } else { b.start }
+  sides = (side_of_bend(a_from, corner, a.end, b_from), side_of_bend(a_from, corner, a.end, b.end))
+  if sides is (:left, :right) | (:right, :left) { :crossing } else { none }
+}
+
+// The two edges have to lie on one line.
+fn share_a_stretch(a: Edge, b: Edge) -> Bool {
+  (a_first, a_last) = a.ends_in_order()
+  (b_first, b_last) = b.ends_in_order()
+  a_first.is_before(b_last) and b_first.is_before(a_last)
+}
+
+fn Edge.ends_in_order(self) -> (Point, Point) {
+  if @start.is_before(@end) { (@start, @end) } else { (@end, @start) }
+}
+
+// Returns the side of the path through `corner` that a short step from there toward `target` is on.
+fn side_of_bend(start: Point, corner: Point, end: Point, target: Point) -> Side {
+  (of_first, of_second) = (side(start, corner, target), side(corner, end, target))
+  if of_first == of_second { return of_first }
+  outside: Side = match side(start, corner, end) {
+    :left => :right
+    :right => :left
+    :on => return :on  // A path that doubles back has no sides, and is found as an overlap.
+  }
+
+  if of_first == outside or of_second == outside { outside } else { :on }
+}

@@ -1,0 +1,43 @@
+import random
+import ./sketches { any_crossing, any_overlap, closed, path, random_ring, square }
+
+fn own_contact(text: Str) -> Contact? { Ring(closed(text)).conflict_with_itself()?.contact }
+
+fn contact_with_square(text: Str) -> Contact? {
+  Ring(square(0, 4)).conflict_with(Ring(closed(text)))?.contact
+}
+
+test "a ring has to close, and to have three corners" {
+  expect Ring(path("0,0 0,4 4,4 4,0")) fails :unclosed
+  expect Ring(path(each("", "1,1", "0,0 0,4 0,4 0,0"))) fails :too_few_points
+  expect Ring(path("0,0 0,0 0,4 4,4 4,4 -0,0 0,0")).corners.size == 3
+}
+
+test "a ring may touch itself, but not cross or retrace itself" {
+  expect own_contact("0,0 0,6 6,6 6,0 3,0 4,2 2,2 3,0") is none
+  expect own_contact("0,0 0,6 6,6 6,0 3,0 2,2 4,2 3,0") == :crossing
+  expect own_contact("0,0 4,4 4,0 0,4") == :crossing
+  expect own_contact("0,0 2,2 4,4 4,0 2,2 0,4") == :crossing
+  expect own_contact("0,0 0,4 0,6 0,4 4,4") == :overlap
+  expect own_contact("0,0 1,1 2,2") == :overlap
+}
+
+test "two rings may touch, but not cross or share an edge" {
+  expect contact_with_square(each("4,4 5,6 6,5", "0,2 2,3 2,1", "0,2 2,4 4,2 2,0")) is none
+  expect contact_with_square("2,2 2,6 6,2") == :crossing
+  expect contact_with_square("0,0 4,4 9,-3") == :crossing  // It only crosses at two corners.
+  expect contact_with_square(each("4,1 4,3 6,2", "0,0 0,4 4,4 4,0")) == :overlap
+}
+
+test "finds the same conflicts as the model" {
+  var rng = random.new(1)
+  for _ in 0..10_000 {
+    rings = [random_ring(edit rng), random_ring(edit rng)]
+    (a, b) = (Ring(rings[0]), Ring(rings[1]))
+    found = [a.conflict_with_itself(), b.conflict_with_itself(), a.conflict_with(b)].filter_map(
+      conflict => conflict?.contact
+    )
+    expect found.has(:crossing) == any_crossing(rings)
+    if not found.has(:crossing) { expect found.has(:overlap) == any_overlap(rings) }
+  }
+}
