@@ -25,6 +25,46 @@ pub fn Ring.new(points: [Point]) -> Ring {
 
 pub fn Ring.bounds(self) -> Bounds { @edges.bounds() }
 
+// The ring mustn't conflict with itself.
+pub fn Ring.is_clockwise(self) -> Bool {
+  var extreme = @corners[0]
+  for corner in @corners {
+    if corner.is_before(extreme) { extreme = corner }
+  }
+
+  // A ring that touches itself may pass its westernmost corner more than once. The lowest edge
+  // there has the outside below it, so a clockwise ring arrives along that edge.
+  var lowest: Point? = none, arrives_along_lowest = false
+  for at, corner in @corners {
+    if corner != extreme { continue }
+    edge = edge_at(@corners, at)
+    for (neighbor, arrives) in [(edge.before, true), (edge.end, false)] {
+      if lowest is some(point) and side(extreme, point, neighbor) is not :right { continue }
+      lowest = neighbor
+      arrives_along_lowest = arrives
+    }
+  }
+
+  arrives_along_lowest
+}
+
+// The rings mustn't conflict. Every corner of `inner` may lie on this ring, so the test is made
+// from an infinitely short way along its first edge. That spot is inside if a ray from it, due
+// east, passes through this ring an odd number of times.
+pub fn Ring.encloses(self, inner: Ring) -> Bool {
+  (spot, toward) = (inner.corners[0], inner.corners[1])
+  ray = Bounds.between(spot, Point { x: F64.max_value(), y: spot.y })
+  var is_inside = false
+  @edges.search(
+    box => box.meets(ray),
+    at => {
+      if edge_at(@corners, at).is_east_of(spot, toward) { is_inside = not is_inside }
+    },
+  )
+
+  is_inside
+}
+
 // `before` is the corner that the ring came from to reach `start`.
 pub data Edge { before: Point, start: Point, end: Point }
 
@@ -38,6 +78,24 @@ fn edge_at(corners: [Point], at: Int) -> Edge {
 }
 
 fn Edge.bounds(self) -> Bounds { Bounds.between(@start, @end) }
+
+// Whether the edge passes due east of a point that's just off `spot`, in the direction of `toward`.
+fn Edge.is_east_of(self, spot: Point, toward: Point) -> Bool {
+  (south, north) = if @start.y < @end.y { (@start, @end) } else { (@end, @start) }
+  is_level = if toward.y < spot.y {
+    south.y < spot.y <= north.y
+  } else {
+    south.y <= spot.y < north.y
+  }
+
+  if not is_level { return false }
+
+  match side(south, north, spot) {
+    :left => true
+    :right => false
+    :on => side(south, north, toward) is :left
+  }
+}
 
 pub table Contact | verb: Str {
   crossing        | "crosses"

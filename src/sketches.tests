@@ -1,5 +1,6 @@
 // Helpers that draw rings for tests, and a slow model of their geometry that shares no code with
 // the program. The model's arithmetic is exact for the small whole numbers that tests use.
+import math { tau }
 import random
 import ./plane { Point }
 
@@ -86,4 +87,11 @@ pub fn any_crossing(rings: [List<Point>]) -> Bool {
         ((c, d)) => cross(a, b, c) * cross(a, b, d) < 0.0 and cross(c, d, a) * cross(c, d, b) < 0.0
       )
   })
+}
+
+// How many times the rings go clockwise around `spot`, which mustn't be on any of them. A map shows
+// land where this is 1, and water where it's 0.
+pub fn winding(rings: [List<Point>], spot: Point) -> Int {
+  angle = edges_of(rings).sum(((a, b)) => cross(spot, a, b).atan2(dot(spot, a, b)))
+  (-angle / tau).round().to_int() else panic("not an angle")
 }
