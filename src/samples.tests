@@ -1,0 +1,32 @@
+// Builds the bytes of test files from the published format, with none of the program's own writers.
+import ./plane { Point }
+
+pub const empty_shape: List<u8> = [0, 0, 0, 0]
+
+pub fn floats(values: [F64]) -> List<u8> {
+  values.flat_map(value => value.bits().le_bytes().list())
+}
+
+pub fn little(values: [Int]) -> List<u8> { values.flat_map(value => u32(value).le_bytes().list()) }
+
+pub fn patched(take bytes: List<u8>, at: Int, patch: [u8]) -> List<u8> {
+  bytes[at..at + patch.size].copy_from(patch)
+  bytes
+}
+
+fn range_of(values: [F64]) -> [F64; 2] { [values.min() else 0.0, values.max() else 0.0] }
+
+// A point's z and measure follow from where it is, so a test sees it if they come apart.
+pub fn polygon(rings: [List<Point>], code: Int = 5, has_measures: Bool = false) -> List<u8> {
+  points = rings.flatten()
+  (x, y) = (range_of(points.map(point => point.x)), range_of(points.map(point => point.y)))
+  zs = points.map(point => 10.0 * point.x + point.y)
+  measures = points.map(point => 100.0 + point.x - point.y)
+
+  var out = little([code]) + floats([x[0], y[0], x[1], y[1]]) + little([rings.size, points.size])
+  out += little(List.filled_by(rings.size, at => rings[..at].sum(ring => ring.size)))
+  for point in points { out += floats([point.x, point.y]) }
+  if code == 15 { out += floats(range_of(zs)) + floats(zs) }
+  if has_measures { out += floats(range_of(measures)) + floats(measures) }
+  out
+}

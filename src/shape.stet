@@ -1,0 +1,144 @@
+// The contents of one record of a .shp file. Every number in it is little-endian.
+//
+//   4 bytes     the kind. An empty shape has 0 here, and nothing else
+//   32 bytes    the bounding box
+//   4, 4 bytes  how many rings there are, and how many points in all
+//   4 a ring    the position of its first point
+//   16 a point  x and y
+//   16 + 8 a point, for a PolygonZ: the range of z, and each z
+//   16 + 8 a point, if a PolygonZ or PolygonM has measures. Only the record's length tells
+import ./extent { Extent, Reach, Vertex, box_at, float_at, put_box, put_span, span_at }
+import ./plane { Point }
+
+pub table Kind | code: u32 | title: Str | has_z: Bool | may_have_measures: Bool {
+  polygon      | 5         | "Polygon"  | false       | false
+  polygon_z    | 15        | "PolygonZ" | true        | true
+  polygon_m    | 25        | "PolygonM" | false       | true
+}
+
+pub fn Kind.with_code(code: u32) -> Kind? { Kind.all.first_where(kind => kind.code == code) }
+
+// Returns none for an empty shape too.
+pub fn kind_of(content: [u8]) -> Kind? { Kind.with_code(try content.le32(0)) }
+
+pub data Polygon { kind: Kind, has_measures: Bool, extent: Extent, rings: List<List<Vertex>> }
+pub type Shape = empty | polygon(Polygon)
+
+pub fn Polygon.reach(self) -> Reach {
+  var reach = Reach {}
+  for ring in @rings {
+    for vertex in ring { reach = reach.union(Reach.of(vertex, @has_measures)) }
+  }
+
+  reach
+}
+
+const empty_code = 0
+pub const empty_size = 4
+const ring_starts_at = 44
+
+// Where each section of a polygon begins, going by its counts.
+type Layout { kind: Kind, ring_count: u32, point_count: u32 }
+
+fn Layout.points_at(self) -> Int { ring_starts_at + 4 * Int(@ring_count) }
+fn Layout.z_at(self) -> Int { @points_at() + 16 * Int(@point_count) }
+fn Layout.section_size(self) -> Int { 16 + 8 * Int(@point_count) }
+
+fn Layout.measures_at(self) -> Int {
+  @z_at() + if @kind.has_z { @section_size() } else { 0 }
+}
+
+fn Layout.has_measures_within(self, size: Int) -> Bool {
+  @kind.may_have_measures and @measures_at() + @section_size() <= size
+}
+
+// Returns none unless the bytes begin with a polygon whose counts fit them.
+fn layout_of(bytes: [u8]) -> Layout? {
+  layout = Layout {
+    kind: try kind_of(bytes),
+    ring_count: try bytes.le32(36),
+    point_count: try bytes.le32(40),
+  }
+
+  if layout.measures_at() <= bytes.size { layout } else { none }
+}
+
+// Returns the sizes, without measures and with them, that a shape at the start of `bytes` could
+// have by its own counts. They're the same if it can't have measures.
+pub fn possible_sizes(bytes: [u8]) -> [Int; 2]? {
+  if bytes.le32(0) == empty_code { return [empty_size, empty_size] }
+  layout = try layout_of(bytes)
+  bare = layout.measures_at()
+  [bare, if layout.has_measures_within(bytes.size) { bare + layout.section_size() } else { bare }]
+}
+
+pub table Damage | description: Str {
+  wrong_kind     | "it isn't the same kind of shape as the file's"
+  cut_short      | "it's too short for the rings and points that it counts"
+  ring_starts    | "its rings don't divide up its points in order"
+  not_finite     | "one of its coordinates isn't a finite number"
+}
+
+// Ignores any bytes after the shape.
+pub fn decode(content: [u8], kind: Kind) -> Shape {
+  if content.le32(0) == empty_code { return :empty }
+  if kind_of(content) != kind { fail Damage.wrong_kind }
+  layout = layout_of(content) else fail Damage.cut_short
+  has_measures = layout.has_measures_within(content.size)
+
+  var stated = box_at(content, 4)
+  if kind.has_z { stated.z = span_at(content, layout.z_at()) }
+  if has_measures { stated.m = span_at(content, layout.measures_at()) }
+
+  var cuts = content[ring_starts_at..layout.points_at()].load_le32s(start => Int(start))
+  cuts.push(layout.point_count)
+  if cuts[0] != 0 or not cuts.is_sorted() { fail Damage.ring_starts }
+  rings = List.filled_by(layout.ring_count, ring => {
+    List.filled_by(cuts[ring + 1] - cuts[ring], at => layout.vertex(content, cuts[ring] + at))
+  })
+
+  :polygon(Polygon { kind, has_measures, extent: stated, rings })
+}
+
+fn Layout.vertex(self, content: [u8], position: Int) -> Vertex {
+  x = float_at(content, @points_at() + 16 * position)
+  y = float_at(content, @points_at() + 16 * position + 8)
+  in_section = 16 + 8 * position
+  z = if @kind.has_z { float_at(content, @z_at() + in_section) } else { 0.0 }
+  if not (x.is_finite() and y.is_finite() and z.is_finite()) { fail Damage.not_finite }
+
+  has_measure = @has_measures_within(content.size)
+  measure = if has_measure { content.load_le64(@measures_at() + in_section) } else { 0 }
+  Vertex { point: Point { x, y }, z, measure }
+}
+
+pub fn encode(shape: Shape) -> List<u8> {
+  :polygon(polygon) = shape else return u32(empty_code).le_bytes().list()
+  vertices = polygon.rings.flatten()
+  var out = List<u8>(), start = 0
+  out.put_le32(polygon.kind.code)
+  put_box(edit out, polygon.extent)
+  out.put_le32(u32(polygon.rings.size))
+  out.put_le32(u32(vertices.size))
+  for ring in polygon.rings {
+    out.put_le32(u32(start))
+    start += ring.size
+  }
+
+  for vertex in vertices {
+    out.put_le64(vertex.point.x.bits())
+    out.put_le64(vertex.point.y.bits())
+  }
+
+  if polygon.kind.has_z {
+    put_span(edit out, polygon.extent.z)
+    for vertex in vertices { out.put_le64(vertex.z.bits()) }
+  }
+
+  if polygon.has_measures {
+    put_span(edit out, polygon.extent.m)
+    for vertex in vertices { out.put_le64(vertex.measure) }
+  }
+
+  out
+}
