@@ -48,8 +48,12 @@ fn Layout.measures_at(self) -> Int {
   @z_at() + if @kind.has_z { @section_size() } else { 0 }
 }
 
+fn Layout.size(self, has_measures: Bool) -> Int {
+  @measures_at() + if has_measures { @section_size() } else { 0 }
+}
+
 fn Layout.has_measures_within(self, size: Int) -> Bool {
-  @kind.may_have_measures and @measures_at() + @section_size() <= size
+  @kind.may_have_measures and @size(has_measures: true) <= size
 }
 
 // Returns none unless the bytes begin with a polygon whose counts fit them.
@@ -60,7 +64,7 @@ fn layout_of(bytes: [u8]) -> Layout? {
     point_count: try bytes.le32(40),
   }
 
-  if layout.measures_at() <= bytes.size { layout } else { none }
+  if layout.size(has_measures: false) <= bytes.size { layout } else { none }
 }
 
 // Returns the sizes, without measures and with them, that a shape at the start of `bytes` could
@@ -68,8 +72,15 @@ fn layout_of(bytes: [u8]) -> Layout? {
 pub fn possible_sizes(bytes: [u8]) -> [Int; 2]? {
   if bytes.le32(0) == empty_code { return [empty_size, empty_size] }
   layout = try layout_of(bytes)
-  bare = layout.measures_at()
-  [bare, if layout.has_measures_within(bytes.size) { bare + layout.section_size() } else { bare }]
+  [layout.size(has_measures: false), layout.size(layout.has_measures_within(bytes.size))]
+}
+
+// How many bytes the shape takes in a file.
+pub fn Shape.size(self) -> Int {
+  :polygon(polygon) = self else return empty_size
+  point_count = u32(polygon.rings.sum(ring => ring.size))
+  layout = Layout { kind: polygon.kind, ring_count: u32(polygon.rings.size), point_count }
+  layout.size(polygon.has_measures)
 }
 
 pub table Damage | description: Str {
@@ -116,6 +127,7 @@ pub fn encode(shape: Shape) -> List<u8> {
   :polygon(polygon) = shape else return u32(empty_code).le_bytes().list()
   vertices = polygon.rings.flatten()
   var out = List<u8>(), start = 0
+  out.reserve(shape.size())
   out.put_le32(polygon.kind.code)
   put_box(edit out, polygon.extent)
   out.put_le32(u32(polygon.rings.size))

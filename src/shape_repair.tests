@@ -1,0 +1,73 @@
+import ./samples { empty_shape, floats, little, patched, polygon }
+import ./sketches { closed, path, square }
+
+fn repaired(content: [u8], may_be_padded: Bool = true) -> (List<u8>, List<Text>) {
+  var found = Report {}
+  kind = shape.kind_of(content) else Kind.polygon
+  outcome = repair_shape(content, kind, 7, may_be_padded, edit found)
+  (outcome.content, found.lines())
+}
+
+fn backwards(low: Int, high: Int) -> List<Point> { square(low, high).reversed() }
+
+test "land, a lake and its island are turned, with their heights and measures" {
+  (code, has_measures) = each((5, false), (15, false), (15, true), (25, true))
+  wrong = polygon([backwards(2, 7), backwards(0, 9), square(1, 8)], code, has_measures)
+  right = polygon([square(2, 7), square(0, 9), backwards(1, 8)], code, has_measures)
+  expect repaired(wrong)
+    == (
+      right,
+      [
+        "fixable: shape 7: ring 1 is an island in ring 3, but runs counterclockwise",
+        "fixable: shape 7: ring 2 is an outline, but runs counterclockwise",
+        "fixable: shape 7: ring 3 is a hole in ring 2, but runs clockwise",
+      ],
+    )
+  expect repaired(right) == (right, [])
+}
+
+test "each number of the box, and of the ranges of z and measures, is corrected" {
+  right = polygon([square(1, 4)], 15, has_measures: true)
+  wrong = patched(right, each(4, 12, 20, 28, 128, 136, 184, 192), floats([each(2.5, F64.nan())]))
+  expect repaired(wrong) == (right, ["fixable: shape 7: its bounding box doesn't match its points"])
+}
+
+test "if rings cross, no ring is turned, but the box is still corrected" {
+  crossed = polygon([closed("0,0 4,0 4,4"), closed("1,-1 2,1 3,-1"), backwards(20, 30)])
+  expect repaired(patched(crossed, 4, floats([9.0])))
+    == (
+      crossed,
+      [
+        "unrepaired: shape 7: ring 1 crosses ring 2 between (0, 0) and (4, 0)",
+        "fixable: shape 7: its bounding box doesn't match its points",
+      ],
+    )
+}
+
+test "an open ring isn't closed" {
+  open = polygon([path("0,0 4,0 4,4 0,4")])
+  expect repaired(open) == (open, ["unrepaired: shape 7: ring 1 doesn't end where it starts"])
+}
+
+test "padding is trimmed" {
+  right = each(empty_shape, polygon([square(0, 4)]))
+  expect repaired(right + [0, 0, 0, 0])
+    == (right, ["fixable: shape 7: its length includes 4 bytes of padding"])
+}
+
+test "bytes that could be points aren't taken for padding" {
+  sound = polygon([square(0, 4)])
+  lines: List<Text> = ["unrepaired: shape 7: it holds more than its counts account for"]
+  undercounted = patched(sound, 40, little([4]))
+  called_empty = patched(sound, 0, little([0]))
+  wiped = List.filled(sound.size, u8(0))
+  expect repaired(undercounted) == (undercounted, lines)
+  expect repaired(called_empty) == (called_empty, lines)
+  expect repaired(wiped, may_be_padded: false) == (wiped, lines)
+}
+
+test "a shape that can't be read is kept byte for byte" {
+  cut = polygon([backwards(0, 4)])[..100].list()
+  expect repaired(cut)
+    == (cut, ["unrepaired: shape 7: it's too short for the rings and points that it counts"])
+}
