@@ -30,3 +30,11 @@ pub fn polygon(rings: [List<Point>], code: Int = 5, has_measures: Bool = false) 
   if has_measures { out += floats(range_of(measures)) + floats(measures) }
   out
 }
+
+// A table with one field of 8 letters. Its header takes 65 bytes, and each row 9.
+pub fn table_of(row_count: Int) -> List<u8> {
+  var out = concat([[3, 127, 1, 8], little([row_count]), [65, 0, 9, 0], [0; 20]])
+  out += concat(["NAME", [0; 7], "C", [0; 4], [8], [0; 15], [0x0d]])
+  for row in 1..=row_count { out.extend(" plot{row.zero_pad(4)}") }
+  out + [0x1a]
+}

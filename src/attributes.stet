@@ -1,0 +1,120 @@
+// The attribute table, a dBASE (.dbf) file. Its header has three little-endian numbers that say
+// where the rows are, and then 32 bytes to describe each field. Each row begins with a flag.
+import ./report { Report }
+
+const numbers_at = 4
+const numbers_end = 12
+const descriptor_size = 32
+const field_size_at = 16
+
+const end_of_fields: u8 = 0x0d
+const end_of_file: u8 = 0x1a
+const live: u8 = ' '
+const deleted: u8 = '*'
+
+pub table Unreadable | description: Str {
+  no_header          | "the table's header is damaged or cut short"
+  rows_do_not_fit    | "the table's size doesn't match the rows that its header describes"
+}
+
+pub data Table { bytes: List<u8>, row_count: Size }
+
+pub fn repair_table(bytes: [u8], edit report: Report) -> Table {
+  // No row or field is changed, added, dropped or moved.
+  claim if succeeds { result.bytes.size == bytes.size }
+  claim if succeeds {
+    every at in 12..bytes.size { result.bytes[at] == bytes[at] }
+  }
+
+  fields = read_fields(bytes) else fail Unreadable.no_header
+  stated = Layout.read(bytes)
+  layout = true_layout(bytes, stated, fields) else fail Unreadable.rows_do_not_fit
+  report_change("row count", stated.row_count, layout.row_count, edit report)
+  report_change("header length", stated.header_size, layout.header_size, edit report)
+  report_change("row length", stated.row_size, layout.row_size, edit report)
+  for row in 0..Int(layout.row_count) {
+    flag = layout.flag(bytes, row)
+    if flag == deleted {
+      report.add(:note, "table: row {row + 1} is marked as deleted, and stays with its shape")
+    } else if flag != live {
+      report.add(:unrepaired, "table: row {row + 1} is marked neither as live nor as deleted")
+    }
+  }
+
+  var repaired = copy bytes
+  repaired[numbers_at..numbers_end].copy_from(layout.encoded())
+  Table { bytes: repaired, row_count: layout.row_count }
+}
+
+fn report_change(name: Str, stated: Int, actual: Int, edit report: Report) {
+  if stated != actual {
+    report.add(:fixable, "table: its {name} is {actual}, but its header says {stated}")
+  }
+}
+
+// The least room that the fields need. Some writers leave more.
+type Fields { header_size: u16, row_size: u16 }
+
+fn read_fields(bytes: [u8]) -> Fields? {
+  var at = descriptor_size, row_size = 1
+  while (try bytes.get(at)) != end_of_fields and bytes[at] != 0 {
+    row_size += try bytes.get(at + field_size_at)
+    at += descriptor_size
+  }
+
+  Fields { header_size: try u16.of(at + 1), row_size: try u16.of(row_size) }
+}
+
+type Layout { row_count: u32, header_size: u16, row_size: u16 }
+
+fn Layout.read(bytes: [u8]) -> Layout {
+  numbers = bytes[numbers_at..numbers_end]
+  Layout {
+    row_count: numbers.load_le32(0),
+    header_size: numbers.load_le16(4),
+    row_size: numbers.load_le16(6),
+  }
+}
+
+fn Layout.encoded(self) -> List<u8> {
+  concat([@row_count.le_bytes(), @header_size.le_bytes(), @row_size.le_bytes()])
+}
+
+fn Layout.row_at(self, row: Int) -> Int { @header_size + row * @row_size }
+fn Layout.flag(self, bytes: [u8], row: Int) -> u8 { bytes[@row_at(row)] }
+
+// Returns what follows the last row, or none if there isn't room for the fields and the rows.
+fn Layout.tail(self, bytes: [u8], fields: Fields) -> [u8]? {
+  if @header_size < fields.header_size or @row_size < fields.row_size { return none }
+  bytes.slice(@row_at(@row_count), bytes.size)
+}
+
+fn Layout.fits_exactly(self, bytes: [u8], fields: Fields) -> Bool {
+  tail = @tail(bytes, fields) else return false
+  for row in 0..Int(@row_count) {
+    if not [live, deleted].has(@flag(bytes, row)) { return false }
+  }
+
+  tail.is_empty() or tail == [end_of_file]
+}
+
+// One of the header's numbers is overruled only if that makes the rows fill the file exactly.
+fn true_layout(bytes: [u8], stated: Layout, fields: Fields) -> Layout? {
+  var candidates: List<Layout> = [
+    stated,
+    Layout { ..stated, header_size: fields.header_size },
+    Layout { ..stated, row_size: fields.row_size },
+  ]
+  if stated.row_size == fields.row_size
+      and u32.of((bytes.size - stated.header_size) / fields.row_size) is some(row_count) {
+    candidates.push(Layout { ..stated, row_count })
+  }
+
+  if candidates.first_where(each => each.fits_exactly(bytes, fields)) is some(exact) {
+    return exact
+  }
+
+  // Anything may follow the end-of-file mark, and some writers pad with zeros.
+  tail = try stated.tail(bytes, fields)
+  if tail.first() == end_of_file or tail.all(byte => byte == 0) { stated } else { none }
+}

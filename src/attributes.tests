@@ -1,0 +1,49 @@
+import ./samples { patched, table_of }
+
+fn repaired(bytes: [u8]) -> (Table, List<Text>) {
+  var found = Report {}
+  outcome = repair_table(bytes, edit found)
+  (outcome, found.lines())
+}
+
+test "a sound table is kept, however it ends" {
+  row_count = each(0, 1, 3)
+  sound = table_of(row_count)
+  bytes = concat([sound[..sound.size - 1], each("", "\u{1a}", "\u{1a} left over", "\0\0\0")])
+  expect repaired(bytes) == (Table { bytes, row_count }, [])
+}
+
+test "a header may be longer than its fields need, as FoxPro's is" {
+  sound = table_of(2)
+  bytes = patched(concat([sound[..65], [0; 263], sound[65..]]), 8, u16(65 + 263).le_bytes())
+  expect repaired(bytes) == (Table { bytes, row_count: 2 }, [])
+}
+
+test "any one wrong number in the header is corrected" {
+  (at, name, right) = each((4, "row count", 3), (8, "header length", 65), (10, "row length", 9))
+  for wrong in 0..256 {
+    if wrong == right { continue }
+    expect repaired(patched(table_of(3), at, [u8(wrong)]))
+      == (
+        Table { bytes: table_of(3), row_count: 3 },
+        ["fixable: table: its {name} is {right}, but its header says {wrong}"],
+      )
+  }
+}
+
+test "deleted rows and rows with strange flags keep their places" {
+  bytes = patched(patched(table_of(3), 65, "*"), 74, "?")
+  expect repaired(bytes)
+    == (
+      Table { bytes, row_count: 3 },
+      [
+        "note: table: row 1 is marked as deleted, and stays with its shape",
+        "unrepaired: table: row 2 is marked neither as live nor as deleted",
+      ],
+    )
+}
+
+test "a table that's cut off in its header or in a row is refused" {
+  expect repaired(table_of(3)[..each(0, 31, 64)]) fails :no_header
+  expect repaired(table_of(3)[..80]) fails :rows_do_not_fit
+}
