@@ -38,3 +38,32 @@ pub fn table_of(row_count: Int) -> List<u8> {
   for row in 1..=row_count { out.extend(" plot{row.zero_pad(4)}") }
   out + [0x1a]
 }
+
+pub fn big(values: [Int]) -> List<u8> { values.flat_map(value => u32(value).be_bytes().list()) }
+
+// The box is a square from the origin to `reach`.
+fn with_header(body: [u8], reach: F64) -> List<u8> {
+  big([9994, 0, 0, 0, 0, 0, 50 + body.size / 2])
+    + little([1000, 5])
+    + floats([0.0, 0.0, reach, reach, 0.0, 0.0, 0.0, 0.0])
+    + body
+}
+
+pub fn record(number: Int, content: [u8]) -> List<u8> { big([number, content.size / 2]) + content }
+
+pub fn numbered(shapes: [List<u8>]) -> List<List<u8>> {
+  List.filled_by(shapes.size, at => record(at + 1, shapes[at]))
+}
+
+pub fn geometry_of(pieces: [List<u8>], reach: F64 = 9.0) -> List<u8> {
+  with_header(pieces.flatten(), reach)
+}
+
+// An index that lists the pieces at these positions.
+pub fn index_of(pieces: [List<u8>], positions: [Int], reach: F64 = 9.0) -> List<u8> {
+  entries = positions.flat_map(at => big([
+    50 + pieces[..at].sum(piece => piece.size) / 2,
+    pieces[at].size / 2 - 4,
+  ]))
+  with_header(entries, reach)
+}
