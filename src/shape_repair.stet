@@ -8,28 +8,16 @@ import ./shape { Kind, Polygon, Shape, decode, encode }
 // `reach` is none if the shape couldn't be read.
 pub data Repaired { content: List<u8>, reach: Reach? }
 
-// Zeros after a shape are only taken for padding if `may_be_padded`. Otherwise a record that was
-// wiped would pass for an empty shape.
-pub fn repair_shape(
-  content: [u8],
-  kind: Kind,
-  number: Int,
-  may_be_padded: Bool,
-  edit report: Report,
-) -> Repaired {
+pub fn repair_shape(content: [u8], kind: Kind, number: Int, edit report: Report) -> Repaired {
   var found = decode(content, kind) catch damage {
     return left_as_it_is(content, number, damage.description, edit report)
   }
 
   surplus = content[found.size()..]
   if not surplus.is_empty() {
-    if not (may_be_padded and is_padding(surplus, found)) {
-      return left_as_it_is(
-        content,
-        number,
-        "it holds more than its counts account for",
-        edit report,
-      )
+    if not is_padding(surplus, found) {
+      reason = "it holds more than its counts account for"
+      return left_as_it_is(content, number, reason, edit report)
     }
 
     report.add(:fixable, "shape {number}: its length includes {surplus.size} bytes of padding")
@@ -54,12 +42,15 @@ fn left_as_it_is(content: [u8], number: Int, reason: Str, edit report: Report) -
   Repaired { content: copy content, reach: none }
 }
 
-// After a ring that isn't closed, zeros could be a point at the origin that wasn't counted.
+const triangle_size = 112
+
+// Zeros aren't padding where they could be a polygon that was wiped, or an open ring's uncounted
+// point at the origin.
 fn is_padding(surplus: [u8], after: Shape) -> Bool {
-  is_open = after is :polygon(polygon)
-    and polygon.rings.last() is some(ring)
-    and ring.first()?.point != ring.last()?.point
-  not is_open and surplus.all(byte => byte == 0)
+  if surplus.any(byte => byte != 0) { return false }
+  :polygon(polygon) = after else return after.size() + surplus.size < triangle_size
+  last_ring = polygon.rings.last() else return true
+  last_ring.first()?.point == last_ring.last()?.point
 }
 
 // Returns how the rings were found, before any was turned.

@@ -1,10 +1,10 @@
 import ./samples { empty_shape, floats, little, patched, polygon }
 import ./sketches { closed, path, square }
 
-fn repaired(content: [u8], may_be_padded: Bool = true) -> (List<u8>, List<Text>) {
+fn repaired(content: [u8]) -> (List<u8>, List<Text>) {
   var found = Report {}
   kind = shape.kind_of(content) else Kind.polygon
-  outcome = repair_shape(content, kind, 7, may_be_padded, edit found)
+  outcome = repair_shape(content, kind, 7, edit found)
   (outcome.content, found.lines())
 }
 
@@ -63,7 +63,7 @@ test "bytes that could be points aren't taken for padding" {
   wiped = List.filled(sound.size, u8(0))
   expect repaired(undercounted) == (undercounted, lines)
   expect repaired(called_empty) == (called_empty, lines)
-  expect repaired(wiped, may_be_padded: false) == (wiped, lines)
+  expect repaired(wiped) == (wiped, lines)
 }
 
 test "a shape that can't be read is kept byte for byte" {
