@@ -92,8 +92,9 @@ pub table Damage | description: Str {
 
 // Ignores any bytes after the shape.
 pub fn decode(content: [u8], kind: Kind) -> Shape {
-  if content.le32(0) == empty_code { return :empty }
-  if kind_of(content) != kind { fail Damage.wrong_kind }
+  code = content.le32(0) else fail Damage.cut_short
+  if code == empty_code { return :empty }
+  if code != kind.code { fail Damage.wrong_kind }
   layout = layout_of(content) else fail Damage.cut_short
   has_measures = layout.has_measures_within(content.size)
 
