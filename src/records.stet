@@ -77,14 +77,13 @@ type Finder { file: [u8], listed_sizes: Map<Size, Size> }
 
 fn Finder.start_at(self, offset: Size) -> Start? {
   rest = try @file.slice(offset + record_header_size, @file.size)
-  counted_sizes = possible_sizes(rest)
   Start {
     offset,
     number: @file.load_be32(offset),
-    is_polygon: counted_sizes is not none and kind_of(rest) is not none,
+    is_polygon: kind_of(rest) is not none,
     stated_size: size_at(@file, offset + 4),
     listed_size: @listed_sizes.get(offset),
-    counted_sizes,
+    counted_sizes: possible_sizes(rest),
   }
 }
 

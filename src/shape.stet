@@ -18,9 +18,6 @@ pub table Kind | code: u32 | title: Str | has_z: Bool | may_have_measures: Bool 
 
 pub fn Kind.with_code(code: u32) -> Kind? { Kind.all.first_where(kind => kind.code == code) }
 
-// Returns none for an empty shape too.
-pub fn kind_of(content: [u8]) -> Kind? { Kind.with_code(try content.le32(0)) }
-
 pub data Polygon { kind: Kind, has_measures: Bool, extent: Extent, rings: List<List<Vertex>> }
 pub type Shape = empty | polygon(Polygon)
 
@@ -59,13 +56,16 @@ fn Layout.has_measures_within(self, size: Int) -> Bool {
 // Returns none unless the bytes begin with a polygon whose counts fit them.
 fn layout_of(bytes: [u8]) -> Layout? {
   layout = Layout {
-    kind: try kind_of(bytes),
+    kind: try Kind.with_code(try bytes.le32(0)),
     ring_count: try bytes.le32(36),
     point_count: try bytes.le32(40),
   }
 
   if layout.size(has_measures: false) <= bytes.size { layout } else { none }
 }
+
+// Returns none for an empty shape, and for a polygon whose counts don't fit.
+pub fn kind_of(bytes: [u8]) -> Kind? { layout_of(bytes)?.kind }
 
 // Returns the sizes, without measures and with them, that a shape at the start of `bytes` could
 // have by its own counts. They're the same if it can't have measures.

@@ -1,0 +1,130 @@
+// Checks a shapefile's three files against each other, and makes a consistent set from them.
+import ./assembly { assemble, index_entry_size, record_header_size }
+import ./attributes { repair_table }
+import ./extent { Reach }
+import ./header { Header, header_size }
+import ./pairing { pair_rows }
+import ./records { Place, Record, find_records, read_index }
+import ./report { Report }
+import ./shape { Kind, kind_of }
+import ./shape_repair { repair_shape }
+
+pub data Outcome { geometry: List<u8>, index: List<u8>, table: List<u8>, report: Report }
+
+pub fn repair_set(geometry: [u8], index: [u8]?, table: [u8]) -> Outcome {
+  // The new index has an entry for each row that the new table counts.
+  claim if succeeds { result.index.size == 100 + 8 * result.table.load_le32(4) }
+
+  var found = Report {}
+  stated = Header.read(geometry)
+  rows = repair_table(table, edit found)
+  entries = read_index(index else [])
+  paired = paired_records(geometry, entries, rows.row_count, edit found)
+
+  kind = true_kind(stated.kind, geometry, paired)
+  var shapes = List<List<u8>>(), reach = Reach {}
+  for row, record in paired {
+    report_record_header(record, row + 1, edit found)
+    repaired = repair_shape(record.place.content(geometry), kind, row + 1, edit found)
+
+    // A shape that can't be read could be anywhere in the old box.
+    reach = reach.union(repaired.reach else stated.extent.reach())
+    shapes.push(repaired.content)
+  }
+
+  heading = Header { kind, extent: stated.extent.fitted_to(reach) }
+  heading.report_differences(geometry, "geometry", edit found)
+  if index is some(bytes) and bytes.size >= header_size {
+    heading.report_differences(bytes, "index", edit found)
+    report_entries(entries, bytes.size, paired, edit found)
+  } else {
+    found.add(
+      :fixable,
+      if index is none { "index: it's missing" } else { "index: it's cut off in its header" },
+    )
+  }
+
+  files = assemble(heading, shapes)
+  Outcome { geometry: files.geometry, index: files.index, table: rows.bytes, report: found }
+}
+
+// Returns the record for each row.
+fn paired_records(
+  geometry: [u8],
+  entries: [Place],
+  row_count: Size,
+  edit found: Report,
+) -> List<Record> {
+  claim if succeeds { result.size == row_count }
+
+  in_file = find_records(geometry, entries)
+  listed = positions_listed(entries, in_file)
+  positions = pair_rows(in_file.map(record => record.number), listed, row_count)
+  paired = positions.map(position => in_file[position])
+
+  if not positions.is_sorted() {
+    found.add(:fixable, "geometry: its records aren't in the order of their numbers")
+  }
+
+  if in_file.size > paired.size {
+    copies = (in_file.size - paired.size).with_noun("record", "records")
+    found.add(:fixable, "geometry: it still holds {copies} that the index has replaced")
+  }
+
+  dead_bytes =
+    geometry.size - header_size - in_file.sum(record => record_header_size + record.place.size)
+  if dead_bytes > 0 {
+    found.add(
+      :fixable,
+      "geometry: it has {dead_bytes.with_noun("byte", "bytes")} outside any record",
+    )
+  }
+
+  paired
+}
+
+// Returns none if any entry of the index doesn't lead to a record.
+fn positions_listed(entries: [Place], in_file: [Record]) -> List<Size>? {
+  var positions = List<Size>()
+  for entry in entries {
+    position = in_file.partition_point(record => record.place.offset < entry.offset)
+    if (try in_file.get(position)).place.offset != entry.offset { return none }
+    positions.push(position)
+  }
+
+  positions
+}
+
+// The header is overruled only if none of the polygons agrees with it.
+fn true_kind(stated: Kind, geometry: [u8], paired: [Record]) -> Kind {
+  kinds = paired.filter_map(record => kind_of(record.place.content(geometry)))
+  if kinds.is_empty() or kinds.has(stated) { stated } else { kinds[0] }
+}
+
+fn report_record_header(record: Record, number: Int, edit found: Report) {
+  if record.number != number {
+    found.add(:fixable, "shape {number}: its record is numbered {record.number}")
+  }
+
+  if record.stated_size != record.place.size {
+    found.add(
+      :fixable,
+      "shape {number}: it has {record.place.size} bytes, but its record says {record.stated_size}",
+    )
+  }
+}
+
+fn report_entries(entries: [Place], index_size: Size, paired: [Record], edit found: Report) {
+  right_size = header_size + index_entry_size * paired.size
+  if index_size != right_size {
+    found.add(:fixable, "index: it has {index_size} bytes, but its shapes call for {right_size}")
+  }
+
+  for row, record in paired {
+    entry = entries.get(row) else break
+    if entry != record.place {
+      field = if entry.offset != record.place.offset { "offset" } else { "length" }
+      found.add(:fixable, "index: it has the wrong {field} for shape {row + 1}")
+    }
+  }
+}

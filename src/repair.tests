@@ -1,0 +1,160 @@
+import ./pairing { Doubt }
+import ./samples {
+  big, empty_shape, geometry_of, index_of, little, numbered, patched, polygon, record, table_of,
+}
+import ./sketches { square }
+
+fn sound_shapes() -> List<List<u8>> {
+  [
+    empty_shape,
+    polygon([square(0, 5), square(1, 2).reversed()]),
+    empty_shape,
+    polygon([square(6, 9)]),
+  ]
+}
+
+fn set_of(shapes: [List<u8>]) -> Outcome {
+  pieces = numbered(shapes)
+  Outcome {
+    geometry: geometry_of(pieces),
+    index: index_of(pieces, List.filled_by(shapes.size, at => at)),
+    table: table_of(shapes.size),
+    report: Report {},
+  }
+}
+
+fn Outcome.repaired(self) -> Outcome { repair_set(@geometry, @index, @table) }
+fn Outcome.files(self) -> List<List<u8>> { [@geometry, @index, @table] }
+
+// Expects the sound set back, and returns the report.
+fn restore(geometry: [u8], index: [u8]?) -> List<Text> {
+  outcome = repair_set(geometry, index, table_of(4))
+  expect outcome.files() == set_of(sound_shapes()).files()
+  outcome.report.lines()
+}
+
+test "a sound set comes out as it went in, and so does one with no shapes" {
+  expect set_of(sound_shapes()).repaired() == set_of(sound_shapes())
+  bare = geometry_of([], reach: 0.0)
+  expect repair_set(bare, bare, table_of(0)).files() == [bare, bare, table_of(0)]
+}
+
+test "a missing, short or wrong index is rebuilt" {
+  Outcome { geometry, index, .. } = set_of(sound_shapes())
+  expect restore(geometry, none) == ["fixable: index: it's missing"]
+  expect restore(geometry, index[..7]) == ["fixable: index: it's cut off in its header"]
+  expect restore(geometry, patched(index, 108, big([50])))
+    == ["fixable: index: it has the wrong offset for shape 2"]
+}
+
+test "an index that skips the empty shapes doesn't shift the rows" {
+  pieces = numbered(sound_shapes())
+  lines = restore(geometry_of(pieces), index_of(pieces, [1, 3]))
+  expect lines[0] == "fixable: index: it has 116 bytes, but its shapes call for 132"
+}
+
+test "wrong headers of files and records are corrected" {
+  pieces = numbered(sound_shapes())
+  geometry = patched(patched(geometry_of(pieces, reach: 3.0), 32, little([15])), 112, big([7, 8]))
+  expect restore(geometry, index_of(pieces, [0, 1, 2, 3], reach: 4.0)) == [
+    "fixable: shape 2: its record is numbered 7",
+    "fixable: shape 2: it has 212 bytes, but its record says 16",
+    "fixable: geometry: its header has the wrong shape type",
+    "fixable: geometry: its header has the wrong bounding box",
+    "fixable: index: its header has the wrong bounding box",
+  ]
+}
+
+test "a file that was edited in place is put back in the order of its rows" {
+  var pieces = numbered(sound_shapes())
+  pieces.push(replace(edit pieces[1], record(2, polygon([square(0, 1)])) + [9, 9]))
+  expect restore(geometry_of(pieces), index_of(pieces, [0, 4, 2, 3])) == [
+    "fixable: geometry: its records aren't in the order of their numbers",
+    "fixable: geometry: it still holds 1 record that the index has replaced",
+    "fixable: geometry: it has 2 bytes outside any record",
+  ]
+}
+
+test "empty shapes don't stretch the file's box to the origin" {
+  outcome = set_of([empty_shape, polygon([]), polygon([square(6, 9)])]).repaired()
+  expect Header.read(outcome.geometry).extent.x.low == 6.0
+}
+
+test "a shape that can't be read keeps its row, and the file's box doesn't shrink" {
+  var shapes = sound_shapes()
+  shapes[3] = patched(shapes[3], 0, little([3]))
+  outcome = set_of(shapes).repaired()
+  expect outcome.files() == set_of(shapes).files()
+  expect outcome.report.lines()
+    == ["unrepaired: shape 4: it isn't the same kind of shape as the file's"]
+}
+
+test "a table with too few or too many rows is refused" {
+  sound = set_of(sound_shapes())
+  expect repair_set(sound.geometry, sound.index, table_of(each(2, 5))) fails Doubt.counts_differ(
+    4,
+    _,
+  )
+}
+
+// Reads the shapes as any other program would, by the index.
+fn Outcome.shapes(self) -> List<List<u8>> {
+  @index[100..].chunks(8)
+    .map(entry => copy @geometry[2 * entry.load_be32(0) + 8..][..2 * entry.load_be32(4)])
+}
+
+fn expect_honest_and_settled(damaged: Outcome, outcome: Outcome) {
+  expect (outcome.report.count(:fixable) == 0) == (outcome.files() == damaged.files())
+  again = outcome.repaired()
+  expect again.files() == outcome.files()
+  expect again.report.findings
+    == outcome.report.findings.filter(each => each.verdict is not :fixable)
+}
+
+test "whichever byte of the geometry or the index is damaged, the other shapes keep their rows" {
+  sound = set_of(sound_shapes())
+  value: u8 = each(0, 1, 2, 5, 56, 255)
+
+  // Damage to the file code or the shape type, in the first 36 bytes, makes it another kind of
+  // file.
+  for at in 36..sound.geometry.size + sound.index.size {
+    var damaged = copy sound
+    if at < sound.geometry.size {
+      damaged.geometry[at] = value
+    } else {
+      damaged.index[at - sound.geometry.size] = value
+    }
+
+    outcome = damaged.repaired()
+    expect_honest_and_settled(damaged, outcome)
+    for row, content in Outcome { ..sound, geometry: damaged.geometry }.shapes() {
+      if content == sound.shapes()[row] { expect outcome.shapes()[row] == content }
+    }
+  }
+}
+
+type Harm = overwrite(u8) | cut_off | remove(u8) | insert_zeros(u8)
+type Target = geometry | index | table
+
+test "a badly damaged set is refused, or made consistent" (harms: List<(Target, u16, Harm)>) {
+  var damaged = set_of(sound_shapes())
+  for (target, position, harm) in harms {
+    edit file = match target {
+      :geometry => damaged.geometry
+      :index => damaged.index
+      :table => damaged.table
+    }
+
+    if file.is_empty() { continue }
+    at = file.size - 1 - position % file.size
+    match harm {
+      :overwrite(value) => file[at] = value
+      :cut_off => file.truncate(at)
+      :remove(count) => file.remove_range(at, min(at + count, file.size))
+      :insert_zeros(count) => file = concat([file[..at], List.filled(count, u8(0)), file[at..]])
+    }
+
+    outcome = damaged.repaired() catch _ { continue }
+    expect_honest_and_settled(damaged, outcome)
+  }
+}
