@@ -21,3 +21,12 @@ fn Verdict.word(self, is_written: Bool) -> Str {
 pub fn Report.lines(self, is_written: Bool = false) -> List<Text> {
   @findings.map(each => "{each.verdict.word(is_written)}: {each.text}")
 }
+
+pub fn Report.summary(self, is_written: Bool) -> Text {
+  "{@count(:fixable)} {Verdict.fixable.word(is_written)}, {@count(:unrepaired)} unrepaired"
+}
+
+// Whether the set that the user is left with, new or old, still has faults.
+pub fn Report.leaves_faults(self, is_written: Bool) -> Bool {
+  @count(:unrepaired) > 0 or (@count(:fixable) > 0 and not is_written)
+}
