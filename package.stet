@@ -4,4 +4,5 @@ stet 55 sha384:26ddffcae810c9e652173bd82c143449b901fbec22662ef3d37be99e9c436ea6b
 limits src/main.stet
   // The .shx and the .dbf lie beside the file that the user names, and no narrower line covers them.
   may read anything
+  may edit $--out
   only src/delivery may use files

@@ -1,4 +1,5 @@
 // A shapefile's files on the disk. They share one name, and differ in their extensions.
+import file_trees
 import io
 import system { Setting }
 import ./header { max_file_size }
@@ -10,6 +11,44 @@ pub fn read_delivery(shp: Setting) -> Delivery {
   geometry = read_file("{shp}", max_file_size)
   table = read_beside(shp, "dbf", "DBF") else fail io.error(beside(shp, "dbf"), :missing)
   Delivery { geometry, index: read_beside(shp, "shx", "SHX"), table }
+}
+
+// An index that wasn't delivered is spelled to match the table.
+pub fn Delivery.index_name(self) -> Text {
+  if @index is some(file) { return file.name }
+  (stem, extension) = @table.name.cut_last('.')
+  if extension == "DBF" { "{stem}.SHX" } else { "{stem}.shx" }
+}
+
+// The extensions of files that are still true after a repair. A spatial index isn't, since it was
+// made from the old boxes and offsets.
+table Companion | lower: Literal | upper: Literal {
+  projection    | "prj"          | "PRJ"
+  encoding      | "cpg"          | "CPG"
+  memos         | "dbt"          | "DBT"
+  fox_memos     | "fpt"          | "FPT"
+  metadata      | "shp.xml"      | "SHP.XML"
+}
+
+pub fn read_companions(shp: Setting) -> List<File> {
+  Companion.all.filter_map(companion => read_beside(shp, companion.lower, companion.upper))
+}
+
+// Makes the folder with all of its files in one step. It fails if the folder has anything in it, so
+// it can't replace a file.
+pub fn write_folder(folder: Path, files: [File]) {
+  claim never uses files except [file_trees.save_tree_with, file_trees.TreeWriter.add_file]
+  claim before file_trees.save_tree_with(_, options, _) { not options.replace_target }
+
+  options = system.TreeOptions {
+    max_total_bytes: files.sum(file => file.bytes.size),
+    mode: 0o666,
+    allow_empty_target: true,
+  }
+
+  file_trees.save_tree_with(folder, options, (edit tree) => {
+    for file in files { tree.add_file(file.name, fill: add => add(file.bytes)) }
+  })
 }
 
 fn beside(shp: Setting, extension: Literal) -> Path {

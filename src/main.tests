@@ -1,5 +1,8 @@
 // These tests run the real main on a simulated machine.
-import server/scenarios { CommandResult, run_command, write_file }
+import server/scenarios {
+  CommandResult, check_all_or_nothing, check_concurrent, read_file, read_file_bytes, run_command,
+  write_file,
+}
 import ./samples { empty_shape, geometry_of, index_of, numbered, polygon, table_of }
 import ./sketches { square }
 
@@ -68,5 +71,70 @@ test "a set whose rows can't be paired exits with 3" with scenarios {
     stderr =
       "shprepair: can't repair in/plots.shp: the geometry has 2 shapes, but the table has 1 row\n"
     expect run_command("in/plots.shp") == CommandResult { exit_code: 3, stderr }
+    expect run_command("in/plots.shp --out new") == CommandResult { exit_code: 3, stderr }
+    expect read_file_bytes("new/plots.shp") is none
   })
+}
+
+test "a repair writes a sound set with its companions, and leaves the delivery alone"
+    with scenarios {
+  with_delivery(backwards(), () => {
+    for extension in ["prj", "CPG", "shp.xml", "sbn"] {
+      write_file("in/plots.{extension}", extension)
+    }
+
+    stdout = """
+      fixed: shape 2: ring 2 is a hole in ring 1, but runs clockwise
+      1 fixed, 0 unrepaired
+
+      """
+    expect run_command("in/plots.shp --out new") == CommandResult { stdout }
+    expect read_file_bytes("new/plots.shp") == geometry_of(sound())
+    expect read_file_bytes("new/plots.shx") == index_of(sound(), [0, 1])
+    expect read_file_bytes("new/plots.dbf") == table_of(2)
+    for extension in ["prj", "CPG", "shp.xml"] {
+      expect read_file("new/plots.{extension}") == extension
+    }
+
+    expect read_file("new/plots.sbn") is none
+    expect read_file_bytes("in/plots.shp") == geometry_of(backwards())
+  })
+}
+
+test "a set with crossing rings is still written, and exits with 1" with scenarios {
+  with_delivery(crossed(), () => {
+    expect run_command("in/plots.shp --out new").exit_code == 1
+    expect read_file_bytes("new/plots.shp") == geometry_of(crossed())
+  })
+}
+
+test "names in capitals are found, and a missing index gets one too" with scenarios {
+  with_delivery(sound(), () => {
+    write_file("OLD.V2.SHP", geometry_of(sound()))
+    write_file("OLD.V2.DBF", table_of(2))
+    expect run_command("OLD.V2.SHP -o new")
+      == CommandResult { stdout: "fixed: index: it's missing\n1 fixed, 0 unrepaired\n" }
+    expect read_file_bytes("new/OLD.V2.SHX") == index_of(sound(), [0, 1])
+  })
+}
+
+test "the delivery can't be overwritten" with scenarios {
+  with_delivery(backwards(), () => {
+    stderr = "shprepair: can't write the repaired set: in: it already exists\n"
+    expect run_command("in/plots.shp --out in") == CommandResult { exit_code: 2, stderr }
+    expect read_file_bytes("in/plots.shp") == geometry_of(backwards())
+  })
+}
+
+test "whatever fails, the new set is whole or isn't there" with scenarios {
+  with_delivery(backwards(), () => check_all_or_nothing("in/plots.shp --out new", reads: [
+    "in/plots.shp", "new/plots.shp",
+  ]))
+}
+
+test "two runs on one folder act as if one ran after the other" (is_second_a_check: Bool)
+    with scenarios {
+  first = "in/plots.shp --out new"
+  second = if is_second_a_check { "new/plots.shp" } else { first }
+  with_delivery(backwards(), () => check_concurrent(first, second, busy: ["busy"]))
 }
