@@ -1,0 +1,102 @@
+#!/usr/bin/env python3
+"""Runs the built program on large sets, and compares what it writes with the right bytes.
+
+Each set is drawn with its rings the right way round, and delivered with a random half of them
+backwards. An argument multiplies the sizes, for timing by hand.
+"""
+import itertools
+import math
+import os
+import random
+import struct
+import subprocess
+import sys
+import time
+from pathlib import Path
+
+SCALE = int(sys.argv[1]) if len(sys.argv) > 1 else 1
+
+
+def box(points):
+    xs, ys = zip(*points)
+    return struct.pack("<4d", min(xs), min(ys), max(xs), max(ys))
+
+
+def content(rings):
+    if not rings:
+        return bytes(4)
+    points = [point for ring in rings for point in ring]
+    starts = itertools.accumulate(map(len, rings[:-1]), initial=0)
+    counts = struct.pack(f"<{2 + len(rings)}i", len(rings), len(points), *starts)
+    coordinates = b"".join(struct.pack("<2d", *point) for point in points)
+    return struct.pack("<i", 5) + box(points) + counts + coordinates
+
+
+def files(shapes):
+    records, entries = bytearray(), bytearray()
+    for number, body in enumerate(map(content, shapes), 1):
+        entries += struct.pack(">2i", 50 + len(records) // 2, len(body) // 2)
+        records += struct.pack(">2i", number, len(body) // 2) + body
+    extent = box(point for rings in shapes for ring in rings for point in ring) + bytes(32)
+
+    def with_header(body):
+        start = struct.pack(">i20xi", 9994, 50 + len(body) // 2) + struct.pack("<2i", 1000, 5)
+        return start + extent + body
+
+    table = struct.pack("<4BIHH20x", 3, 127, 1, 8, len(shapes), 65, 10)
+    table += struct.pack("<11sc4xB15xc", b"ID", b"N", 9, b"\r")
+    table += b"".join(b" %9d" % row for row in range(len(shapes))) + b"\x1a"
+    return {"shp": with_header(records), "shx": with_header(entries), "dbf": table}
+
+
+def outline(x, y, radius, corners=4, ripple=0.0):
+    points = []
+    for corner in range(corners):
+        angle = -math.tau * corner / corners
+        reach = radius * (1 + ripple * math.sin(500 * angle))
+        points.append((x + reach * math.cos(angle), y + reach * math.sin(angle)))
+    return points + points[:1]
+
+
+def grid(count):
+    side = math.isqrt(count)
+    return [(500_000 + 10 * (n % side), 4_000_000 + 10 * (n // side)) for n in range(count)]
+
+
+def parcels():
+    return [[outline(x, y, 4)] if n % 7 else [] for n, (x, y) in enumerate(grid(50_000 * SCALE))]
+
+
+def coast():
+    corners = 150_000 * SCALE
+    return [[outline(0, 0, 1000, corners, 0.05), outline(0, 0, 990, corners, 0.05)[::-1]]]
+
+
+def lakes():
+    rings = [outline(500_000, 4_000_000, 100_000, 50_000)]
+    for x, y in grid(20_000 * SCALE):
+        rings += [outline(x, y, 4)[::-1], outline(x, y, 2)]
+    random.shuffle(rings)
+    return [rings]
+
+
+def onion():
+    return [[outline(0, 0, 1000 - depth)[:: -1 if depth % 2 else 1] for depth in range(1000)]]
+
+
+random.seed(1)
+for draw in [parcels, coast, lakes, onion]:
+    name, right = draw.__name__, draw()
+    delivered = [[ring[:: random.choice([1, -1])] for ring in rings] for rings in right]
+    turned = sum(a != b for pair in zip(right, delivered) for a, b in zip(*pair))
+    for extension, data in files(delivered).items():
+        Path(f"{name}.{extension}").write_bytes(data)
+
+    began = time.monotonic()
+    command = [os.environ["PROGRAM"], f"{name}.shp", "--out", name]
+    report = subprocess.run(command, check=True, stdout=subprocess.PIPE, text=True).stdout
+    print(f"{name}: {time.monotonic() - began:.1f} s")
+
+    assert report.splitlines()[-1] == f"{turned} fixed, 0 unrepaired", name
+    for extension, data in files(right).items():
+        assert Path(name, f"{name}.{extension}").read_bytes() == data, f"{name}.{extension}"
