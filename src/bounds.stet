@@ -75,16 +75,16 @@ fn Tree.search_below(self, node: Int, is_wanted: fn(Bounds) -> Bool, visit: fn(I
 }
 
 // Visits each pair of this tree's items that meet, once.
-pub fn Tree.each_pair(self, visit: fn(Int, Int)) {
+pub fn Tree.each_pair<E>(self, visit: fn(Int, Int) fails E) {
   for node in root..@nodes.size / 2 { @join(2 * node, self, 2 * node + 1, visit) }
 }
 
 // Visits each of this tree's items with each of the other's that it meets.
-pub fn Tree.each_pair_with(self, other: Tree, visit: fn(Int, Int)) {
+pub fn Tree.each_pair_with<E>(self, other: Tree, visit: fn(Int, Int) fails E) {
   @join(root, other, root, visit)
 }
 
-fn Tree.join(self, node: Int, other: Tree, other_node: Int, visit: fn(Int, Int)) {
+fn Tree.join<E>(self, node: Int, other: Tree, other_node: Int, visit: fn(Int, Int) fails E) {
   if not @nodes[node].meets(other.nodes[other_node]) { return }
   splits_own_node = match (@item_at(node), other.item_at(other_node)) {
     (some(item), some(other_item)) => return visit(item, other_item)

@@ -104,27 +104,36 @@ pub table Contact | verb: Str {
 
 pub data Conflict { contact: Contact, edge: Edge }
 
+// Returns the first crossing, or failing that the first overlap.
 pub fn Ring.conflict_with_itself(self) -> Conflict? {
-  var worst: Conflict? = none
-  @edges.each_pair((a, b) => note_contact(edit worst, edge_at(@corners, a), edge_at(@corners, b)))
-  worst
+  var overlap: Conflict? = none
+  @edges.each_pair((a, b) => {
+    compare_edges(edge_at(@corners, a), edge_at(@corners, b), edit overlap)
+  }) catch crossing {
+    return crossing
+  }
+
+  overlap
 }
 
-// The conflict names one of this ring's edges.
+// The same for two rings. The conflict names one of this ring's edges.
 pub fn Ring.conflict_with(self, other: Ring) -> Conflict? {
-  var worst: Conflict? = none
+  var overlap: Conflict? = none
   @edges.each_pair_with(other.edges, (a, b) => {
-    note_contact(edit worst, edge_at(@corners, a), edge_at(other.corners, b))
-  })
+    compare_edges(edge_at(@corners, a), edge_at(other.corners, b), edit overlap)
+  }) catch crossing {
+    return crossing
+  }
 
-  worst
+  overlap
 }
 
-// Keeps the first crossing, or failing that the first overlap.
-fn note_contact(edit worst: Conflict?, edge: Edge, other: Edge) {
-  if worst?.contact is some(:crossing) { return }
+// A crossing is a failure so that it ends the search. A ring whose points were shuffled has
+// billions.
+fn compare_edges(edge: Edge, other: Edge, edit first_overlap: Conflict?) {
   contact = contact_between(edge, other) else return
-  if worst is none or contact is :crossing { worst = Conflict { contact, edge } }
+  if contact is :crossing { fail Conflict { contact, edge } }
+  if first_overlap is none { first_overlap = Conflict { contact, edge } }
 }
 
 // An edge owns its start but not its end, so a meeting at a corner is judged by the edge that

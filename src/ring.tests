@@ -29,6 +29,12 @@ test "two rings may touch, but not cross or share an edge" {
   expect contact_with_square(each("4,1 4,3 6,2", "0,0 0,4 4,4 4,0")) == :overlap
 }
 
+test "a long ring of shuffled points is judged without finding every crossing" {
+  var rng = random.new(3)
+  points = List.filled_by(200_000, _ => Point { x: rng.float(), y: rng.float() })
+  expect Ring(points + [points[0]]).conflict_with_itself()?.contact == :crossing
+}
+
 test "finds the same conflicts as the model" {
   var rng = random.new(1)
   for _ in 0..10_000 {
