@@ -64,6 +64,17 @@ fn turn_backwards_rings(edit rings: List<List<Vertex>>) -> Nesting {
   // If any ring is at fault, nothing is guessed.
   claim if result is :faulty(_) { identical(rings, old rings) }
 
+  // Otherwise a ring is left running clockwise exactly if an even number of rings are around it.
+  claim if result is :nested(placements) {
+    every at, placement in placements {
+      if placement.is_clockwise == (placement.depth % 2 == 0) {
+        identical(rings[at], (old rings)[at])
+      } else {
+        identical(rings[at], (old rings)[at].reversed())
+      }
+    }
+  }
+
   found = nest(rings.map(ring => ring.map(vertex => vertex.point)))
   if found is :nested(placements) {
     for at, placement in placements {

@@ -44,6 +44,23 @@ test "if rings cross, no ring is turned, but the box is still corrected" {
     )
 }
 
+type Corner = (F64, F64) where it.0.is_finite() and it.1.is_finite()
+
+test "whatever the coordinates, each ring is written as it was or backwards" (
+  drawn: List<List<Corner>>,
+) {
+  rings = drawn.map(corners => (corners + corners.first_items(1)).map(((x, y)) => Point { x, y }))
+  (content, lines) = repaired(polygon(rings))
+  expected = List.filled_by(rings.size, at => {
+    is_turned = lines.any(line => line.starts_with("fixable: shape 7: ring {at + 1} "))
+    if is_turned { rings[at].reversed() } else { rings[at] }
+  })
+
+  expect content[36..] == polygon(expected)[36..]
+  expect content[..36] == polygon(rings)[..36]
+  expect repaired(content).0 == content
+}
+
 test "an open ring isn't closed" {
   open = polygon([path("0,0 4,0 4,4 0,4")])
   expect repaired(open) == (open, ["unrepaired: shape 7: ring 1 doesn't end where it starts"])
