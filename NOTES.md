@@ -13,3 +13,16 @@
 5. The three files that are written agree with each other, so a second run finds nothing more to fix.
 6. Nothing changes without being reported, so a sound set comes out byte for byte as it went in.
 7. The delivered files are never touched, and the new set appears whole or not at all.
+
+## Other rules
+- A ring is a hole if an odd number of its own shape's rings are around it. Different shapes aren't compared with each other.
+- Rings keep their order within a shape, so a hole isn't moved to follow its outline.
+- Rings may touch each other or themselves at points, and may repeat a point. Sharing a stretch of line, doubling back, being open or having fewer than three corners is reported like a crossing.
+- A shape with such a fault still has its box and its length corrected. Each pair of rings gets one line, which names one edge.
+- A shape that can't be read, is of another type, or has an x, y or z that isn't finite is copied as it is and keeps its row. The file's box may then grow, but doesn't shrink.
+- Empty shapes are no part of the file's box, and "no data" measures are no part of a range.
+- If a file was edited in place, the index is followed when the records' numbers agree with it. The records that it replaced, and bytes outside any record, are reported and left out.
+- Zeros at the end of a record are trimmed as padding, unless they could be a wiped polygon or an open ring's last point.
+- One wrong number in the table's header (row count, header length or row length) is corrected if the rows then fill the file exactly. The values in the rows aren't checked.
+- A row that's marked as deleted stays, and so does its shape. It gets a note, which doesn't affect the exit code.
+- The other files' extensions may be in lower case or in capitals.
