@@ -136,5 +136,5 @@ test "two runs on one folder act as if one ran after the other" (is_second_a_che
     with scenarios {
   first = "in/plots.shp --out new"
   second = if is_second_a_check { "new/plots.shp" } else { first }
-  with_delivery(backwards(), () => check_concurrent(first, second, busy: ["busy"]))
+  with_delivery(backwards(), () => check_concurrent(first, second))
 }
