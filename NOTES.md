@@ -4,6 +4,7 @@
 - Should a ring whose last point isn't its first be closed? That adds an edge that nobody surveyed, so for now it's only reported.
 - When two rings of a shape cross, should its other rings still be turned? What they lie inside may depend on how the crossing is settled, so for now no ring of that shape is turned.
 - When there are more shapes than rows, or fewer, nothing says which one is the odd one out. For now the set is refused, and nothing is written.
+- Should records that are numbered out of order be refused even when the index follows the file? Mapping software goes by the index and ignores the numbers, so for now they're just renumbered.
 
 ## Rules that must always hold
 1. Every shape stays paired with its own attribute row, including empty shapes. If the pairing is in doubt, nothing is written.
@@ -21,7 +22,12 @@
 - A shape with such a fault still has its box and its length corrected. Each pair of rings gets one line, which names one edge.
 - A shape that can't be read, is of another type, or has an x, y or z that isn't finite is copied as it is and keeps its row. The file's box may then grow, but doesn't shrink.
 - Empty shapes are no part of the file's box, and "no data" measures are no part of a range.
-- If a file was edited in place, the index is followed when the records' numbers agree with it. The records that it replaced, and bytes outside any record, are reported and left out.
+- If a file was edited in place, the index is followed when it leads each row to a record with that row's number, and every record has some row's number. The records that it replaced, and bytes outside any record, are reported and left out.
+- Otherwise rows get the records in the file's order, and the pairing is in doubt in just these cases:
+  - There are more records than rows, or fewer.
+  - A record has another row's number, and the index doesn't follow the file exactly. Numbers that all count from 0 don't count.
+  - An index entry and a record's number agree that the record belongs somewhere else.
+  - An entry leads to another row's record, in an index with one entry for each row, or the entries are out of order, in an index of any length. An entry is passed over if it leads nowhere, or to a record whose own entry leads there too.
 - Zeros at the end of a record are trimmed as padding, unless they could be a wiped polygon or an open ring's last point.
 - One wrong number in the table's header (row count, header length or row length) is corrected if the rows then fill the file exactly. The values in the rows aren't checked.
 - A row that's marked as deleted stays, and so does its shape. It gets a note, which doesn't affect the exit code.

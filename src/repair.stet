@@ -58,7 +58,7 @@ fn paired_records(
   claim if succeeds { result.size == row_count }
 
   in_file = find_records(geometry, entries)
-  listed = positions_listed(entries, in_file)
+  listed = entries.map(entry => position_at(entry.offset, in_file))
   positions = pair_rows(in_file.map(record => record.number), listed, row_count)
   paired = positions.map(position => in_file[position])
 
@@ -83,16 +83,10 @@ fn paired_records(
   paired
 }
 
-// Returns none if any entry of the index doesn't lead to a record.
-fn positions_listed(entries: [Place], in_file: [Record]) -> List<Size>? {
-  var positions = List<Size>()
-  for entry in entries {
-    position = in_file.partition_point(record => record.place.offset < entry.offset)
-    if (try in_file.get(position)).place.offset != entry.offset { return none }
-    positions.push(position)
-  }
-
-  positions
+// Returns none if no record starts at this offset.
+fn position_at(offset: Size, in_file: [Record]) -> Size? {
+  position = in_file.partition_point(record => record.place.offset < offset)
+  if in_file.get(position)?.place.offset == offset { position } else { none }
 }
 
 // The header is overruled only if none of the polygons agrees with it.

@@ -53,6 +53,13 @@ test "an index that skips the empty shapes doesn't shift the rows" {
   expect lines[0] == "fixable: index: it has 116 bytes, but its shapes call for 132"
 }
 
+test "an index with two entries swapped is refused, even if a third leads nowhere" {
+  pieces = numbered(sound_shapes())
+  swapped = index_of(pieces, [0, 3, 2, 1])
+  index = each(swapped, patched(swapped, 100, big([7])))
+  expect repair_set(geometry_of(pieces), index, table_of(4)) fails Doubt.index_disagrees
+}
+
 test "wrong headers of files and records are corrected" {
   pieces = numbered(sound_shapes())
   geometry = patched(patched(geometry_of(pieces, reach: 3.0), 32, little([15])), 112, big([7, 8]))
