@@ -17,13 +17,18 @@ const lowest_measure = -1e38
 pub data Reach { x: Span? = none, y: Span? = none, z: Span? = none, m: Span? = none }
 
 pub fn Reach.of(vertex: Vertex, has_measure: Bool) -> Reach {
-  measure = F64.from_bits(vertex.measure)
-  is_measured = has_measure and measure.is_finite() and measure >= lowest_measure
   Reach {
     x: single(vertex.point.x),
     y: single(vertex.point.y),
     z: single(vertex.z),
-    m: if is_measured { single(measure) } else { none },
+    m: if has_measure { Reach.of_measure(vertex.measure).m } else { none },
+  }
+}
+
+pub fn Reach.of_measure(bits: u64) -> Reach {
+  measure = F64.from_bits(bits)
+  Reach {
+    m: if measure.is_finite() and measure >= lowest_measure { single(measure) } else { none },
   }
 }
 

@@ -2,7 +2,7 @@
 // and editing in place leaves dead bytes between them, so no one of those is taken on trust.
 import ./assembly { index_entry_size, record_header_size }
 import ./header { header_size, word_size }
-import ./shape { kind_of, possible_sizes }
+import ./shape { empty_size, evident_measures, kind_of, possible_sizes }
 
 // A record's offset in the .shp file and the size of its contents, both in bytes.
 pub data Place { offset: Size, size: Size }
@@ -39,7 +39,7 @@ pub fn find_records(geometry: [u8], index: [Place]) -> List<Record> {
   var next = finder.scan(header_size, Lead { number: 1, offsets: [header_size] })
   while finder.start_at(next) is some(start) {
     next = finder.offset_after(start)
-    place = Place { offset: start.offset, size: start.true_size(room: next - start.end(0)) }
+    place = Place { offset: start.offset, size: start.true_size(geometry[start.end(0)..next]) }
     records.push(Record { place, number: start.number, stated_size: start.stated_size })
   }
 
@@ -59,11 +59,20 @@ type Start {
 fn Start.end(self, size: Int) -> Int { @offset + record_header_size + size }
 fn Start.counts_give(self, size: Int) -> Bool { @counted_sizes is some(sizes) and sizes.has(size) }
 
-// `room` is the space before the next record. If no size agrees with the counts, the record gets
-// all of it, so that nothing of a damaged shape is lost.
-fn Start.true_size(self, room: Int) -> Int {
-  undisputed = if @listed_size == @stated_size { @stated_size } else { room }
-  candidates = [undisputed, room, @stated_size, @listed_size else room]
+// `space` is all that comes before the next record. If no size agrees with the counts, the record
+// gets all of it, so that nothing of a damaged shape is lost.
+fn Start.true_size(self, space: [u8]) -> Int {
+  room = space.size
+
+  // The header and the index may agree on a length that leaves out the measures.
+  is_undisputed =
+    @listed_size == @stated_size and (@stated_size == room or evident_measures(space) is none)
+  candidates = [
+    if is_undisputed { @stated_size } else { room },
+    room,
+    @stated_size,
+    @listed_size else room,
+  ]
   candidates.first_where(size => size <= room and @counts_give(size)) else room
 }
 
@@ -102,19 +111,51 @@ fn Finder.signs(self, offset: Size, lead: Lead) -> Int {
 
 // Returns the offset of the next record, or of the end of the file.
 fn Finder.offset_after(self, start: Start) -> Size {
-  sizes = [Int(start.stated_size)] + (start.counted_sizes?.list() else [])
+  least_size = @least_size(start)
+  sizes = ([Int(start.stated_size)] + (start.counted_sizes?.list() else [])).filter(
+    size => size >= least_size
+  )
   lead = Lead { number: start.number + 1, offsets: sizes.map(size => start.end(size)) }
 
-  // A wrong size may land on a later record, so the number is weighed first.
-  best = lead.offsets.max_by(offset => (@is_in_sequence(offset, lead), @signs(offset, lead)))
+  // A wrong size may land on a later record, so a nearer one that's beyond doubt comes first.
+  nearest = sizes.filter(size => @is_beyond_doubt(start, size)).min()
+  if nearest is some(size) { return start.end(size) }
+
+  // Failing that, the number is weighed first.
+  best = lead.offsets.max_by(offset => (@is_in_sequence(offset, lead.number), @signs(offset, lead)))
   if best is some(offset) and @signs(offset, lead) >= signs_needed { return offset }
 
   certain_size = if start.counts_give(start.stated_size) { start.stated_size } else { 0 }
-  @scan(start.end(certain_size), lead)
+  @scan(start.end(max(certain_size, least_size)), lead)
 }
 
-fn Finder.is_in_sequence(self, offset: Size, lead: Lead) -> Bool {
-  offset == @file.size or @start_at(offset)?.number == lead.number
+// No record starts among a polygon's measures, however much they look like a header.
+fn Finder.least_size(self, start: Start) -> Int {
+  [_, with_measures] = start.counted_sizes else return 0
+  range = evident_measures(@file[start.end(0)..]) else return 0
+  if range.low == 0.0 and range.high == 0.0 { 0 } else { with_measures }
+}
+
+// Whether what comes after this many bytes of the record shows more than coordinates do by chance.
+fn Finder.is_beyond_doubt(self, start: Start, size: Int) -> Bool {
+  if start.end(size) == @file.size { return start.counts_give(size) }
+  next = @start_at(start.end(size)) else return false
+  if next.counted_sizes is none { return false }
+  has_right_size = next.counts_give(next.stated_size)
+  has_next_number = next.number == start.number + 1
+  if not start.counts_give(size) {
+    return has_right_size and (has_next_number or next.is_polygon)
+  }
+
+  // An empty shape is just four zeros, so its size, the index or a run of numbers has to back it.
+  next.is_polygon
+    or has_right_size
+    or next.listed_size is not none
+    or (has_next_number and @is_in_sequence(next.end(empty_size), next.number + 1))
+}
+
+fn Finder.is_in_sequence(self, offset: Size, number: Int) -> Bool {
+  offset == @file.size or @start_at(offset)?.number == number
 }
 
 fn Finder.scan(self, first: Size, lead: Lead) -> Size {

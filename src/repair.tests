@@ -1,3 +1,5 @@
+import random
+import ./drawn { Drawn }
 import ./pairing { Doubt }
 import ./samples {
   big, empty_shape, geometry_of, index_of, little, numbered, patched, polygon, record, table_of,
@@ -136,6 +138,69 @@ test "whichever byte of the geometry or the index is damaged, the other shapes k
     expect_honest_and_settled(damaged, outcome)
     for row, content in Outcome { ..sound, geometry: damaged.geometry }.shapes() {
       if content == sound.shapes()[row] { expect outcome.shapes()[row] == content }
+    }
+  }
+}
+
+type Index = missing | sound | damaged_alike
+
+// Repairs a drawn set in which only the records' headers are wrong.
+fn expect_sound_set_back(sound: Drawn, damaged: Drawn, index_is: Index) {
+  table = table_of(sound.shapes.size)
+  index: List<u8>? = match index_is {
+    :missing => none
+    :sound => sound.index()
+    :damaged_alike => damaged.index()
+  }
+
+  if index is none and damaged.has_another_rows_number() {
+    expect repair_set(damaged.geometry(), none, table) fails Doubt.numbers_disagree
+    return
+  }
+
+  outcome = repair_set(damaged.geometry(), index, table)
+  expect outcome.files() == [sound.geometry(), sound.index(), table]
+  expect outcome.report.count(:unrepaired) == 0
+  expect outcome.report.findings.is_empty() == (damaged == sound and index is not none)
+}
+
+test "a drawn set comes back sound, whichever of its lengths or its numbers are wrong" (seed: u64) {
+  var rng = random.new(seed)
+  for _ in 0..20 {
+    sound = Drawn(edit rng)
+    var mismeasured = copy sound, misnumbered = copy sound
+    mismeasured.damage_lengths(edit rng)
+    misnumbered.damage_numbers(edit rng)
+    for index in Index.all {
+      for damaged in [sound, mismeasured, misnumbered] {
+        expect_sound_set_back(sound, damaged, index)
+      }
+    }
+  }
+}
+
+test "so does one with both wrong, unless nothing shows that an empty shape is there" (seed: u64) {
+  var rng = random.new(seed)
+  for _ in 0..40 {
+    sound = Drawn(edit rng)
+    var damaged = copy sound
+    damaged.damage_lengths(edit rng)
+    damaged.damage_numbers(edit rng)
+    expect_sound_set_back(sound, damaged, :sound)
+    expect_sound_set_back(sound, damaged, :damaged_alike)
+    if not damaged.hides_an_empty_shape() {
+      expect_sound_set_back(sound, damaged, :missing)
+      continue
+    }
+
+    // The set may be refused, but no polygon may change rows.
+    outcome = repair_set(damaged.geometry(), none, table_of(sound.shapes.size)) catch Doubt(_) {
+      continue
+    }
+
+    for row, content in outcome.shapes() {
+      expect content == sound.shapes[row]
+        or (sound.shapes[row] == empty_shape and outcome.report.count(:unrepaired) > 0)
     }
   }
 }

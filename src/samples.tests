@@ -14,7 +14,7 @@ pub fn patched(take bytes: List<u8>, at: Int, patch: [u8]) -> List<u8> {
   bytes
 }
 
-fn range_of(values: [F64]) -> [F64; 2] { [values.min() else 0.0, values.max() else 0.0] }
+pub fn range_of(values: [F64]) -> [F64; 2] { [values.min() else 0.0, values.max() else 0.0] }
 
 // A point's z and measure follow from where it is, so a test sees it if they come apart.
 pub fn polygon(rings: [List<Point>], code: Int = 5, has_measures: Bool = false) -> List<u8> {

@@ -7,6 +7,7 @@
 //   16 a point  x and y
 //   16 + 8 a point, for a PolygonZ: the range of z, and each z
 //   16 + 8 a point, if a PolygonZ or PolygonM has measures. Only the record's length tells
+import ./bounds { Span }
 import ./extent { Extent, Reach, Vertex, box_at, float_at, put_box, put_span, span_at }
 import ./plane { Point }
 
@@ -73,6 +74,24 @@ pub fn possible_sizes(bytes: [u8]) -> [Int; 2]? {
   if bytes.le32(0) == empty_code { return [empty_size, empty_size] }
   layout = try layout_of(bytes)
   [layout.size(has_measures: false), layout.size(layout.has_measures_within(bytes.size))]
+}
+
+// Returns the range of the polygon's measures, if the bytes where they would be begin with just the
+// range of the values in them. Other bytes don't do that by chance, unless they're all zeros.
+pub fn evident_measures(bytes: [u8]) -> Span? {
+  layout = try layout_of(bytes)
+  if layout.point_count == 0 or not layout.has_measures_within(bytes.size) { return none }
+  section = bytes[layout.measures_at()..][..layout.section_size()]
+  var reach = Reach {}
+  for at in 16..section.size by 8 {
+    // A small whole number, as in a record's header, reads as a float that nobody would measure.
+    if 0 < section.load_le64(at) <= 0xffff_ffff { return none }
+    reach = reach.union(Reach.of_measure(section.load_le64(at)))
+  }
+
+  // Where there's no data, the range may repeat the value that says so.
+  stated = span_at(section, 0)
+  if reach.m == stated or section[8..] == section[..section.size - 8] { stated } else { none }
 }
 
 // How many bytes the shape takes in a file.
