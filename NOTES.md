@@ -28,9 +28,13 @@
   - A record has another row's number, and the index doesn't follow the file exactly. Numbers that all count from 0 don't count.
   - An index entry and a record's number agree that the record belongs somewhere else.
   - An entry leads to another row's record, in an index with one entry for each row, or the entries are out of order, in an index of any length. An entry is passed over if it leads nowhere, or to a record whose own entry leads there too.
+- Equal counts can be chance, so the pairing is also in doubt in these cases:
+  - The table's row count had to be corrected, and the index or a record's number speaks of more shapes. Or the table has lost rows, and the geometry has lost bytes.
+  - The records aren't numbered in order, the index doesn't match them exactly, and some bytes of the geometry aren't accounted for by a shape's counts. If the table has lost rows, the numbers aren't enough, and the records' lengths have to be right too.
 - Any of the records' lengths and numbers may be wrong at once. But an empty shape with the wrong length is only found by the index, or by its own and its neighbors' numbers. If it isn't found, the counts differ and the set is refused.
 - Measures that a record's length leaves out are kept. If the index leaves them out too, they're kept only if their range is right, and otherwise count as bytes outside any record.
 - Zeros at the end of a record are trimmed as padding, unless they could be a wiped polygon or an open ring's last point.
 - One wrong number in the table's header (row count, header length or row length) is corrected if the rows then fill the file exactly. The values in the rows aren't checked.
+- Anything may follow the table's end mark, unless a row is marked neither as live nor as deleted. Then only zeros may, or the set is refused.
 - A row that's marked as deleted stays, and so does its shape. It gets a note, which doesn't affect the exit code.
 - The other files' extensions may be in lower case or in capitals.

@@ -19,6 +19,9 @@ pub table Unreadable | description: Str {
 
 pub data Table { bytes: List<u8>, row_count: Size }
 
+// The number of rows that a table's header gives, which may be wrong.
+pub fn stated_row_count(bytes: [u8]) -> Size { Layout.read(bytes).row_count }
+
 pub fn repair_table(bytes: [u8], edit report: Report) -> Table {
   // No row or field is changed, added, dropped or moved.
   claim if succeeds { result.bytes.size == bytes.size }
@@ -89,13 +92,13 @@ fn Layout.tail(self, bytes: [u8], fields: Fields) -> [u8]? {
   bytes.slice(@row_at(@row_count), bytes.size)
 }
 
+fn Layout.has_sound_flags(self, bytes: [u8]) -> Bool {
+  every row in 0..Int(@row_count) { [live, deleted].has(@flag(bytes, row)) }
+}
+
 fn Layout.fits_exactly(self, bytes: [u8], fields: Fields) -> Bool {
   tail = @tail(bytes, fields) else return false
-  for row in 0..Int(@row_count) {
-    if not [live, deleted].has(@flag(bytes, row)) { return false }
-  }
-
-  tail.is_empty() or tail == [end_of_file]
+  @has_sound_flags(bytes) and (tail.is_empty() or tail == [end_of_file])
 }
 
 // One of the header's numbers is overruled only if that makes the rows fill the file exactly.
@@ -114,7 +117,10 @@ fn true_layout(bytes: [u8], stated: Layout, fields: Fields) -> Layout? {
     return exact
   }
 
-  // Anything may follow the end-of-file mark, and some writers pad with zeros.
+  // Some writers pad with zeros. Anything may follow the end-of-file mark, unless strange flags
+  // suggest that it's rows which were pushed there.
   tail = try stated.tail(bytes, fields)
-  if tail.first() == end_of_file or tail.all(byte => byte == 0) { stated } else { none }
+  padding = tail.strip_prefix([end_of_file]) else tail
+  if padding.all(byte => byte == 0) { return stated }
+  if tail.first() == end_of_file and stated.has_sound_flags(bytes) { stated } else { none }
 }

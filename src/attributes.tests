@@ -47,3 +47,9 @@ test "a table that's cut off in its header or in a row is refused" {
   expect repaired(table_of(3)[..each(0, 31, 64)]) fails :no_header
   expect repaired(table_of(3)[..80]) fails :rows_do_not_fit
 }
+
+test "a table whose rows may have been pushed past its end mark is refused" {
+  sound = table_of(3)
+  pushed = concat([sound[..74], [0; 9], sound[74..83], [0x1a], sound[84..]])
+  expect repaired(pushed) fails :rows_do_not_fit
+}

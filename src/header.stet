@@ -47,6 +47,9 @@ pub fn Header.read(file: [u8]) -> Header {
   Header { kind, extent: stated }
 }
 
+// The size in bytes that a file's header gives it.
+pub fn stated_file_size(file: [u8]) -> Int { word_size * Int(file.load_be32(Field.length.start)) }
+
 fn in_both_orders(file: [u8], field: Field) -> [u32; 2] {
   [file.load_be32(field.start), file.load_le32(field.start)]
 }

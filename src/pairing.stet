@@ -2,7 +2,12 @@
 // the .shp file, the order of the index, and the records' own numbers.
 
 // Why no pairing can be trusted.
-pub type Doubt = counts_differ(shapes: Size, rows: Size) | index_disagrees | numbers_disagree
+pub type Doubt =
+  | counts_differ(shapes: Size, rows: Size)
+  | index_disagrees
+  | numbers_disagree
+  | both_have_shrunk
+  | count_is_a_guess
 
 pub fn Doubt.description(self) -> Text {
   match self {
@@ -10,6 +15,9 @@ pub fn Doubt.description(self) -> Text {
     :index_disagrees => "the index and the geometry put the shapes in different orders"
     :numbers_disagree =>
       "the shapes are numbered out of order, and there's no sound index to settle it"
+    :both_have_shrunk =>
+      "rows and shapes have both been lost, and they may not have belonged together"
+    :count_is_a_guess => "the geometry is too damaged to be sure how many shapes it has"
   }
 }
 

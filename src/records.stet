@@ -28,22 +28,49 @@ fn size_at(file: [u8], at: Int) -> Size { word_size * Int(file.load_be32(at)) }
 // `number` and `stated_size` are what the record's own header says.
 pub data Record { place: Place, number: Int, stated_size: Size }
 
+// Whether the record is just as long as its shape's counts call for.
+pub fn Record.is_counted(self, geometry: [u8]) -> Bool {
+  possible_sizes(@place.content(geometry)) is some(sizes) and sizes.has(@place.size)
+}
+
 // Returns every record in the file's order, including any that the index leaves out.
 pub fn find_records(geometry: [u8], index: [Place]) -> List<Record> {
-  finder = Finder {
+  if undisputed_records(geometry, index) is some(records) { return records }
+
+  var finder = Finder {
     file: geometry[..geometry.size - geometry.size % word_size],
     listed_sizes: Map.of(index, place => (place.offset, place.size)),
   }
 
   var records = List<Record>()
-  var next = finder.scan(header_size, Lead { number: 1, offsets: [header_size] })
+  likely = finder.scan(header_size, Lead { number: 1, offsets: [header_size] })
+  var next = finder.allow_for_shift(likely, header_size, 1)
   while finder.start_at(next) is some(start) {
-    next = finder.offset_after(start)
+    next = finder.allow_for_shift(finder.offset_after(start), start.end(0), records.size + 2)
     place = Place { offset: start.offset, size: start.true_size(geometry[start.end(0)..next]) }
     records.push(Record { place, number: start.number, stated_size: start.stated_size })
   }
 
   records
+}
+
+// Returns none unless the index, the numbers and the lengths agree on the whole file. Then what's
+// in a damaged shape can't be taken for a record.
+fn undisputed_records(geometry: [u8], index: [Place]) -> List<Record>? {
+  var records = List<Record>(), next = header_size
+  for at, place in index {
+    if place.offset != next { return none }
+    next += record_header_size + place.size
+    if next > geometry.size
+        or geometry.load_be32(place.offset) != at + 1
+        or size_at(geometry, place.offset + 4) != place.size {
+      return none
+    }
+
+    records.push(Record { place, number: at + 1, stated_size: place.size })
+  }
+
+  if next == geometry.size { records } else { none }
 }
 
 // What its header, the index and its counts would each say of a record at this offset.
@@ -58,6 +85,7 @@ type Start {
 
 fn Start.end(self, size: Int) -> Int { @offset + record_header_size + size }
 fn Start.counts_give(self, size: Int) -> Bool { @counted_sizes is some(sizes) and sizes.has(size) }
+fn Start.is_whole(self) -> Bool { @counts_give(@stated_size) }
 
 // `space` is all that comes before the next record. If no size agrees with the counts, the record
 // gets all of it, so that nothing of a damaged shape is lost.
@@ -82,7 +110,8 @@ type Lead { number: Int, offsets: List<Int> }
 // Coordinates can show one sign of a record by chance.
 const signs_needed = 2
 
-type Finder { file: [u8], listed_sizes: Map<Size, Size> }
+// `searched_to` is where the latest search for a whole record ended, so that none is made twice.
+type Finder { file: [u8], listed_sizes: Map<Size, Size>, searched_to: Size = 0 }
 
 fn Finder.start_at(self, offset: Size) -> Start? {
   rest = try @file.slice(offset + record_header_size, @file.size)
@@ -105,16 +134,36 @@ fn Finder.signs(self, offset: Size, lead: Lead) -> Int {
     start.number == lead.number,
     start.listed_size is not none,
     start.is_polygon,
-    start.counts_give(start.stated_size),
+    start.is_whole(),
   ].count(holds => holds)
+}
+
+// Where bytes were lost or gained, the sizes and the index all miss the next record alike. So if
+// little shows that one starts at `likely`, a whole one with this number or a later one is looked
+// for.
+fn Finder.allow_for_shift(edit self, likely: Size, first: Size, number: Int) -> Size {
+  next = @start_at(likely) else return likely
+  is_numbered_shape = next.number == number and next.counted_sizes is not none
+  if next.is_polygon or next.is_whole() or is_numbered_shape { return likely }
+
+  @searched_to = max(@searched_to, first)
+  while @start_at(@searched_to) is some(start) {
+    if start.is_whole() and start.listed_size is not none { break }
+    if start.is_whole() and start.number >= number {
+      return if start.number <= max(number, @listed_sizes.size) { start.offset } else { likely }
+    }
+
+    @searched_to += word_size
+  }
+
+  likely
 }
 
 // Returns the offset of the next record, or of the end of the file.
 fn Finder.offset_after(self, start: Start) -> Size {
   least_size = @least_size(start)
-  sizes = ([Int(start.stated_size)] + (start.counted_sizes?.list() else [])).filter(
-    size => size >= least_size
-  )
+  var sizes = [Int(start.stated_size)] + (start.counted_sizes?.list() else [])
+  sizes.retain(size => size >= least_size)
   lead = Lead { number: start.number + 1, offsets: sizes.map(size => start.end(size)) }
 
   // A wrong size may land on a later record, so a nearer one that's beyond doubt comes first.
@@ -125,7 +174,7 @@ fn Finder.offset_after(self, start: Start) -> Size {
   best = lead.offsets.max_by(offset => (@is_in_sequence(offset, lead.number), @signs(offset, lead)))
   if best is some(offset) and @signs(offset, lead) >= signs_needed { return offset }
 
-  certain_size = if start.counts_give(start.stated_size) { start.stated_size } else { 0 }
+  certain_size = if start.is_whole() { start.stated_size } else { 0 }
   @scan(start.end(max(certain_size, least_size)), lead)
 }
 
@@ -141,16 +190,16 @@ fn Finder.is_beyond_doubt(self, start: Start, size: Int) -> Bool {
   if start.end(size) == @file.size { return start.counts_give(size) }
   next = @start_at(start.end(size)) else return false
   if next.counted_sizes is none { return false }
-  has_right_size = next.counts_give(next.stated_size)
   has_next_number = next.number == start.number + 1
   if not start.counts_give(size) {
-    return has_right_size and (has_next_number or next.is_polygon)
+    return next.is_whole() and (has_next_number or next.is_polygon)
   }
 
   // An empty shape is just four zeros, so its size, the index or a run of numbers has to back it.
   next.is_polygon
-    or has_right_size
-    or next.listed_size is not none
+    or next.is_whole()
+    or next.listed_size == empty_size
+    or next.listed_size == next.stated_size
     or (has_next_number and @is_in_sequence(next.end(empty_size), next.number + 1))
 }
 

@@ -1,9 +1,9 @@
 // Checks a shapefile's three files against each other, and makes a consistent set from them.
 import ./assembly { assemble, index_entry_size, record_header_size }
-import ./attributes { repair_table }
+import ./attributes { repair_table, stated_row_count }
 import ./extent { Reach }
-import ./header { Header, header_size }
-import ./pairing { pair_rows }
+import ./header { Header, header_size, stated_file_size }
+import ./pairing { Doubt, pair_rows }
 import ./records { Place, Record, find_records, read_index }
 import ./report { Report }
 import ./shape { Kind, kind_of }
@@ -19,7 +19,7 @@ pub fn repair_set(geometry: [u8], index: [u8]?, table: [u8]) -> Outcome {
   stated = Header.read(geometry)
   rows = repair_table(table, edit found)
   entries = read_index(index else [])
-  paired = paired_records(geometry, entries, rows.row_count, edit found)
+  paired = paired_records(geometry, entries, rows.row_count, stated_row_count(table), edit found)
 
   kind = true_kind(stated.kind, geometry, paired)
   var shapes = List<List<u8>>(), reach = Reach {}
@@ -53,6 +53,7 @@ fn paired_records(
   geometry: [u8],
   entries: [Place],
   row_count: Size,
+  stated_rows: Size,
   edit found: Report,
 ) -> List<Record> {
   claim if succeeds { result.size == row_count }
@@ -61,6 +62,11 @@ fn paired_records(
   listed = entries.map(entry => position_at(entry.offset, in_file))
   positions = pair_rows(in_file.map(record => record.number), listed, row_count)
   paired = positions.map(position => in_file[position])
+
+  found_size = header_size + in_file.sum(record => record_header_size + record.place.size)
+  if doubt_of_count(geometry, entries, paired, found_size, stated_rows) is some(doubt) {
+    fail doubt
+  }
 
   if not positions.is_sorted() {
     found.add(:fixable, "geometry: its records aren't in the order of their numbers")
@@ -71,8 +77,7 @@ fn paired_records(
     found.add(:fixable, "geometry: it still holds {copies} that the index has replaced")
   }
 
-  dead_bytes =
-    geometry.size - header_size - in_file.sum(record => record_header_size + record.place.size)
+  dead_bytes = geometry.size - found_size
   if dead_bytes > 0 {
     found.add(
       :fixable,
@@ -81,6 +86,29 @@ fn paired_records(
   }
 
   paired
+}
+
+// There are as many records as rows, but that can be chance: a record may have been lost along with
+// some other row, or along with bytes that were taken for a record.
+fn doubt_of_count(
+  geometry: [u8],
+  entries: [Place],
+  paired: [Record],
+  found_size: Int,
+  stated_rows: Size,
+) -> Doubt? {
+  has_lost_rows = stated_rows > paired.size
+  speaks_of_more = entries.size > paired.size or paired.any(record => record.number > paired.size)
+  if stated_rows != paired.size and speaks_of_more { return :both_have_shrunk }
+  if has_lost_rows and stated_file_size(geometry) > found_size { return :both_have_shrunk }
+
+  // The numbers can vouch for the count, or the index, or a file that's all shapes.
+  is_numbered = [0, 1].any(first => every row, record in paired { record.number == first + row })
+  if is_numbered and not has_lost_rows { return none }
+  if paired.map(record => record.place) == entries { return none }
+  is_all_shapes = found_size == geometry.size and paired.all(record => record.is_counted(geometry))
+  has_right_lengths = paired.all(record => record.stated_size == record.place.size)
+  if is_all_shapes and (has_right_lengths or not has_lost_rows) { none } else { :count_is_a_guess }
 }
 
 // Returns none if no record starts at this offset.

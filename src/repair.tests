@@ -1,5 +1,8 @@
+import arrays
 import random
+import ./attributes { Unreadable }
 import ./drawn { Drawn }
+import ./header { Foreign }
 import ./pairing { Doubt }
 import ./samples {
   big, empty_shape, geometry_of, index_of, little, numbered, patched, polygon, record, table_of,
@@ -106,6 +109,50 @@ test "a table with too few or too many rows is refused" {
   )
 }
 
+test "a lost row isn't made up for by a lost shape" {
+  sound = set_of(sound_shapes())
+  table = sound.table[..65] + sound.table[74..]
+  cut = sound.geometry[..sound.geometry.size - 136]
+  expect repair_set(cut, each(none, some(sound.index)), table) fails Doubt.both_have_shrunk
+  expect repair_set(
+    geometry_of(numbered(sound_shapes()[..3])),
+    sound.index,
+    table,
+  ) fails Doubt.both_have_shrunk
+}
+
+test "a table's wrong count is corrected if nothing else speaks of more shapes" {
+  sound = set_of(sound_shapes())
+  table = patched(sound.table, 4, little([each(0, 3, 5)]))
+  expect repair_set(sound.geometry, each(none, some(sound.index)), table).files() == sound.files()
+}
+
+test "without numbers or an index, bytes that aren't shapes put the count in doubt" {
+  var pieces = sound_shapes().map(content => record(0, content))
+  expect restore(geometry_of(pieces), none).size == 5
+  pieces[2] += [9, 9]
+  expect repair_set(geometry_of(pieces), none, table_of(4)) fails Doubt.count_is_a_guess
+}
+
+test "a shape that has lost or gained bytes doesn't spoil the next" {
+  shapes = [polygon([square(0, 9)]), polygon([square(1, 2)]), empty_shape]
+  sound = set_of(shapes)
+  geometry = sound.geometry[..200] + sound.geometry[each(184, 198, 202, 216)..]
+  expect repair_set(geometry, sound.index, sound.table).shapes()[1..] == shapes[1..]
+}
+
+test "nor does one whose counts are lost, even without an index" {
+  sound = set_of([polygon([]), empty_shape])
+  geometry = sound.geometry[..148] + sound.geometry[152..]
+  expect repair_set(geometry, none, sound.table).shapes()[1] == empty_shape
+}
+
+test "a damaged shape that seems to hold a record stays one shape" {
+  inner = record(2, empty_shape)
+  shapes = [polygon([square(0, 9)]) + inner, empty_shape]
+  expect set_of(shapes).repaired().shapes() == shapes
+}
+
 // Reads the shapes as any other program would, by the index.
 fn Outcome.shapes(self) -> List<List<u8>> {
   @index[100..].chunks(8)
@@ -205,28 +252,127 @@ test "so does one with both wrong, unless nothing shows that an empty shape is t
   }
 }
 
-type Harm = overwrite(u8) | cut_off | remove(u8) | insert_zeros(u8)
+// An item is a record, an entry of the index or a row.
+type Harm = overwrite(u8) | cut_off | remove(u8) | insert_zeros(u8) | remove_item
 type Target = geometry | index | table
 
-test "a badly damaged set is refused, or made consistent" (harms: List<(Target, u16, Harm)>) {
-  var damaged = set_of(sound_shapes())
+// A byte of a damaged file, and the row that it belonged to in the sound one.
+type Traced { value: u8, row: Int? = none }
+
+fn traced(header: [u8], items: [List<u8>], tail: [u8] = []) -> List<Traced> {
+  var bytes = header.map(value => Traced { value })
+  for row, item in items { bytes += item.map(value => Traced { value, row }) }
+
+  bytes + tail.map(value => Traced { value })
+}
+
+fn Harm.apply(self, edit file: List<Traced>, at: Int) {
+  match self {
+    :overwrite(value) => file[at].value = value
+    :cut_off => file.truncate(at)
+    :remove(count) => file.remove_range(at, min(at + count, file.size))
+    :insert_zeros(count) => file = file[..at] + List.filled(count, Traced { value: 0 }) + file[at..]
+    :remove_item => if file[at].row is some(row) { file.retain(byte => byte.row != row) }
+  }
+}
+
+// Checks the outcome after each harm.
+fn expect_refused_or_paired(sound: Outcome, harms: [(Target, u16, Harm)]) {
+  end_mark = sound.table.size - 1
+  var files = [
+    traced(sound.geometry[..100], numbered(sound.shapes())),
+    traced(sound.index[..100], sound.index[100..].chunks(8).map(entry => copy entry)),
+    traced(sound.table[..65], sound.table[65..end_mark].chunks(9).map(row => copy row), [0x1a]),
+  ]
+
+  var has_grown = [false; 3], has_shrunk = [false; 3]
   for (target, position, harm) in harms {
-    edit file = match target {
-      :geometry => damaged.geometry
-      :index => damaged.index
-      :table => damaged.table
+    size = files[Int(target)].size
+    if size == 0 { continue }
+    harm.apply(edit files[Int(target)], size - 1 - position % size)
+    if files[Int(target)].size > size { has_grown[Int(target)] = true }
+    if files[Int(target)].size < size { has_shrunk[Int(target)] = true }
+
+    [geometry, index, table] = arrays.map(files, file => file.map(byte => byte.value))
+    damaged = Outcome { geometry, index, table, report: Report {} }
+    outcome = damaged.repaired() catch refusal {
+      expect match refusal {
+        Foreign(_) => geometry.first_items(100) != sound.geometry[..100]
+        Unreadable(_) => table != sound.table
+        Doubt(:index_disagrees) => index != sound.index or geometry != sound.geometry
+        Doubt(:numbers_disagree) => geometry != sound.geometry
+        Doubt(_) => geometry != sound.geometry or table != sound.table
+      }
+
+      continue
     }
 
-    if file.is_empty() { continue }
-    at = file.size - 1 - position % file.size
-    match harm {
-      :overwrite(value) => file[at] = value
-      :cut_off => file.truncate(at)
-      :remove(count) => file.remove_range(at, min(at + count, file.size))
-      :insert_zeros(count) => file = concat([file[..at], List.filled(count, u8(0)), file[at..]])
-    }
-
-    outcome = damaged.repaired() catch _ { continue }
     expect_honest_and_settled(damaged, outcome)
+
+    // If a file has both lost and gained bytes, nothing need show that they weren't the same item.
+    if [Target.geometry, :table].any(each => has_grown[Int(each)] and has_shrunk[Int(each)]) {
+      continue
+    }
+
+    expect_own_shapes(sound, files[0], files[2], outcome)
+  }
+}
+
+// Records start on whole words, after the file's header. If the next record's number has lost its
+// first zeros, that looks the same as if this one had lost its last.
+fn holds_record(geometry: [Traced], row: Int, content: [u8]) -> Bool {
+  whole = record(row + 1, content).map(value => Traced { value, row })
+  at = geometry.find_where(byte => byte.row == row) else return false
+  if at < 100 or at % 2 == 1 or geometry[at..].first_items(whole.size) != whole { return false }
+  after = geometry[at + whole.size..].first_items(4).map(byte => byte.value)
+  after.is_empty() or after.starts_with([0, 0, 0])
+}
+
+// Zeros that were put after a polygon may be just as many as its measures would take.
+fn is_same_shape(content: [u8], sound: [u8]) -> Bool {
+  point_count = Int(sound.le32(40) else return content == sound)
+  content == sound or content == sound + List.filled(16 + 8 * point_count, u8(0))
+}
+
+// No row has another's polygon, and a row whose record is still whole has just that.
+fn expect_own_shapes(sound: Outcome, geometry: [Traced], table: [Traced], outcome: Outcome) {
+  shapes = sound.shapes()
+  (rows_at, row_size) = (Int(outcome.table.load_le16(8)), Int(outcome.table.load_le16(10)))
+  for row, content in outcome.shapes() {
+    owners = table[rows_at + row * row_size..][..row_size].filter_map(byte => byte.row)
+
+    is_whole = owners.all(owner => holds_record(geometry, owner, shapes[owner]))
+    is_recognized = content.size > 100 and shapes.has(content)
+    expect owners.is_empty()
+      or owners.any(owner => is_same_shape(content, shapes[owner]))
+      or not (is_whole or is_recognized)
+  }
+}
+
+test "a badly damaged set is refused for that damage, or each row keeps its own shape" (
+  harms: List<(Target, u16, Harm)>,
+) {
+  expect_refused_or_paired(set_of(sound_shapes()), harms)
+}
+
+test "the same goes for a drawn set, with damage anywhere in it" (seed: u64) {
+  var rng = random.new(seed)
+  for _ in 0..20 {
+    drawn = Drawn(edit rng)
+    table = table_of(drawn.shapes.size)
+    sound = Outcome { geometry: drawn.geometry(), index: drawn.index(), table, report: Report {} }
+    harms = List.filled_by(4, _ => {
+      amount = u8(rng.below(if rng.chance(0.5) { 13 } else { 256 }))
+      kinds: [Harm; 5] = [
+        :overwrite(amount),
+        :cut_off,
+        :remove(amount),
+        :insert_zeros(amount),
+        :remove_item,
+      ]
+      (Target.all[rng.below(3)], u16(rng.below(65536)), kinds[rng.below(5)])
+    })
+
+    expect_refused_or_paired(sound, harms)
   }
 }
