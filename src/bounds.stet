@@ -47,6 +47,8 @@ pub fn Tree.new(items: [Bounds]) -> Tree {
 
 // Puts items in an order that suits `Tree.new`.
 pub fn sort_by_nearness<T>(edit items: [T], bounds_of: fn(T) -> Bounds) {
+  claim is_permutation(items, old items)
+
   if items.size <= 2 { return }
   var whole = bounds_of(items[0])
   for item in items { whole = whole.union(bounds_of(item)) }

@@ -18,8 +18,28 @@ pub type Fault = defect(ring: Size, Defect) | conflict(ring: Size, other: Size, 
 pub type Nesting = nested(List<Placement>) | faulty(List<Fault>)
 
 pub fn nest(paths: [List<Point>]) -> Nesting {
+  // Either every ring has a placement, which has that ring's own direction, or a fault is named.
+  claim if result is :nested(placements) {
+    placements.size == paths.size and every at, points in paths {
+      Ring(points) returns ring
+        and ring.conflict_with_itself() is none
+        and placements[at].is_clockwise == ring.is_clockwise()
+    }
+  }
+
+  claim if result is :faulty(faults) { faults.size > 0 }
+
   var rings = List<Numbered>(), faults = List<Fault>()
   for position, points in paths {
+    invariant if faults.is_empty() {
+      rings.size == position and every at, each in rings {
+        each.position == at
+          and Ring(paths[at]) returns ring
+          and identical(ring, each.ring)
+          and ring.conflict_with_itself() is none
+      }
+    }
+
     made = Ring(points) catch defect {
       faults.push(:defect(position, defect))
       continue
@@ -54,6 +74,8 @@ type Numbered { position: Size, ring: Ring }
 type RingMap { rings: List<Numbered>, tree: Tree }
 
 fn RingMap.new(take rings: List<Numbered>) -> RingMap {
+  claim is_permutation(result.rings, old rings)
+
   sort_by_nearness(edit rings, each => each.ring.bounds())
   tree = Tree(rings.map(each => each.ring.bounds()))
   RingMap { rings, tree }
@@ -74,15 +96,24 @@ fn RingMap.conflicts(self) -> List<Fault> {
 // The map has to hold all of the shape's rings. The search around each is made twice, since keeping
 // its answers would take memory by the square of the depth.
 fn RingMap.placements(self) -> List<Placement> {
+  claim result.size == @rings.size
+  claim every each in @rings {
+    if every other in @rings { other.position != each.position or identical(other, each) } {
+      result[each.position].is_clockwise == each.ring.is_clockwise()
+    }
+  }
+
   var depths = List.filled(@rings.size, Size(0))
   for each in @rings { depths[each.position] = @positions_around(each).size }
 
-  in_order = @rings.sorted_indexes((a, b) => a.position < b.position)
-  in_order.map(at => Placement {
-    depth: depths[@rings[at].position],
-    parent: @positions_around(@rings[at]).max_by(position => depths[position]),
-    is_clockwise: @rings[at].ring.is_clockwise(),
-  })
+  var placements = depths.map(depth => Placement { depth, parent: none, is_clockwise: false })
+  for each in @rings {
+    edit placement = placements[each.position]
+    placement.parent = @positions_around(each).max_by(position => depths[position])
+    placement.is_clockwise = each.ring.is_clockwise()
+  }
+
+  placements
 }
 
 fn RingMap.positions_around(self, inner: Numbered) -> List<Size> {

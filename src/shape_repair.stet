@@ -64,9 +64,12 @@ fn turn_backwards_rings(edit rings: List<List<Vertex>>) -> Nesting {
   // If any ring is at fault, nothing is guessed.
   claim if result is :faulty(_) { identical(rings, old rings) }
 
-  // Otherwise a ring is left running clockwise exactly if an even number of rings are around it.
+  // The answer is the one for these rings' points.
+  claim identical(result, nest(paths_of(old rings)))
+
+  // Otherwise every ring is left running clockwise exactly if an even number are around it.
   claim if result is :nested(placements) {
-    every at, placement in placements {
+    placements.size == rings.size and every at, placement in placements {
       if placement.is_clockwise == (placement.depth % 2 == 0) {
         identical(rings[at], (old rings)[at])
       } else {
@@ -75,7 +78,7 @@ fn turn_backwards_rings(edit rings: List<List<Vertex>>) -> Nesting {
     }
   }
 
-  found = nest(rings.map(ring => ring.map(vertex => vertex.point)))
+  found = nest(paths_of(rings))
   if found is :nested(placements) {
     for at, placement in placements {
       if placement.is_backwards() { rings[at].reverse() }
@@ -83,6 +86,10 @@ fn turn_backwards_rings(edit rings: List<List<Vertex>>) -> Nesting {
   }
 
   found
+}
+
+fn paths_of(rings: [List<Vertex>]) -> List<List<Point>> {
+  rings.map(ring => ring.map(vertex => vertex.point))
 }
 
 fn report_rings(found: Nesting, number: Int, edit report: Report) {
