@@ -9,6 +9,10 @@
 //   16 + 8 a point, if a PolygonZ or PolygonM has measures. Only the record's length tells
 import ./bounds { Span }
 import ./extent { Extent, Reach, Vertex, box_at, float_at, put_box, put_span, span_at }
+import ./format {
+  bits_of, code_in, holds_points, holds_ring, holds_rings, is_measured, point_in, points_in,
+  ring_start, rings_in,
+}
 import ./plane { Point }
 
 pub table Kind | code: u32 | title: Str | has_z: Bool | may_have_measures: Bool {
@@ -109,8 +113,18 @@ pub table Damage | description: Str {
   not_finite     | "one of its coordinates isn't a finite number"
 }
 
+// Whether a reader who follows the format finds this shape in `content`, apart from its ranges.
+pub spec fn is_stored(content: [u8], shape: Shape) -> Bool {
+  :polygon(polygon) = shape else return content.le32(0) == 0
+  code_in(content) == polygon.kind.code
+    and is_measured(content) == polygon.has_measures
+    and holds_rings(content, polygon.rings)
+}
+
 // Ignores any bytes after the shape.
 pub fn decode(content: [u8], kind: Kind) -> Shape {
+  claim if succeeds { is_stored(content, result) }
+
   code = content.le32(0) else fail Damage.cut_short
   if code == empty_code { return :empty }
   if code != kind.code { fail Damage.wrong_kind }
@@ -124,14 +138,44 @@ pub fn decode(content: [u8], kind: Kind) -> Shape {
   var cuts = content[ring_starts_at..layout.points_at()].load_le32s(start => Int(start))
   cuts.push(layout.point_count)
   if cuts[0] != 0 or not cuts.is_sorted() { fail Damage.ring_starts }
-  rings = List.filled_by(layout.ring_count, ring => {
-    List.filled_by(cuts[ring + 1] - cuts[ring], at => layout.vertex(content, cuts[ring] + at))
-  })
+  prove every at in 0..=Int(layout.ring_count) { cuts[at] == ring_start(content, at) }
+  prove every at in 0..cuts.size { 0 <= cuts[at] <= layout.point_count }
+
+  var rings = List<List<Vertex>>()
+  rings.reserve(layout.ring_count)
+  for at in 0..Int(layout.ring_count) {
+    invariant rings.size == at
+    invariant every done in 0..at { holds_ring(content, done, rings[done]) }
+
+    rings.push(layout.vertices(content, cuts[at], cuts[at + 1]))
+  }
 
   :polygon(Polygon { kind, has_measures, extent: stated, rings })
 }
 
+fn Layout.vertices(self, content: [u8], first: Int, end: Int) -> List<Vertex> {
+  proved require layout_of(content) == self and 0 <= first <= end <= @point_count
+  claim if succeeds {
+    result.size == end - first and holds_points(content, first, result)
+  }
+
+  var vertices = List<Vertex>()
+  vertices.reserve(end - first)
+  for position in first..end {
+    invariant vertices.size == position - first and holds_points(content, first, vertices)
+
+    vertices.push(@vertex(content, position))
+  }
+
+  vertices
+}
+
 fn Layout.vertex(self, content: [u8], position: Int) -> Vertex {
+  proved require layout_of(content) == self and 0 <= position < @point_count
+  claim if succeeds {
+    point_in(content, position) == bits_of(result, @kind.has_z, is_measured(content))
+  }
+
   x = float_at(content, @points_at() + 16 * position)
   y = float_at(content, @points_at() + 16 * position + 8)
   in_section = 16 + 8 * position

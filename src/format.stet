@@ -1,0 +1,78 @@
+// What the published format says that a record's contents hold. Only claims use this, and it shares
+// nothing with the code that reads and writes shapes.
+import ./extent { Vertex }
+
+// A point's bits. It has no z or measure if its shape has none.
+pub spec data Stored { x: u64?, y: u64?, z: u64?, measure: u64? }
+
+pub spec fn code_in(content: [u8]) -> Int { Int(content.le32(0) else 0) }
+pub spec fn rings_in(content: [u8]) -> Int { Int(content.le32(36) else 0) }
+pub spec fn points_in(content: [u8]) -> Int { Int(content.le32(40) else 0) }
+
+// The position of a ring's first point. The last ring ends where the points do.
+pub spec fn ring_start(content: [u8], ring: Int) -> Int {
+  if 0 <= ring < rings_in(content) {
+    Int(content.le32(44 + 4 * ring) else 0)
+  } else {
+    points_in(content)
+  }
+}
+
+pub spec fn xy_at(content: [u8]) -> Int { 44 + 4 * rings_in(content) }
+pub spec fn z_at(content: [u8]) -> Int { xy_at(content) + 16 * points_in(content) }
+
+pub spec fn measures_at(content: [u8]) -> Int {
+  z_at(content) + if code_in(content) == 15 { 16 + 8 * points_in(content) } else { 0 }
+}
+
+pub spec fn is_measured(content: [u8]) -> Bool {
+  code_in(content) != 5 and measures_at(content) + 16 + 8 * points_in(content) <= content.size
+}
+
+spec fn bits_at(content: [u8], at: Int) -> u64? {
+  if 0 <= at and at + 8 <= content.size { content.load_le64(at) } else { none }
+}
+
+pub spec fn point_in(content: [u8], position: Int) -> Stored {
+  Stored {
+    x: bits_at(content, xy_at(content) + 16 * position),
+    y: bits_at(content, xy_at(content) + 16 * position + 8),
+    z: if code_in(content) == 15 {
+      bits_at(content, z_at(content) + 16 + 8 * position)
+    } else {
+      none
+    },
+    measure: if is_measured(content) {
+      bits_at(content, measures_at(content) + 16 + 8 * position)
+    } else {
+      none
+    },
+  }
+}
+
+pub spec fn bits_of(vertex: Vertex, has_z: Bool, has_measure: Bool) -> Stored {
+  Stored {
+    x: vertex.point.x.bits(),
+    y: vertex.point.y.bits(),
+    z: if has_z { vertex.z.bits() } else { none },
+    measure: if has_measure { vertex.measure } else { none },
+  }
+}
+
+pub spec fn holds_points(content: [u8], first: Int, vertices: [Vertex]) -> Bool {
+  every step, vertex in vertices {
+    point_in(content, first + step) == bits_of(vertex, code_in(content) == 15, is_measured(content))
+  }
+}
+
+pub spec fn holds_ring(content: [u8], at: Int, ring: [Vertex]) -> Bool {
+  ring_start(content, at + 1) == ring_start(content, at) + ring.size
+    and holds_points(content, ring_start(content, at), ring)
+}
+
+// The contents have just these rings, with just these points.
+pub spec fn holds_rings(content: [u8], rings: [List<Vertex>]) -> Bool {
+  rings_in(content) == rings.size
+    and ring_start(content, 0) == 0
+    and every at, ring in rings { holds_ring(content, at, ring) }
+}
