@@ -138,14 +138,12 @@ pub fn decode(content: [u8], kind: Kind) -> Shape {
   var cuts = content[ring_starts_at..layout.points_at()].load_le32s(start => Int(start))
   cuts.push(layout.point_count)
   if cuts[0] != 0 or not cuts.is_sorted() { fail Damage.ring_starts }
-  prove every at in 0..=Int(layout.ring_count) { cuts[at] == ring_start(content, at) }
   prove every at in 0..cuts.size { 0 <= cuts[at] <= layout.point_count }
 
   var rings = List<List<Vertex>>()
   rings.reserve(layout.ring_count)
   for at in 0..Int(layout.ring_count) {
     invariant rings.size == at
-    invariant every done in 0..at { holds_ring(content, done, rings[done]) }
 
     rings.push(layout.vertices(content, cuts[at], cuts[at + 1]))
   }
@@ -161,11 +159,7 @@ fn Layout.vertices(self, content: [u8], first: Int, end: Int) -> List<Vertex> {
 
   var vertices = List<Vertex>()
   vertices.reserve(end - first)
-  for position in first..end {
-    invariant vertices.size == position - first and holds_points(content, first, vertices)
-
-    vertices.push(@vertex(content, position))
-  }
+  for position in first..end { vertices.push(@vertex(content, position)) }
 
   vertices
 }
@@ -188,33 +182,101 @@ fn Layout.vertex(self, content: [u8], position: Int) -> Vertex {
 }
 
 pub fn encode(shape: Shape) -> List<u8> {
+  proved require if shape is :polygon(polygon) {
+    polygon.kind.may_have_measures or not polygon.has_measures
+  }
+
+  claim is_stored(result, shape)
+
   :polygon(polygon) = shape else return u32(empty_code).le_bytes().list()
   vertices = polygon.rings.flatten()
-  var out = List<u8>(), start = 0
+  var out = List<u8>()
   out.reserve(shape.size())
   out.put_le32(polygon.kind.code)
   put_box(edit out, polygon.extent)
   out.put_le32(u32(polygon.rings.size))
   out.put_le32(u32(vertices.size))
-  for ring in polygon.rings {
+  put_ring_starts(edit out, polygon.rings)
+  put_points(edit out, vertices)
+  if polygon.kind.has_z {
+    put_span(edit out, polygon.extent.z)
+    put_heights(edit out, vertices)
+  }
+
+  if polygon.has_measures {
+    put_span(edit out, polygon.extent.m)
+    put_measures(edit out, vertices)
+  }
+
+  prove code_in(out) == polygon.kind.code
+    and rings_in(out) == polygon.rings.size
+    and points_in(out) == vertices.size
+  prove is_measured(out) == polygon.has_measures
+  proof flattened(polygon.rings)
+  prove every at in 0..=polygon.rings.size {
+    ring_start(out, at) == points_before(polygon.rings, at)
+  }
+
+  prove holds_points(out, 0, vertices)
+  prove every at, ring in polygon.rings { holds_ring(out, at, ring) }
+  out
+}
+
+spec fn points_before(rings: [List<Vertex>], at: Int) -> Int {
+  rings.first_items(max(at, 0)).sum(ring => ring.size)
+}
+
+proof fn flattened(rings: [List<Vertex>]) {
+  claim rings.flat_map(list => list).size == points_before(rings, rings.size)
+  claim every at, ring in rings {
+    points_before(rings, at + 1) == points_before(rings, at) + ring.size
+  }
+
+  claim every at, ring in rings {
+    0 <= points_before(rings, at)
+      and points_before(rings, at) + ring.size <= points_before(rings, rings.size)
+      and every step, vertex in ring {
+        identical(rings.flat_map(list => list)[points_before(rings, at) + step], vertex)
+      }
+  }
+}
+
+fn put_ring_starts(edit out: List<u8>, rings: [List<Vertex>]) {
+  claim out.size == old out.size + 4 * rings.size and (old out).is_prefix_of(out)
+  claim every at in 0..rings.size {
+    out.load_le32(old out.size + 4 * at) == points_before(rings, at)
+  }
+
+  var start = 0
+  for ring in rings {
     out.put_le32(u32(start))
     start += ring.size
+  }
+}
+
+fn put_points(edit out: List<u8>, vertices: [Vertex]) {
+  claim out.size == old out.size + 16 * vertices.size and (old out).is_prefix_of(out)
+  claim every at, vertex in vertices {
+    out.load_le64(old out.size + 16 * at) == vertex.point.x.bits()
+      and out.load_le64(old out.size + 16 * at + 8) == vertex.point.y.bits()
   }
 
   for vertex in vertices {
     out.put_le64(vertex.point.x.bits())
     out.put_le64(vertex.point.y.bits())
   }
+}
 
-  if polygon.kind.has_z {
-    put_span(edit out, polygon.extent.z)
-    for vertex in vertices { out.put_le64(vertex.z.bits()) }
-  }
+fn put_heights(edit out: List<u8>, vertices: [Vertex]) {
+  claim out.size == old out.size + 8 * vertices.size and (old out).is_prefix_of(out)
+  claim every at, vertex in vertices { out.load_le64(old out.size + 8 * at) == vertex.z.bits() }
 
-  if polygon.has_measures {
-    put_span(edit out, polygon.extent.m)
-    for vertex in vertices { out.put_le64(vertex.measure) }
-  }
+  for vertex in vertices { out.put_le64(vertex.z.bits()) }
+}
 
-  out
+fn put_measures(edit out: List<u8>, vertices: [Vertex]) {
+  claim out.size == old out.size + 8 * vertices.size and (old out).is_prefix_of(out)
+  claim every at, vertex in vertices { out.load_le64(old out.size + 8 * at) == vertex.measure }
+
+  for vertex in vertices { out.put_le64(vertex.measure) }
 }
