@@ -76,3 +76,81 @@ pub spec fn holds_rings(content: [u8], rings: [List<Vertex>]) -> Bool {
     and ring_start(content, 0) == 0
     and every at, ring in rings { holds_ring(content, at, ring) }
 }
+
+// The written shape is the delivered one, but for its ranges, any padding, and the directions of
+// its rings.
+pub spec fn is_made_from(written: [u8], delivered: [u8]) -> Bool {
+  written == delivered
+    or (written.le32(0) == 0 and delivered.le32(0) == 0)
+    or (code_in(written) == code_in(delivered)
+      and rings_in(written) == rings_in(delivered)
+      and ring_start(delivered, 0) == 0
+      and every ring in 0..=rings_in(delivered) {
+        ring_start(written, ring) == ring_start(delivered, ring)
+      }
+      and every ring in 0..rings_in(delivered) { has_same_points(written, delivered, ring) })
+}
+
+// The ring has the same points to the last bit, forwards or backwards.
+pub spec fn has_same_points(written: [u8], delivered: [u8], ring: Int) -> Bool {
+  first = ring_start(delivered, ring)
+  end = ring_start(delivered, ring + 1)
+  every at in first..end { point_in(written, at) == point_in(delivered, at) }
+    or every at in first..end {
+      point_in(written, at) == point_in(delivered, first + end - 1 - at)
+    }
+}
+
+pub proof fn turning_keeps_points(
+  written: [u8],
+  turned: [List<Vertex>],
+  delivered: [u8],
+  rings: [List<Vertex>],
+) {
+  require holds_rings(delivered, rings), holds_rings(written, turned), turned.size == rings.size
+  require code_in(written) == code_in(delivered), is_measured(written) == is_measured(delivered)
+  require every at, ring in rings {
+    identical(turned[at], ring) or identical(turned[at], ring.reversed())
+  }
+
+  claim is_made_from(written, delivered)
+
+  same_starts(written, turned, delivered, rings, rings.size)
+  prove every at in 0..rings.size { has_same_points(written, delivered, at) } by {
+    same_points(written, turned[at], delivered, rings[at], at)
+  }
+}
+
+proof fn same_starts(
+  written: [u8],
+  turned: [List<Vertex>],
+  delivered: [u8],
+  rings: [List<Vertex>],
+  count: Int,
+) {
+  require holds_rings(delivered, rings), holds_rings(written, turned), turned.size == rings.size
+  require 0 <= count <= rings.size, every at, ring in rings { turned[at].size == ring.size }
+  claim every at in 0..=count { ring_start(written, at) == ring_start(delivered, at) }
+
+  if count > 0 { same_starts(written, turned, delivered, rings, count - 1) }
+}
+
+proof fn same_points(written: [u8], turned: [Vertex], delivered: [u8], ring: [Vertex], at: Int) {
+  require holds_ring(delivered, at, ring), holds_ring(written, at, turned)
+  require code_in(written) == code_in(delivered), is_measured(written) == is_measured(delivered)
+  require ring_start(written, at) == ring_start(delivered, at)
+  require identical(turned, ring) or identical(turned, ring.reversed())
+  claim has_same_points(written, delivered, at)
+
+  first = ring_start(delivered, at)
+  end = first + ring.size
+  prove every position in first..end {
+    point_in(written, position)
+      == bits_of(turned[position - first], code_in(written) == 15, is_measured(written))
+  }
+
+  prove every position in first..end {
+    point_in(delivered, position)
+      == bits_of(ring[position - first], code_in(written) == 15, is_measured(written))
+  }
+}

@@ -186,7 +186,7 @@ pub fn encode(shape: Shape) -> List<u8> {
     polygon.kind.may_have_measures or not polygon.has_measures
   }
 
-  claim is_stored(result, shape)
+  claim is_stored(result, shape) and result.size == shape.size()
 
   :polygon(polygon) = shape else return u32(empty_code).le_bytes().list()
   vertices = polygon.rings.flatten()

@@ -1,5 +1,6 @@
 // Corrects one shape's ring directions, bounding box and length.
 import ./extent { Reach, Vertex }
+import ./format { holds_ring, is_made_from, turning_keeps_points }
 import ./nesting { Fault, Nesting, Placement, nest }
 import ./plane { Point }
 import ./report { Report }
@@ -9,6 +10,29 @@ import ./shape { Kind, Polygon, Shape, decode, encode }
 pub data Repaired { content: List<u8>, reach: Reach? }
 
 pub fn repair_shape(content: [u8], kind: Kind, number: Int, edit report: Report) -> Repaired {
+  // No coordinate, height or measure is moved, added or dropped.
+  claim is_made_from(result.content, content)
+
+  // Only zeros are cut off.
+  claim result.content.size <= content.size
+    and every byte in content[result.content.size..] { byte == 0 }
+
+  // A shape that isn't repaired is copied, and reported.
+  claim if result.reach is none {
+    result.content == content and report.findings.last()?.verdict == :unrepaired
+  }
+
+  // Any other is written with just the rings turned whose direction doesn't suit their depth.
+  claim if result.reach is not none and decode(content, kind) returns :polygon(polygon) {
+    every at, ring in polygon.rings {
+      holds_ring(
+        result.content,
+        at,
+        if is_turned(nest(paths_of(polygon.rings)), at) { ring.reversed() } else { ring },
+      )
+    }
+  }
+
   var found = decode(content, kind) catch damage {
     return left_as_it_is(content, number, damage.description, edit report)
   }
@@ -23,6 +47,7 @@ pub fn repair_shape(content: [u8], kind: Kind, number: Int, edit report: Report)
     report.add(:fixable, "shape {number}: its length includes {surplus.size} bytes of padding")
   }
 
+  spec delivered = found
   var reach = Reach {}
   if edit found is :polygon(polygon) {
     report_rings(turn_backwards_rings(edit polygon.rings), number, edit report)
@@ -34,7 +59,19 @@ pub fn repair_shape(content: [u8], kind: Kind, number: Int, edit report: Report)
     }
   }
 
-  Repaired { content: encode(found), reach }
+  written = encode(found)
+  prove written.size == content.size - surplus.size
+  proof if found is :polygon(after) and delivered is :polygon(before) {
+    turning_keeps_points(written, after.rings, content, before.rings)
+  }
+
+  Repaired { content: written, reach }
+}
+
+spec fn is_turned(found: Nesting, ring: Int) -> Bool {
+  found is :nested(placements)
+    and placements.get(ring) is some(placement)
+    and placement.is_clockwise != (placement.depth % 2 == 0)
 }
 
 fn left_as_it_is(content: [u8], number: Int, reason: Str, edit report: Report) -> Repaired {
