@@ -38,7 +38,7 @@ fn in_words(size: Size) -> u32 {
 }
 
 // Whether a reader who follows the format finds `content` by the index's entry at this position.
-spec fn leads_to(index: [u8], geometry: [u8], position: Int, content: [u8]) -> Bool {
+pub spec fn leads_to(index: [u8], geometry: [u8], position: Int, content: [u8]) -> Bool {
   offset = index.be32(100 + 8 * position) else return false
   length = index.be32(104 + 8 * position) else return false
   start = 2 * Int(offset)

@@ -2,6 +2,13 @@
 // nothing with the code that reads and writes shapes.
 import ./extent { Vertex }
 
+// The contents of the record that the index's entry at this position leads to.
+pub spec fn listed_shape(index: [u8], geometry: [u8], position: Int) -> [u8] {
+  start = 2 * Int(index.be32(100 + 8 * position) else 0) + 8
+  end = start + 2 * Int(index.be32(104 + 8 * position) else 0)
+  if end <= geometry.size { geometry[start..end] } else { [] }
+}
+
 // A point's bits. It has no z or measure if its shape has none.
 pub spec data Stored { x: u64?, y: u64?, z: u64?, measure: u64? }
 
@@ -141,16 +148,4 @@ proof fn same_points(written: [u8], turned: [Vertex], delivered: [u8], ring: [Ve
   require ring_start(written, at) == ring_start(delivered, at)
   require identical(turned, ring) or identical(turned, ring.reversed())
   claim has_same_points(written, delivered, at)
-
-  first = ring_start(delivered, at)
-  end = first + ring.size
-  prove every position in first..end {
-    point_in(written, position)
-      == bits_of(turned[position - first], code_in(written) == 15, is_measured(written))
-  }
-
-  prove every position in first..end {
-    point_in(delivered, position)
-      == bits_of(ring[position - first], code_in(written) == 15, is_measured(written))
-  }
 }

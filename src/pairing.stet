@@ -54,11 +54,11 @@ pub fn pair_rows(numbers: [Int], listed: [Size?], row_count: Size) -> List<Size>
   claim succeeds
     == (settled(numbers, listed, row_count) or not in_doubt(numbers, listed, row_count))
 
-  // A record that the index and its own number both give to one row never goes to another.
+  // A record that the index and its own number both give to one row goes to that row.
   claim if succeeds {
-    every row in 0..row_count {
-      every entry, found in listed {
-        if found == result[row] and numbers[result[row]] == entry + 1 { entry == row }
+    every entry, found in listed {
+      if found is some(position) and numbers[position] == entry + 1 {
+        entry < row_count and result[entry] == position
       }
     }
   }

@@ -15,12 +15,16 @@ pub fn Place.content(self, geometry: [u8]) -> [u8] {
 
 // Returns the whole entries of a .shx file, however damaged it is.
 pub fn read_index(index: [u8]) -> List<Place> {
-  var places = List<Place>()
-  for at in header_size..=index.size - index_entry_size by index_entry_size {
-    places.push(Place { offset: size_at(index, at), size: size_at(index, at + 4) })
+  claim result.size == max(index.size - 100, 0) / 8
+  claim every at, place in result {
+    place.offset == 2 * index.load_be32(100 + 8 * at)
+      and place.size == 2 * index.load_be32(104 + 8 * at)
   }
 
-  places
+  List.filled_by(max(index.size - header_size, 0) / index_entry_size, entry => {
+    at = header_size + index_entry_size * entry
+    Place { offset: size_at(index, at), size: size_at(index, at + 4) }
+  })
 }
 
 fn size_at(file: [u8], at: Int) -> Size { word_size * Int(file.load_be32(at)) }
@@ -35,6 +39,18 @@ pub fn Record.is_counted(self, geometry: [u8]) -> Bool {
 
 // Returns every record in the file's order, including any that the index leaves out.
 pub fn find_records(geometry: [u8], index: [Place]) -> List<Record> {
+  // The records lie in the file, have the numbers that it gives them, and don't overlap.
+  claim every record in result {
+    record.end() <= geometry.size and record.number == geometry.load_be32(record.place.offset)
+  }
+
+  claim are_in_order(result)
+
+  claim if is_undisputed(geometry, index) {
+    result.size == index.size
+      and every at, record in result { record.place == index[at] and record.number == at + 1 }
+  }
+
   if undisputed_records(geometry, index) is some(records) { return records }
 
   var finder = Finder {
@@ -46,6 +62,12 @@ pub fn find_records(geometry: [u8], index: [Place]) -> List<Record> {
   likely = finder.scan(header_size, Lead { number: 1, offsets: [header_size] })
   var next = finder.allow_for_shift(likely, header_size, 1)
   while finder.start_at(next) is some(start) {
+    invariant every record in records {
+      record.end() <= next
+        and record.end() <= geometry.size
+        and record.number == geometry.load_be32(record.place.offset)
+    }
+
     next = finder.allow_for_shift(finder.offset_after(start), start.end(0), records.size + 2)
     place = Place { offset: start.offset, size: start.true_size(geometry[start.end(0)..next]) }
     records.push(Record { place, number: start.number, stated_size: start.stated_size })
@@ -54,11 +76,49 @@ pub fn find_records(geometry: [u8], index: [Place]) -> List<Record> {
   records
 }
 
+spec fn Record.end(self) -> Int { @place.offset + 8 + @place.size }
+
+pub spec fn are_in_order(records: [Record]) -> Bool {
+  every later in 0..records.size {
+    every earlier in 0..later { records[earlier].end() <= records[later].place.offset }
+  }
+}
+
+// The index's records fill the file one after another, and each has its number and its length.
+pub spec fn is_undisputed(geometry: [u8], index: [Place]) -> Bool {
+  offset_of(index, index.size) == geometry.size
+    and every at in 0..index.size { is_borne_out(geometry, index, at) }
+}
+
+spec fn is_borne_out(geometry: [u8], index: [Place], at: Int) -> Bool {
+  place = index.get(at) else return false
+  place.offset == offset_of(index, at)
+    and place.offset + 8 + place.size <= geometry.size
+    and geometry.load_be32(place.offset) == at + 1
+    and 2 * geometry.load_be32(place.offset + 4) == place.size
+}
+
+spec fn offset_of(index: [Place], at: Int) -> Int {
+  if index.get(at - 1) is some(before) { before.offset + 8 + before.size } else { 100 }
+}
+
 // Returns none unless the index, the numbers and the lengths agree on the whole file. Then what's
 // in a damaged shape can't be taken for a record.
 fn undisputed_records(geometry: [u8], index: [Place]) -> List<Record>? {
+  claim (result is not none) == is_undisputed(geometry, index)
+  claim if result is some(records) {
+    are_in_order(records)
+      and records.size == index.size
+      and every at, record in records { record.place == index[at] and record.number == at + 1 }
+  }
+
   var records = List<Record>(), next = header_size
   for at, place in index {
+    invariant records.size == at and next == offset_of(index, at) and are_in_order(records)
+    invariant every done, record in records {
+      record.place == index[done] and record.number == done + 1 and record.end() <= next
+    }
+
     if place.offset != next { return none }
     next += record_header_size + place.size
     if next > geometry.size
@@ -90,6 +150,8 @@ fn Start.is_whole(self) -> Bool { @counts_give(@stated_size) }
 // `space` is all that comes before the next record. If no size agrees with the counts, the record
 // gets all of it, so that nothing of a damaged shape is lost.
 fn Start.true_size(self, space: [u8]) -> Int {
+  claim result <= space.size
+
   room = space.size
 
   // The header and the index may agree on a length that leaves out the measures.

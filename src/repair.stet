@@ -1,10 +1,11 @@
 // Checks a shapefile's three files against each other, and makes a consistent set from them.
-import ./assembly { assemble, index_entry_size, record_header_size }
+import ./assembly { assemble, index_entry_size, leads_to, record_header_size }
 import ./attributes { repair_table, stated_row_count }
 import ./extent { Reach }
+import ./format { is_made_from, listed_shape }
 import ./header { Header, header_size, stated_file_size }
 import ./pairing { Doubt, pair_rows }
-import ./records { Place, Record, find_records, read_index }
+import ./records { Place, Record, are_in_order, find_records, is_undisputed, read_index }
 import ./report { Report }
 import ./shape { Kind, kind_of }
 import ./shape_repair { repair_shape }
@@ -15,6 +16,31 @@ pub fn repair_set(geometry: [u8], index: [u8]?, table: [u8]) -> Outcome {
   // The new index has an entry for each row that the new table counts.
   claim if succeeds { result.index.size == 100 + 8 * result.table.load_le32(4) }
 
+  // The rows are the delivered ones, in their order.
+  claim if succeeds {
+    result.table.size == table.size and every at in 12..table.size { result.table[at] == table[at] }
+  }
+
+  // Entry n leads to record number n, whose shape is made from the record paired with row n.
+  claim if succeeds {
+    pair_records(
+      find_records(geometry, read_index(index else [])),
+      read_index(index else []),
+      result.table.load_le32(4),
+    ) returns paired
+      and every row, record in paired {
+        has_shape_from(result, row, geometry[record.place.offset + 8..][..record.place.size])
+      }
+  }
+
+  // If the delivered index, numbers and lengths agree, every row keeps the shape that a map showed
+  // for it, whatever is in the shapes.
+  claim if succeeds and index is some(bytes) and is_undisputed(geometry, read_index(bytes)) {
+    result.table.load_le32(4) == read_index(bytes).size and every row in 0..read_index(bytes).size {
+      has_shape_from(result, row, listed_shape(bytes, geometry, row))
+    }
+  }
+
   var found = Report {}
   stated = Header.read(geometry)
   rows = repair_table(table, edit found)
@@ -24,6 +50,14 @@ pub fn repair_set(geometry: [u8], index: [u8]?, table: [u8]) -> Outcome {
   kind = true_kind(stated.kind, geometry, paired)
   var shapes = List<List<u8>>(), reach = Reach {}
   for row, record in paired {
+    invariant shapes.size == row
+    invariant every done in 0..row {
+      is_made_from(
+        shapes[done],
+        geometry[paired[done].place.offset + 8..][..paired[done].place.size],
+      )
+    }
+
     report_record_header(record, row + 1, edit found)
     repaired = repair_shape(record.place.content(geometry), kind, row + 1, edit found)
 
@@ -45,10 +79,19 @@ pub fn repair_set(geometry: [u8], index: [u8]?, table: [u8]) -> Outcome {
   }
 
   files = assemble(heading, shapes)
+  prove every row in 0..shapes.size {
+    listed_shape(files.index, files.geometry, row) == shapes[row]
+  }
+
   Outcome { geometry: files.geometry, index: files.index, table: rows.bytes, report: found }
 }
 
-// Returns the record for each row.
+spec fn has_shape_from(outcome: Outcome, row: Int, delivered: [u8]) -> Bool {
+  written = listed_shape(outcome.index, outcome.geometry, row)
+  leads_to(outcome.index, outcome.geometry, row, written) and is_made_from(written, delivered)
+}
+
+// Returns the record for each row, and reports what else the file holds.
 fn paired_records(
   geometry: [u8],
   entries: [Place],
@@ -56,19 +99,25 @@ fn paired_records(
   stated_rows: Size,
   edit found: Report,
 ) -> List<Record> {
-  claim if succeeds { result.size == row_count }
+  claim if succeeds {
+    result == pair_records(find_records(geometry, entries), entries, row_count)
+  }
+
+  // If the three files agree with each other, the pairing is never in doubt.
+  claim if is_undisputed(geometry, entries)
+      and entries.size == row_count
+      and stated_rows == row_count {
+    succeeds
+  }
 
   in_file = find_records(geometry, entries)
-  listed = entries.map(entry => position_at(entry.offset, in_file))
-  positions = pair_rows(in_file.map(record => record.number), listed, row_count)
-  paired = positions.map(position => in_file[position])
-
+  paired = pair_records(in_file, entries, row_count)
   found_size = header_size + in_file.sum(record => record_header_size + record.place.size)
   if doubt_of_count(geometry, entries, paired, found_size, stated_rows) is some(doubt) {
     fail doubt
   }
 
-  if not positions.is_sorted() {
+  if not paired.map(record => record.place.offset).is_sorted() {
     found.add(:fixable, "geometry: its records aren't in the order of their numbers")
   }
 
@@ -86,6 +135,55 @@ fn paired_records(
   }
 
   paired
+}
+
+// Returns the record for each row.
+fn pair_records(in_file: [Record], entries: [Place], row_count: Size) -> List<Record> {
+  proved require are_in_order(in_file)
+
+  claim if succeeds {
+    result.size == row_count and every record in result { in_file.has(record) }
+  }
+
+  // No two rows get the same record.
+  claim if succeeds {
+    every row in 0..row_count {
+      every other in 0..row { result[row].place.offset != result[other].place.offset }
+    }
+  }
+
+  // Where the index and a record's number agree on its row, it goes to that row.
+  claim if succeeds {
+    every row, entry in entries {
+      every record in in_file {
+        if record.place.offset == entry.offset and record.number == row + 1 {
+          row < row_count and result[row] == record
+        }
+      }
+    }
+  }
+
+  // Two entries that lead to each other's records are followed, or the set is refused.
+  claim if succeeds {
+    every a in 0..min(entries.size, in_file.size) {
+      every b in 0..a {
+        if entries[a].offset == in_file[b].place.offset
+            and entries[b].offset == in_file[a].place.offset {
+          a < row_count and result[a] == in_file[b] and result[b] == in_file[a]
+        }
+      }
+    }
+  }
+
+  // If the index follows the file, so do the rows.
+  claim if in_file.size == entries.size
+      and every at, entry in entries { in_file[at].place.offset == entry.offset } {
+    if row_count == entries.size { succeeds and result == in_file } else { fails }
+  }
+
+  listed = entries.map(entry => position_at(entry.offset, in_file))
+  positions = pair_rows(in_file.map(record => record.number), listed, row_count)
+  positions.map(position => in_file[position])
 }
 
 // There are as many records as rows, but that can be chance: a record may have been lost along with
@@ -113,6 +211,12 @@ fn doubt_of_count(
 
 // Returns none if no record starts at this offset.
 fn position_at(offset: Size, in_file: [Record]) -> Size? {
+  proved require are_in_order(in_file)
+  claim if result is some(position) { position < in_file.size }
+  claim every position, record in in_file {
+    (result == position) == (record.place.offset == offset)
+  }
+
   position = in_file.partition_point(record => record.place.offset < offset)
   if in_file.get(position)?.place.offset == offset { position } else { none }
 }
