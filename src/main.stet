@@ -31,6 +31,26 @@ fn run(shp: system.Setting, out: Path?) -> Exit {
   claim if out is none { write_folder never called }
   claim before write_folder(_, _) { repair_set returned _ }
 
+  // What's written ends with the repaired geometry, index and table, under the delivered names.
+  claim before write_folder(_, files) {
+    last read_delivery returned given
+      and last repair_set returned repaired
+      and files.last_items(3) is [geometry, index, table]
+      and geometry.name == given.geometry.name
+      and geometry.bytes == repaired.geometry
+      and index.bytes == repaired.index
+      and table.name == given.table.name
+      and table.bytes == repaired.table
+  }
+
+  // A set is called sound exactly when every fault that was found has been fixed and written.
+  claim if succeeds {
+    last repair_set returned repaired
+      and (result == :sound) == every finding in repaired.report.findings {
+        finding.verdict == :note or (finding.verdict == :fixable and out is not none)
+      }
+  }
+
   delivered = read_delivery(shp)
   outcome = repair_set(delivered.geometry.bytes, delivered.index?.bytes, delivered.table.bytes)
   if out is some(folder) {
