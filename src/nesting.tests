@@ -1,6 +1,7 @@
 import random
 import ./sketches {
-  any_crossing, any_overlap, closed, grid_size, path, random_ring, square, winding,
+  any_crossing, any_overlap, closed, grid_size, lies_inside, long_ring, path, random_ring,
+  runs_clockwise, square, surveyed, winding,
 }
 
 fn placements_of(paths: [List<Point>]) -> List<Placement> {
@@ -36,12 +37,22 @@ test "every fault is listed, in the order of the rings" {
 
 test "a shape without rings has no faults" { expect placements_of([]).is_empty() }
 
+fn placed(point: Point, is_surveyed: Bool) -> Point {
+  if is_surveyed { surveyed(point) } else { point }
+}
+
 test "once backwards rings are turned, no ground is land twice or less than water" {
   var rng = random.new(2), holes = 0
+  is_surveyed = each(false, true)
   for _ in 0..300 {
-    var paths = if rng.below(2) == 0 { [square(-1, grid_size)].list() } else { [] }
+    var paths = if rng.below(2) == 0 {
+      [square(-1, grid_size).map(point => placed(point, is_surveyed))].list()
+    } else {
+      []
+    }
+
     for _ in 0..30 {
-      tried = paths + [random_ring(edit rng)]
+      tried = paths + [random_ring(edit rng).map(point => placed(point, is_surveyed))]
       is_sound = not any_crossing(tried) and not any_overlap(tried)
       expect (nest(tried) is :nested(_)) == is_sound
       if is_sound { paths = tried }
@@ -54,9 +65,93 @@ test "once backwards rings are turned, no ground is land twice or less than wate
 
     for _ in 0..200 {
       spot = Point { x: rng.float() * F64(grid_size), y: rng.float() * F64(grid_size) }
-      expect winding(paths, spot) is 0 | 1
+      expect winding(paths, placed(spot, is_surveyed)) is 0 | 1
     }
   }
 
   expect holes > 100
+}
+
+type Mishap = nothing | onto_a_corner | onto_an_edge | along_an_edge | out_of_turn | repeated
+
+// Changes the ring in one place. `neighbor` has about as many corners, at about the same bearings.
+fn Mishap.befall(self, edit ring: List<Point>, neighbor: [Point], edit rng: random.Rng) {
+  at = 1 + rng.below(ring.size - 4)
+  across = (at * (neighbor.size - 1) + ring.size / 2) / (ring.size - 1)
+  (a, b) = (neighbor[across], neighbor[across + 1])
+  match self {
+    :nothing => {}
+    :onto_a_corner => ring[at] = a
+    :onto_an_edge => ring[at] = Point { x: (a.x + b.x) / 2.0, y: (a.y + b.y) / 2.0 }
+    :along_an_edge => (ring[at], ring[at + 1]) = (a, b)
+    :out_of_turn => ring.swap(at, at + 1)
+    :repeated => ring.insert(at, ring[at])
+  }
+}
+
+// Three long rings, one inside another, and small ones that may fall in their bays. Each starts
+// anywhere and runs either way.
+fn surveyed_coast(mishap: Mishap, corner_count: Int, edit rng: random.Rng) -> List<List<Point>> {
+  var rings = List.filled_by(3, at => {
+    near = 3000.0 * F64(at + 1)
+    long_ring(edit rng, corner_count + rng.below(3), near, near + 2500.0)
+  })
+
+  mishap.befall(edit rings[1], rings[2 * rng.below(2)], edit rng)
+  for _ in 0..4 {
+    (x, y) = (F64(rng.between(-9000, 9000)), F64(rng.between(-9000, 9000)))
+    rings.push(closed("0,0 1,2 2,1").map(point => Point { x: x + point.x, y: y + point.y }))
+  }
+
+  rng.shuffle(edit rings)
+  rings.map(ring => {
+    first = rng.below(ring.size - 1)
+    points = (ring[first..] + ring[1..=first]).map(surveyed)
+    if rng.chance(0.5) { points.reversed() } else { points }
+  })
+}
+
+// Returns whether the rings were sound.
+fn expect_same_as_model(paths: [List<Point>]) -> Bool {
+  match nest(paths) {
+    :faulty(faults) => {
+      crosses = faults.any(fault => fault is :conflict(_, _, found) and found.contact is :crossing)
+      expect crosses == any_crossing(paths)
+      expect crosses or any_overlap(paths)
+      false
+    }
+    :nested(placements) => {
+      expect not any_crossing(paths) and not any_overlap(paths)
+      around = List.filled_by(paths.size, inner => {
+        List
+          .filled_by(paths.size, outer => outer)
+          .filter(outer => outer != inner and lies_inside(paths[inner], paths[outer]))
+      })
+
+      for at, placement in placements {
+        expect placement.is_clockwise == runs_clockwise(paths[at])
+        expect placement.depth == around[at].size
+        expect placement.parent
+          == around[at].first_where(outer => around[outer].size == around[at].size - 1)
+      }
+
+      true
+    }
+  }
+}
+
+test "long rings in a survey get the model's faults, directions and depths" {
+  set_time_limit(120s)
+  mishap = each(Mishap.all)
+  var rng = random.new(u64(Int(mishap))), sound_count = 0
+  for corner_count in [400, 150] + List.filled_by(24, at => 12 + 2 * at) {
+    if expect_same_as_model(surveyed_coast(mishap, corner_count, edit rng)) { sound_count += 1 }
+  }
+
+  // Each mishap has to give the outcomes that it's there for.
+  expect match mishap {
+    :nothing | :repeated | :onto_a_corner => sound_count > 20
+    :along_an_edge => sound_count == 0
+    :onto_an_edge | :out_of_turn => 2 < sound_count < 24
+  }
 }

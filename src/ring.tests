@@ -1,5 +1,5 @@
 import random
-import ./sketches { any_crossing, any_overlap, closed, path, random_ring, square }
+import ./sketches { any_crossing, any_overlap, closed, path, random_ring, square, surveyed }
 
 fn own_contact(text: Str) -> Contact? { Ring(closed(text)).conflict_with_itself()?.contact }
 
@@ -35,10 +35,12 @@ test "a long ring of shuffled points is judged without finding every crossing" {
   expect Ring(points + [points[0]]).conflict_with_itself()?.contact == :crossing
 }
 
-test "finds the same conflicts as the model" {
+test "finds the same conflicts as the model, on a grid and in a survey" {
   var rng = random.new(1)
+  is_surveyed = each(false, true)
   for _ in 0..10_000 {
-    rings = [random_ring(edit rng), random_ring(edit rng)]
+    drawn = [random_ring(edit rng), random_ring(edit rng)]
+    rings = drawn.map(ring => if is_surveyed { ring.map(surveyed) } else { ring })
     (a, b) = (Ring(rings[0]), Ring(rings[1]))
     found = [a.conflict_with_itself(), b.conflict_with_itself(), a.conflict_with(b)].filter_map(
       conflict => conflict?.contact

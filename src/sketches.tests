@@ -1,5 +1,6 @@
 // Helpers that draw rings for tests, and a slow model of their geometry that shares no code with
-// the program. The model's arithmetic is exact for the small whole numbers that tests use.
+// the program. The model works in whole numbers, so it's exact.
+import arrays
 import math { tau }
 import random
 import ./plane { Point }
@@ -36,62 +37,150 @@ pub fn random_ring(edit rng: random.Rng) -> List<Point> {
   points + [points[0]]
 }
 
-fn cross(origin: Point, a: Point, b: Point) -> F64 {
-  (a.x - origin.x) * (b.y - origin.y) - (a.y - origin.y) * (b.x - origin.x)
+// Where a point of a grid with lines 10 cm apart is in a survey. Tenths aren't exact in binary, so
+// points that were in line now miss it by a last bit, or don't.
+pub fn surveyed(point: Point) -> Point {
+  Point { x: (5123451.0 + point.x) / 10.0, y: (61234567.0 + point.y) / 10.0 }
 }
 
-fn dot(origin: Point, a: Point, b: Point) -> F64 {
-  (a.x - origin.x) * (b.x - origin.x) + (a.y - origin.y) * (b.y - origin.y)
+// A jagged ring of grid points, whose distances from the origin are between `near` and `far`.
+pub fn long_ring(edit rng: random.Rng, corner_count: Int, near: F64, far: F64) -> List<Point> {
+  points = List.filled_by(corner_count, at => {
+    angle = tau * F64(at) / F64(corner_count)
+    distance = near + (far - near) * rng.float()
+    Point { x: (distance * angle.cos()).round(), y: (distance * angle.sin()).round() }
+  })
+
+  points + [points[0]]
 }
 
-fn edges_of(rings: [List<Point>]) -> List<(Point, Point)> {
-  rings.flat_map(ring => List.filled_by(ring.size - 1, at => (ring[at], ring[at + 1])))
+// A point in units of 2^-34, which is the last bit of a survey's x.
+data Spot { x: Int, y: Int }
+
+fn spot_of(point: Point) -> Spot {
+  [x, y] = arrays.map([point.x, point.y], value => {
+    units = value.ldexp(34)
+    if units != units.round() { panic("too fine for the model") }
+    units.to_int() else panic("too large for the model")
+  })
+
+  Spot { x, y }
 }
 
-fn bearing(origin: Point, target: Point) -> F64 {
-  (target.y - origin.y).atan2(target.x - origin.x).round_to(6)
+fn cross(origin: Spot, a: Spot, b: Spot) -> i128 {
+  i128(a.x - origin.x) * (b.y - origin.y) - i128(a.y - origin.y) * (b.x - origin.x)
 }
 
-// For each time that a ring passes through `spot`, the bearings that it comes from and goes to.
-fn passes_through(rings: [List<Point>], spot: Point) -> List<(F64, F64)> {
-  var passes = List<(F64, F64)>()
-  for ring in rings {
-    for at in 1..ring.size {
-      if ring[at] == spot {
-        passes.push((bearing(spot, ring[at - 1]), bearing(spot, ring[at % (ring.size - 1) + 1])))
-      } else if cross(spot, ring[at - 1], ring[at]) == 0.0
-          and dot(spot, ring[at - 1], ring[at]) < 0.0 {
-        passes.push((bearing(spot, ring[at - 1]), bearing(spot, ring[at])))
-      }
+fn dot(origin: Spot, a: Spot, b: Spot) -> i128 {
+  i128(a.x - origin.x) * (b.x - origin.x) + i128(a.y - origin.y) * (b.y - origin.y)
+}
+
+data Step { start: Spot, end: Spot, next: Spot }
+
+fn steps_of(rings: [List<Point>]) -> List<Step> {
+  rings.flat_map(ring => {
+    var spots = ring.map(spot_of)
+    spots.dedup()
+    last = spots.size - 1
+    List.filled_by(last, at => Step {
+      start: spots[at],
+      end: spots[at + 1],
+      next: spots[(at + 1) % last + 1],
+    })
+  })
+}
+
+fn Step.passes_over(self, spot: Spot) -> Bool {
+  cross(spot, @start, @end) == 0 and dot(spot, @start, @end) < 0
+}
+
+// Whether `a` comes before `b` for someone at `origin` who turns counterclockwise from due east.
+fn is_seen_first(origin: Spot, a: Spot, b: Spot) -> Bool {
+  [is_a_north, is_b_north] = arrays.map([a, b], spot => (spot.y, spot.x) > (origin.y, origin.x))
+  if is_a_north == is_b_north { cross(origin, a, b) > 0 } else { is_a_north }
+}
+
+// For each time that a ring passes through `spot`, the bearings that it comes from and goes to. A
+// bearing is given by how many of the others come before it.
+fn passes_through(steps: [Step], spot: Spot) -> List<(Int, Int)> {
+  var ends = List<Spot>()
+  for step in steps {
+    if step.end == spot {
+      ends += [step.start, step.next]
+    } else if step.passes_over(spot) {
+      ends += [step.start, step.end]
     }
   }
 
-  passes
+  bearings = ends.map(end => ends.count(other => is_seen_first(spot, other, end)))
+  bearings.chunks(2).map(pass => (Int(pass[0]), Int(pass[1])))
 }
 
 // Any shared stretch ends at a corner, from which two lines leave on one bearing.
 pub fn any_overlap(rings: [List<Point>]) -> Bool {
-  edges_of(rings).any(((corner, _)) => {
-    passes = passes_through(rings, corner)
+  steps = steps_of(rings)
+  steps.any(step => {
+    passes = passes_through(steps, step.start)
     bearings = passes.map(pass => pass.0) + passes.map(pass => pass.1)
     bearings.any(one => bearings.count(other => other == one) > 1)
   })
 }
 
+fn Step.separates(self, other: Step) -> Bool {
+  (first, second) = (cross(@start, @end, other.start), cross(@start, @end, other.end))
+  first < 0 < second or second < 0 < first
+}
+
 pub fn any_crossing(rings: [List<Point>]) -> Bool {
-  edges = edges_of(rings)
-  edges.any(((a, b)) => {
-    passes = passes_through(rings, a).map(((p, q)) => (min(p, q), max(p, q)))
+  steps = steps_of(rings)
+  steps.any(step => {
+    passes = passes_through(steps, step.start).map(((p, q)) => (min(p, q), max(p, q)))
     passes.any(p => passes.any(q => p.0 < q.0 < p.1 < q.1))
-      or edges.any(
-        ((c, d)) => cross(a, b, c) * cross(a, b, d) < 0.0 and cross(c, d, a) * cross(c, d, b) < 0.0
-      )
+      or steps.any(other => step.separates(other) and other.separates(step))
   })
+}
+
+// Goes by the sign of the ring's area.
+pub fn runs_clockwise(ring: List<Point>) -> Bool {
+  steps = steps_of([ring])
+  steps.sum(step => cross(steps[0].start, step.start, step.end)) < 0
+}
+
+// The rings mustn't cross or overlap. It takes the middle of an edge of `inner` that's clear of
+// `outer`, and counts the edges that pass due north of there.
+pub fn lies_inside(inner: List<Point>, outer: List<Point>) -> Bool {
+  doubled = outer.map(point => Point { x: 2.0 * point.x, y: 2.0 * point.y })
+  border = steps_of([doubled])
+  for step in steps_of([inner]) {
+    spot = Spot { x: step.start.x + step.end.x, y: step.start.y + step.end.y }
+    if not passes_through(border, spot).is_empty() { continue }
+    above = border.count(edge => {
+      (west, east) = if edge.start.x < edge.end.x {
+        (edge.start, edge.end)
+      } else {
+        (edge.end, edge.start)
+      }
+
+      west.x <= spot.x < east.x and cross(west, east, spot) < 0
+    })
+
+    return above % 2 == 1
+  }
+
+  panic("the middle of every edge is on the other ring")
 }
 
 // How many times the rings go clockwise around `spot`, which mustn't be on any of them. A map shows
 // land where this is 1, and water where it's 0.
 pub fn winding(rings: [List<Point>], spot: Point) -> Int {
-  angle = edges_of(rings).sum(((a, b)) => cross(spot, a, b).atan2(dot(spot, a, b)))
+  var angle = 0.0
+  for ring in rings {
+    offsets = ring.map(point => Point { x: point.x - spot.x, y: point.y - spot.y })
+    for at in 1..ring.size {
+      (a, b) = (offsets[at - 1], offsets[at])
+      angle += (a.x * b.y - a.y * b.x).atan2(a.x * b.x + a.y * b.y)
+    }
+  }
+
   (-angle / tau).round().to_int() else panic("not an angle")
 }
