@@ -13,12 +13,20 @@ pub fn assemble(heading: Header, shapes: [List<u8>]) -> Assembled {
   claim result.index.size == 100 + 8 * shapes.size
   claim every at in 0..shapes.size { leads_to(result.index, result.geometry, at, shapes[at]) }
 
+  // Each header has its own file's length.
+  claim 2 * result.geometry.load_be32(24) == result.geometry.size
+  claim 2 * result.index.load_be32(24) == result.index.size
+
   geometry_size = header_size + shapes.sum(content => record_header_size + content.size)
   var geometry = heading.encoded(geometry_size)
   var index = heading.encoded(header_size + index_entry_size * shapes.size)
   geometry.reserve(geometry_size)
   for at, content in shapes {
     invariant index.size == 100 + 8 * at
+    invariant geometry.size == 100 + shapes[..at].sum(done => 8 + done.size)
+      and geometry.size % 2 == 0
+    invariant geometry.load_be32(24) == geometry_size / 2
+      and index.load_be32(24) == 50 + 4 * shapes.size
     invariant every done in 0..at { leads_to(index, geometry, done, shapes[done]) }
 
     index.put_be32(in_words(geometry.size))
