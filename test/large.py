@@ -2,7 +2,8 @@
 """Runs the built program on large sets, and compares what it writes with the right bytes.
 
 Each set is drawn with its rings the right way round, and delivered with a random half of them
-backwards. An argument multiplies the sizes, for timing by hand.
+backwards. The last is delivered with damaged records instead. An argument multiplies the sizes,
+for timing by hand.
 """
 import itertools
 import math
@@ -84,12 +85,8 @@ def onion():
     return [[outline(0, 0, 1000 - depth)[:: -1 if depth % 2 else 1] for depth in range(1000)]]
 
 
-random.seed(1)
-for draw in [parcels, coast, lakes, onion]:
-    name, right = draw.__name__, draw()
-    delivered = [[ring[:: random.choice([1, -1])] for ring in rings] for rings in right]
-    turned = sum(a != b for pair in zip(right, delivered) for a, b in zip(*pair))
-    for extension, data in files(delivered).items():
+def expect_repair(name, delivered, right, fixes):
+    for extension, data in delivered.items():
         Path(f"{name}.{extension}").write_bytes(data)
 
     began = time.monotonic()
@@ -97,6 +94,22 @@ for draw in [parcels, coast, lakes, onion]:
     report = subprocess.run(command, check=True, stdout=subprocess.PIPE, text=True).stdout
     print(f"{name}: {time.monotonic() - began:.1f} s")
 
-    assert report.splitlines()[-1] == f"{turned} fixed, 0 unrepaired", name
-    for extension, data in files(right).items():
+    assert report.splitlines()[-1] == f"{fixes} fixed, 0 unrepaired", name
+    for extension, data in right.items():
         assert Path(name, f"{name}.{extension}").read_bytes() == data, f"{name}.{extension}"
+
+
+random.seed(1)
+for draw in [parcels, coast, lakes, onion]:
+    right = draw()
+    delivered = [[ring[:: random.choice([1, -1])] for ring in rings] for rings in right]
+    turned = sum(a != b for pair in zip(right, delivered) for a, b in zip(*pair))
+    expect_repair(draw.__name__, files(delivered), files(right), turned)
+
+# With no index and every length wrong, each record has to be searched for.
+sound = files(parcels())
+geometry = bytearray(sound["shp"])
+entries = list(struct.iter_unpack(">2i", sound["shx"][100:]))
+for offset, length in entries:
+    struct.pack_into(">i", geometry, 2 * offset + 4, random.choice([0, 2 * length, length + 4]))
+expect_repair("mismeasured", {"shp": geometry, "dbf": sound["dbf"]}, sound, len(entries) + 1)
