@@ -24,16 +24,34 @@ The folder has to be new or empty, and appears whole or not at all. Any .prj, .c
 A million small parcels take about 2 seconds. A file at the format's limit of 4 GiB took 45 seconds and 12 GiB of memory. A shape in which most edges are long and lie side by side takes time by the square of their number.
 
 ## What's proved
-- Each row is paired with a record of its own. Either all records keep their order, or each row gets the record that both the index and the record's number give it. A record is only left out if one with its number is kept. A set whose index follows the file is paired exactly when it has as many rows as records. Finding the records and counting the rows are only tested.
-- The new index has one entry for each row that the new table counts. Entry n leads to record number n, which has the right length and holds the nth of the shapes that were to be written.
+These hold for every run that finishes. That it doesn't crash is only tested.
+
+**Rows and shapes**
+- Entry n of the new index leads to record number n, and its shape is made from the record that was paired with row n. The index has one entry for each row that the new table counts, and both new headers have their files' lengths.
+- Each row is paired with a record of its own. Either all records keep their order, or each row gets the record that both the index and the record's number give it. A record that was found is only left out if one with its number is kept.
+- Where an index entry and a record's number agree on its row, it goes to that row, or the set is refused. Two entries that have changed places are never overruled, whatever else is wrong.
+- The order of the records is accepted exactly when it isn't in doubt, by the first list in NOTES.md. The second list, on counts that agree by chance, is only tested.
+- If the delivered index, numbers and lengths agree on the whole geometry, every row keeps the shape that the index gave it, whatever is in the shapes. If the table has that many rows and says so, the pairing is never in doubt.
+- In any other set, the records that are found lie within the file and don't overlap. That they're the right ones is only tested, and so is counting the table's rows.
 - Nothing in the table changes after the first 12 bytes of its header.
-- The step that turns rings leaves each one as it was or exactly backwards, with its heights and measures. If a fault was found in any ring of the shape, it turns none. Otherwise it turns just those whose direction doesn't suit the number of rings around them. Finding those faults, directions and numbers is only tested.
-- Nothing is written without `--out`, or for a set that's refused.
+
+**Rings**
+- A shape is written with the rings of its record, in their order. Each has the same x, y, z and measures to the last bit, forwards or backwards. Only zeros are cut off a record's end, and a shape that can't be read is copied and reported.
+- In a shape that can be read, either a fault is found and no ring is turned, or every ring is given a direction and a depth, and just those are turned whose direction doesn't suit their depth. That the faults, directions and depths are the true ones is only tested.
+
+**The command**
+- Nothing is written without `--out`, or for a set that's refused. What's handed to the folder's writer includes the three repaired files, and it's never asked to replace anything.
+- Of the runs that finish a check or a repair, just those exit with 0 in which every fault that was found has been fixed and written.
+
+## What's checked at run time
+The runtime denies any write outside the folder that `--out` names.
 
 ## What's only tested
-- Crossing, touching and nesting, against a slow model on thousands of random rings. The arithmetic is exact, with no tolerance.
-- Reading and writing shapes, the bounding boxes, and the code that joins the proved steps together.
-- That damaged files don't crash it, that it never changes a set without reporting a fix, and that a second run changes nothing.
+- Crossing, touching, direction and nesting, against a slow, exact model. It's given thousands of small rings, on a grid and at a survey's coordinates, and rings of up to 400 corners. The program's arithmetic is exact too, with no tolerance.
+- Finding the records. Random sets of every kind, with empty shapes anywhere, come back sound when their lengths or numbers are wrong, with or without an index, unless NOTES.md says that they're refused.
+- That a badly damaged set is refused only for a file that was damaged, and that otherwise no row gets another's polygon and no whole record is spoiled. This isn't so if one file has both lost and gained bytes: if a row was removed and another added, nothing shows it.
+- The bounding boxes, the rest of the headers, and the report's words.
+- That a sound set comes out byte for byte as it went in, that no set changes without a reported fix, and that a second run changes nothing.
 - That a kill, a power cut or a failing disk leaves no half-written set.
 
 The test files are built from the published format. None comes from other mapping software.
