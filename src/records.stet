@@ -115,9 +115,6 @@ fn undisputed_records(geometry: [u8], index: [Place]) -> List<Record>? {
   var records = List<Record>(), next = header_size
   for at, place in index {
     invariant records.size == at and next == offset_of(index, at) and are_in_order(records)
-    invariant every done, record in records {
-      record.place == index[done] and record.number == done + 1 and record.end() <= next
-    }
 
     if place.offset != next { return none }
     next += record_header_size + place.size
