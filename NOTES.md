@@ -23,7 +23,7 @@
 - A shape that can't be read, is of another type, or has an x, y or z that isn't finite is copied as it is and keeps its row. The file's box may then grow, but doesn't shrink.
 - Empty shapes are no part of the file's box, and "no data" measures are no part of a range.
 - If a file was edited in place, the index is followed when it leads each row to a record with that row's number, and every record has some row's number. The records that it replaced, and bytes outside any record, are reported and left out.
-- Otherwise rows get the records in the file's order, and the pairing is in doubt in just these cases:
+- Otherwise rows get the records in the file's order, and that order is in doubt in just these cases:
   - There are more records than rows, or fewer.
   - A record has another row's number, and the index doesn't follow the file exactly. Numbers that all count from 0 don't count.
   - An index entry and a record's number agree that the record belongs somewhere else.
@@ -31,8 +31,8 @@
 - Equal counts can be chance, so the pairing is also in doubt in these cases:
   - The table's row count had to be corrected, and the index or a record's number speaks of more shapes. Or the table has lost rows, and the geometry has lost bytes.
   - The records aren't numbered in order, the index doesn't match them exactly, and some bytes of the geometry aren't accounted for by a shape's counts. If the table has lost rows, the numbers aren't enough, and the records' lengths have to be right too.
-- Any of the records' lengths and numbers may be wrong at once. But an empty shape with the wrong length is only found by the index, or by its own and its neighbors' numbers. If it isn't found, the counts differ and the set is refused.
-- Measures that a record's length leaves out are kept. If the index leaves them out too, they're kept only if their range is right, and otherwise count as bytes outside any record.
+- Any of the records' lengths and numbers may be wrong at once. But an empty shape with the wrong length is only found by the index, or by its own and its neighbors' numbers. Otherwise the set is refused, or that shape is reported as unreadable.
+- Bytes after a PolygonZ or PolygonM that are just as many as its measures would take are kept as its measures, whatever its length says. But if the index leaves them out too, their range has to be right, or they count as bytes outside any record.
 - Zeros at the end of a record are trimmed as padding, unless they could be a wiped polygon or an open ring's last point.
 - One wrong number in the table's header (row count, header length or row length) is corrected if the rows then fill the file exactly. The values in the rows aren't checked.
 - Anything may follow the table's end mark, unless a row is marked neither as live nor as deleted. Then only zeros may, or the set is refused.

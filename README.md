@@ -30,14 +30,15 @@ These hold for every run that finishes. That it doesn't crash is only tested.
 - Entry n of the new index leads to record number n, and its shape is made from the record that was paired with row n. The index has one entry for each row that the new table counts, and both new headers have their files' lengths.
 - Each row is paired with a record of its own. Either all records keep their order, or each row gets the record that both the index and the record's number give it. A record that was found is only left out if one with its number is kept.
 - Where an index entry and a record's number agree on its row, it goes to that row, or the set is refused. Two entries that have changed places are never overruled, whatever else is wrong.
-- The order of the records is accepted exactly when it isn't in doubt, by the first list in NOTES.md. The second list, on counts that agree by chance, is only tested.
+- The step that weighs the file's order, the index and the numbers refuses just the cases that NOTES.md lists as doubt about the order. Doubt about counts that agree by chance is only tested.
 - If the delivered index, numbers and lengths agree on the whole geometry, every row keeps the shape that the index gave it, whatever is in the shapes. If the table has that many rows and says so, the pairing is never in doubt.
 - In any other set, the records that are found lie within the file and don't overlap. That they're the right ones is only tested, and so is counting the table's rows.
 - Nothing in the table changes after the first 12 bytes of its header.
 
 **Rings**
-- A shape is written with the rings of its record, in their order. Each has the same x, y, z and measures to the last bit, forwards or backwards. Only zeros are cut off a record's end, and a shape that can't be read is copied and reported.
-- In a shape that can be read, either a fault is found and no ring is turned, or every ring is given a direction and a depth, and just those are turned whose direction doesn't suit their depth. That the faults, directions and depths are the true ones is only tested.
+- A shape is written with the rings of its record, in their order. Each has the same x, y, z and measures to the last bit, forwards or backwards.
+- The step that repairs a shape cuts nothing but zeros off its end, and copies and reports one that it can't read. Which shapes can be read is only tested.
+- In a shape that it can read, with nothing after it, that step either finds a fault and turns no ring, or gives every ring a direction and a depth, and turns just those whose direction doesn't suit their depth. That the faults, directions and depths are the true ones is only tested, and so is that the turned rings are the ones that reach the file.
 
 **The command**
 - Nothing is written without `--out`, or for a set that's refused. What's handed to the folder's writer includes the three repaired files, and it's never asked to replace anything.
@@ -49,7 +50,7 @@ The runtime denies any write outside the folder that `--out` names.
 ## What's only tested
 - Crossing, touching, direction and nesting, against a slow, exact model. It's given thousands of small rings, on a grid and at a survey's coordinates, and rings of up to 400 corners. The program's arithmetic is exact too, with no tolerance.
 - Finding the records. Random sets of every kind, with empty shapes anywhere, come back sound when their lengths or numbers are wrong, with or without an index, unless NOTES.md says that they're refused.
-- That a badly damaged set is refused only for a file that was damaged, and that otherwise no row gets another's polygon and no whole record is spoiled. This isn't so if one file has both lost and gained bytes: if a row was removed and another added, nothing shows it.
+- That a badly damaged set is refused only for a file that was damaged, and that otherwise no row gets another's polygon and no whole record is spoiled, unless it has moved by an odd number of bytes. This isn't so if one file has both lost and gained bytes: if a row was removed and another added, nothing shows it.
 - The bounding boxes, the rest of the headers, and the report's words.
 - That a sound set comes out byte for byte as it went in, that no set changes without a reported fix, and that a second run changes nothing.
 - That a kill, a power cut or a failing disk leaves no half-written set.

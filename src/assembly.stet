@@ -14,8 +14,7 @@ pub fn assemble(heading: Header, shapes: [List<u8>]) -> Assembled {
   claim every at in 0..shapes.size { leads_to(result.index, result.geometry, at, shapes[at]) }
 
   // Each header has its own file's length.
-  claim 2 * result.geometry.load_be32(24) == result.geometry.size
-  claim 2 * result.index.load_be32(24) == result.index.size
+  claim states_its_size(result.geometry) and states_its_size(result.index)
 
   geometry_size = header_size + shapes.sum(content => record_header_size + content.size)
   var geometry = heading.encoded(geometry_size)
@@ -55,4 +54,8 @@ pub spec fn leads_to(index: [u8], geometry: [u8], position: Int, content: [u8]) 
     and geometry.load_be32(start) == position + 1
     and geometry.load_be32(start + 4) == length
     and geometry[start + 8..start + 8 + content.size] == content
+}
+
+pub spec fn states_its_size(file: [u8]) -> Bool {
+  file.size >= 100 and 2 * file.load_be32(24) == file.size
 }

@@ -1,5 +1,5 @@
 // Checks a shapefile's three files against each other, and makes a consistent set from them.
-import ./assembly { assemble, index_entry_size, leads_to, record_header_size }
+import ./assembly { assemble, index_entry_size, leads_to, record_header_size, states_its_size }
 import ./attributes { repair_table, stated_row_count }
 import ./extent { Reach }
 import ./format { is_made_from, listed_shape }
@@ -15,6 +15,11 @@ pub data Outcome { geometry: List<u8>, index: List<u8>, table: List<u8>, report:
 pub fn repair_set(geometry: [u8], index: [u8]?, table: [u8]) -> Outcome {
   // The new index has an entry for each row that the new table counts.
   claim if succeeds { result.index.size == 100 + 8 * result.table.load_le32(4) }
+
+  // Each new header has its own file's length.
+  claim if succeeds {
+    states_its_size(result.geometry) and states_its_size(result.index)
+  }
 
   // The rows are the delivered ones, in their order.
   claim if succeeds {
@@ -150,6 +155,16 @@ fn pair_records(in_file: [Record], entries: [Place], row_count: Size) -> List<Re
     every row in 0..row_count {
       every other in 0..row { result[row].place.offset != result[other].place.offset }
     }
+  }
+
+  // Either every record keeps its place, or the index and the numbers agree on every row's record,
+  // and any that's left out has a row's number.
+  claim if succeeds and result != in_file {
+    entries.size == row_count
+      and every row, record in result {
+        record.place.offset == entries[row].offset and record.number == row + 1
+      }
+      and every record in in_file { 1 <= record.number <= row_count }
   }
 
   // Where the index and a record's number agree on its row, it goes to that row.

@@ -17,6 +17,12 @@ pub fn repair_shape(content: [u8], kind: Kind, number: Int, edit report: Report)
   claim result.content.size <= content.size
     and every byte in content[result.content.size..] { byte == 0 }
 
+  // A shape that can't be read isn't repaired, and one that can, with nothing after it, is.
+  claim if decode(content, kind) fails { result.reach is none }
+  claim if decode(content, kind) returns read_shape and read_shape.size() == content.size {
+    result.reach is not none
+  }
+
   // A shape that isn't repaired is copied, and reported.
   claim if result.reach is none {
     result.content == content and report.findings.last()?.verdict == :unrepaired
