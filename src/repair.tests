@@ -1,4 +1,3 @@
-import arrays
 import random
 import ./attributes { Unreadable }
 import ./drawn { Drawn }
@@ -266,6 +265,8 @@ fn traced(header: [u8], items: [List<u8>], tail: [u8] = []) -> List<Traced> {
   bytes + tail.map(value => Traced { value })
 }
 
+fn values_of(file: [Traced]) -> List<u8> { file.map(byte => byte.value) }
+
 fn Harm.apply(self, edit file: List<Traced>, at: Int) {
   match self {
     :overwrite(value) => file[at].value = value
@@ -293,7 +294,7 @@ fn expect_refused_or_paired(sound: Outcome, harms: [(Target, u16, Harm)]) {
     if files[Int(target)].size > size { has_grown[Int(target)] = true }
     if files[Int(target)].size < size { has_shrunk[Int(target)] = true }
 
-    [geometry, index, table] = arrays.map(files, file => file.map(byte => byte.value))
+    (geometry, index, table) = (values_of(files[0]), values_of(files[1]), values_of(files[2]))
     damaged = Outcome { geometry, index, table, report: Report {} }
     outcome = damaged.repaired() catch refusal {
       expect match refusal {
@@ -324,7 +325,7 @@ fn holds_record(geometry: [Traced], row: Int, content: [u8]) -> Bool {
   whole = record(row + 1, content).map(value => Traced { value, row })
   at = geometry.find_where(byte => byte.row == row) else return false
   if at < 100 or at % 2 == 1 or geometry[at..].first_items(whole.size) != whole { return false }
-  after = geometry[at + whole.size..].first_items(4).map(byte => byte.value)
+  after = values_of(geometry[at + whole.size..].first_items(4))
   after.is_empty() or after.starts_with([0, 0, 0])
 }
 

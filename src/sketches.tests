@@ -1,6 +1,5 @@
 // Helpers that draw rings for tests, and a slow model of their geometry that shares no code with
 // the program. The model works in whole numbers, so it's exact.
-import arrays
 import math { tau }
 import random
 import ./plane { Point }
@@ -57,15 +56,13 @@ pub fn long_ring(edit rng: random.Rng, corner_count: Int, near: F64, far: F64) -
 // A point in units of 2^-34, which is the last bit of a survey's x.
 data Spot { x: Int, y: Int }
 
-fn spot_of(point: Point) -> Spot {
-  [x, y] = arrays.map([point.x, point.y], value => {
-    units = value.ldexp(34)
-    if units != units.round() { panic("too fine for the model") }
-    units.to_int() else panic("too large for the model")
-  })
-
-  Spot { x, y }
+fn in_units(value: F64) -> Int {
+  units = value.ldexp(34)
+  if units != units.round() { panic("too fine for the model") }
+  units.to_int() else panic("too large for the model")
 }
+
+fn spot_of(point: Point) -> Spot { Spot { x: in_units(point.x), y: in_units(point.y) } }
 
 fn cross(origin: Spot, a: Spot, b: Spot) -> i128 {
   i128(a.x - origin.x) * (b.y - origin.y) - i128(a.y - origin.y) * (b.x - origin.x)
@@ -96,7 +93,8 @@ fn Step.passes_over(self, spot: Spot) -> Bool {
 
 // Whether `a` comes before `b` for someone at `origin` who turns counterclockwise from due east.
 fn is_seen_first(origin: Spot, a: Spot, b: Spot) -> Bool {
-  [is_a_north, is_b_north] = arrays.map([a, b], spot => (spot.y, spot.x) > (origin.y, origin.x))
+  is_a_north = (a.y, a.x) > (origin.y, origin.x)
+  is_b_north = (b.y, b.x) > (origin.y, origin.x)
   if is_a_north == is_b_north { cross(origin, a, b) > 0 } else { is_a_north }
 }
 
