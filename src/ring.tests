@@ -22,6 +22,14 @@ test "a ring may touch itself, but not cross or retrace itself" {
   expect own_contact("0,0 1,1 2,2") == :overlap
 }
 
+test "rings that cross at a corner are found though they leave it in opposite directions" {
+  expect own_contact("0,0 4,0 4,-4 0,0 -4,0 0,-4") == :crossing
+
+  // The second ring goes into the first at (4, 0) and out at (0, 0), and crosses it nowhere else.
+  (first, second) = (closed("0,0 2,-2 4,0 6,0 2,2"), closed("4,0 0,0 -2,2 -2,-4 4,-4"))
+  expect Ring(first).conflict_with(Ring(second))?.contact == :crossing
+}
+
 test "two rings may touch, but not cross or share an edge" {
   expect contact_with_square(each("4,4 5,6 6,5", "0,2 2,3 2,1", "0,2 2,4 4,2 2,0")) is none
   expect contact_with_square("2,2 2,6 6,2") == :crossing
