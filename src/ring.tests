@@ -43,17 +43,41 @@ test "a long ring of shuffled points is judged without finding every crossing" {
   expect Ring(points + [points[0]]).conflict_with_itself()?.contact == :crossing
 }
 
+fn expect_same_as_model(paths: [List<Point>]) {
+  rings = paths.map(points => Ring(points))
+  var conflicts = rings.filter_map(ring => ring.conflict_with_itself())
+  if rings is [a, b] and a.conflict_with(b) is some(conflict) { conflicts.push(conflict) }
+
+  found = conflicts.map(conflict => conflict.contact)
+  expect found.has(:crossing) == any_crossing(paths)
+  if not found.has(:crossing) { expect found.has(:overlap) == any_overlap(paths) }
+}
+
 test "finds the same conflicts as the model, on a grid and in a survey" {
   var rng = random.new(1)
   is_surveyed = each(false, true)
   for _ in 0..10_000 {
     drawn = [random_ring(edit rng), random_ring(edit rng)]
-    rings = drawn.map(ring => if is_surveyed { ring.map(surveyed) } else { ring })
-    (a, b) = (Ring(rings[0]), Ring(rings[1]))
-    found = [a.conflict_with_itself(), b.conflict_with_itself(), a.conflict_with(b)].filter_map(
-      conflict => conflict?.contact
-    )
-    expect found.has(:crossing) == any_crossing(rings)
-    if not found.has(:crossing) { expect found.has(:overlap) == any_overlap(rings) }
+    expect_same_as_model(drawn.map(ring => if is_surveyed { ring.map(surveyed) } else { ring }))
+  }
+}
+
+// Whether two paths cross where they meet depends only on the bearings that they come from and go
+// to. Random rings seldom meet there and nowhere else.
+test "and for every way in which a ring can pass one spot twice" {
+  set_time_limit(120s)
+  spot = Point { x: 0.0, y: 0.0 }
+  around = path("2,0 2,1 2,2 0,2 -2,2 -2,0 -2,-1 -2,-2 0,-2 2,-2")
+  for a in around {
+    for b in around {
+      for c in around {
+        for d in around {
+          expect_same_as_model([[spot, a, b, spot, c, d, spot].list()])
+
+          // One of the passes is along an edge, if d and a are opposite.
+          if a != d { expect_same_as_model([[a, b, spot, c, d, a].list()]) }
+        }
+      }
+    }
   }
 }
