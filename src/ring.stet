@@ -141,17 +141,21 @@ fn compare_edges(edge: Edge, other: Edge, edit first_overlap: Conflict?) {
 fn contact_between(a: Edge, b: Edge) -> Contact? {
   (b_start, b_end) = (side(a.start, a.end, b.start), side(a.start, a.end, b.end))
   if b_start == b_end {
-    return if b_start is :on and share_a_stretch(a, b) { :overlap } else { none }
+    if b_start is not :on { return none }
+    if share_a_stretch(a, b) { return :overlap }
+    return if a.start == b.start { contact_at(a.start, a, b) } else { none }
   }
 
   (a_start, a_end) = (side(b.start, b.end, a.start), side(b.start, b.end, a.end))
   if a_start == a_end or a_end is :on or b_end is :on { return none }
   if a_start is not :on and b_start is not :on { return :crossing }
+  contact_at(if a_start is :on { a.start } else { b.start }, a, b)
+}
 
-  // They meet at a corner, and cross if b arrives on one side of a and leaves on the other.
-  corner = if a_start is :on { a.start } else { b.start }
-  a_from = if a_start is :on { a.before } else { a.start }
-  b_from = if b_start is :on { b.before } else { b.start }
+// Paths that meet at a corner cross if b arrives on one side of a and leaves on the other.
+fn contact_at(corner: Point, a: Edge, b: Edge) -> Contact? {
+  a_from = if a.start == corner { a.before } else { a.start }
+  b_from = if b.start == corner { b.before } else { b.start }
   sides = (side_of_bend(a_from, corner, a.end, b_from), side_of_bend(a_from, corner, a.end, b.end))
   if sides is (:left, :right) | (:right, :left) { :crossing } else { none }
 }
