@@ -83,6 +83,12 @@ test "bytes that could be points aren't taken for padding" {
   expect repaired(wiped) == (wiped, lines)
 }
 
+test "a polygon that was wiped after its type isn't taken for an empty one with padding" {
+  wiped = patched(polygon([square(1, 4)]), 4, List.filled(124, u8(0)))
+  expect repaired(wiped)
+    == (wiped, ["unrepaired: shape 7: it holds more than its counts account for"])
+}
+
 test "a shape that can't be read is kept byte for byte" {
   cut = polygon([backwards(0, 4)])[..100].list()
   expect repaired(cut)
