@@ -1,6 +1,6 @@
 // Corrects one shape's ring directions, bounding box and length.
 import ./extent { Reach, Vertex }
-import ./format { holds_ring, is_made_from, turning_keeps_points }
+import ./format { code_in, holds_ring, is_made_from, points_in, turning_keeps_points }
 import ./nesting { Fault, Nesting, Placement, nest }
 import ./plane { Point }
 import ./report { Report }
@@ -16,6 +16,11 @@ pub fn repair_shape(content: [u8], kind: Kind, number: Int, edit report: Report)
   // Only zeros are cut off.
   claim result.content.size <= content.size
     and every byte in content[result.content.size..] { byte == 0 }
+
+  // A record with room for a triangle is never cut down to a shape without points.
+  claim if content.size >= 112 and (code_in(content) == 0 or points_in(content) == 0) {
+    result.content.size == content.size
+  }
 
   // A shape that can't be read isn't repaired, and one that can, with nothing after it, is.
   claim if decode(content, kind) fails { result.reach is none }

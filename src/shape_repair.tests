@@ -89,6 +89,17 @@ test "a polygon that was wiped after its type isn't taken for an empty one with 
     == (wiped, ["unrepaired: shape 7: it holds more than its counts account for"])
 }
 
+test "wherever a wipe begins before a polygon's last point, it's reported and nothing is cut off" {
+  (code, has_measures) = each((5, false), (15, false), (15, true), (25, false), (25, true))
+  rings = each([closed("1,1 1,2 2,2")].list(), [square(1, 9), backwards(2, 3)].list())
+  sound = polygon(rings, code, has_measures)
+  for kept in 0..=polygon(rings).size - 16 {
+    (content, lines) = repaired(sound[..kept] + List.filled(sound.size - kept, u8(0)))
+    expect content.size == sound.size
+    expect lines.any(line => line.starts_with("unrepaired: "))
+  }
+}
+
 test "a shape that can't be read is kept byte for byte" {
   cut = polygon([backwards(0, 4)])[..100].list()
   expect repaired(cut)
