@@ -96,9 +96,11 @@ const triangle_size = 112
 // point at the origin.
 fn is_padding(surplus: [u8], after: Shape) -> Bool {
   if surplus.any(byte => byte != 0) { return false }
-  :polygon(polygon) = after else return after.size() + surplus.size < triangle_size
-  last_ring = polygon.rings.last() else return true
-  last_ring.first()?.point == last_ring.last()?.point
+  if after is :polygon(polygon) and polygon.rings.last() is some(ring) and not ring.is_empty() {
+    return ring.first()?.point == ring.last()?.point
+  }
+
+  after.size() + surplus.size < triangle_size
 }
 
 // Returns how the rings were found, before any was turned.
