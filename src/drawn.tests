@@ -47,7 +47,7 @@ pub fn Drawn.new(edit rng: Rng) -> Drawn {
 }
 
 // A clockwise ring.
-fn arch(start: Point, corner_count: Int) -> List<Point> {
+pub fn arch(start: Point, corner_count: Int) -> List<Point> {
   List.filled_by(corner_count + 1, at => {
     step = at % corner_count
     Point { x: start.x + F64(step), y: start.y + F64(step * (corner_count - 1 - step)) }

@@ -1,8 +1,10 @@
 import random
 import ./attributes { Unreadable }
-import ./drawn { Drawn }
+import ./drawn { Drawn, arch }
+import ./edits { Edited, level }
 import ./header { Foreign }
 import ./pairing { Doubt }
+import ./plane { Point }
 import ./samples {
   big, empty_shape, geometry_of, index_of, little, numbered, patched, polygon, record, table_of,
 }
@@ -376,4 +378,23 @@ test "the same goes for a drawn set, with damage anywhere in it" (seed: u64) {
 
     expect_refused_or_paired(sound, harms)
   }
+}
+
+fn Edited.repaired(self) -> Outcome { repair_set(@geometry(), @index(), table_of(@shapes.size)) }
+
+fn roof(corner_count: Int, height: F64) -> List<u8> {
+  level(arch(Point { x: 1.0, y: 1.0 }, corner_count), height)
+}
+
+test "the heights that an edit leaves behind a level shape don't become its measures" {
+  height = each(0.0, 12.0)
+  var set = Edited(15, [roof(5, height), roof(4, height)])
+  set.rewrite(0, roof(3, height))
+  expect set.repaired().shapes() == set.shapes
+}
+
+test "nor do they hide the next record, if its header reads as one more measure" {
+  var set = Edited(15, [roof(6, 12.0), roof(15, 12.0)])
+  set.rewrite(0, roof(4, 12.0))
+  expect set.repaired().shapes() == set.shapes
 }
