@@ -1,7 +1,9 @@
 // Edits a set in place as mapping software does, with none of the program's code. A shape that has
 // grown goes at the end of the file. Any other is written over its old record, whose tail stays.
+import random { Rng }
+import ./drawn { arch }
 import ./plane { Point }
-import ./samples { big, floats, geometry_of, little, patched, polygon, range_of, record }
+import ./samples { big, empty_shape, floats, geometry_of, little, patched, polygon, range_of, record }
 
 // `shapes` are the latest ones, and `offsets` are where their records start in `body`.
 pub data Edited { code: Int, shapes: List<List<u8>>, offsets: List<Int>, body: List<u8> }
@@ -44,4 +46,40 @@ pub fn Edited.index(self) -> List<u8> {
 pub fn level(ring: List<Point>, height: F64) -> List<u8> {
   heights = ring.map(_ => height)
   patched(polygon([ring]), 0, little([15])) + floats(range_of(heights)) + floats(heights)
+}
+
+table Style      | code: Int | has_measures: Bool {
+  plain          | 5         | false
+  level          | 15        | false
+  sloping        | 15        | false
+  measured_slope | 15        | true
+  measured       | 25        | true
+  unmeasured     | 25        | false
+}
+
+// With fewer than three corners, the shape is empty.
+fn Style.shape(self, start: Point, corner_count: Int, height: F64) -> List<u8> {
+  if corner_count < 3 { return empty_shape }
+  ring = arch(start, corner_count)
+  if self is :level { level(ring, height) } else { polygon([ring], @code, @has_measures) }
+}
+
+// Each edit gives a shape a few more corners, or a few fewer.
+pub fn Edited.drawn(edit rng: Rng) -> Edited {
+  style = Style.all[rng.below(Style.all.size)]
+  surveyed = Point { x: 512345.1 + rng.float(), y: 6123456.7 + rng.float() }
+  origin = if rng.chance(0.5) { surveyed } else { Point { x: 0.0, y: 0.0 } }
+  height = [0.0, 12.0, rng.float()][rng.below(3)]
+  var corners = List.filled_by(1 + rng.below(8), _ => rng.between(1, 18))
+  starts = List.filled_by(corners.size, row => Point { x: origin.x, y: origin.y + F64(row) })
+  shapes = List.filled_by(corners.size, row => style.shape(starts[row], corners[row], height))
+
+  var set = Edited(style.code, shapes)
+  for _ in 0..1 + rng.below(corners.size + 2) {
+    row = rng.below(corners.size)
+    corners[row] += rng.between(-5, 3)
+    set.rewrite(row, style.shape(starts[row], corners[row], height))
+  }
+
+  set
 }

@@ -398,3 +398,13 @@ test "nor do they hide the next record, if its header reads as one more measure"
   set.rewrite(0, roof(4, 12.0))
   expect set.repaired().shapes() == set.shapes
 }
+
+test "a drawn set that's been edited in place comes back with just its latest shapes" (seed: u64) {
+  var rng = random.new(seed)
+  for _ in 0..20 {
+    set = Edited.drawn(edit rng)
+    outcome = set.repaired()
+    expect outcome.shapes() == set.shapes
+    expect outcome.report.count(:unrepaired) == 0
+  }
+}
