@@ -3,7 +3,9 @@
 import random { Rng }
 import ./drawn { arch }
 import ./plane { Point }
-import ./samples { big, empty_shape, floats, geometry_of, little, patched, polygon, range_of, record }
+import ./samples {
+  big, empty_shape, floats, geometry_of, little, patched, polygon, range_of, record,
+}
 
 // `shapes` are the latest ones, and `offsets` are where their records start in `body`.
 pub data Edited { code: Int, shapes: List<List<u8>>, offsets: List<Int>, body: List<u8> }
@@ -35,10 +37,8 @@ fn Edited.file(self, body: List<u8>) -> List<u8> {
 pub fn Edited.geometry(self) -> List<u8> { @file(@body) }
 
 pub fn Edited.index(self) -> List<u8> {
-  entries = List.filled_by(@shapes.size, row => big([
-    50 + @offsets[row] / 2,
-    @shapes[row].size / 2,
-  ]))
+  entries =
+    List.filled_by(@shapes.size, row => big([50 + @offsets[row] / 2, @shapes[row].size / 2]))
   @file(entries.flatten())
 }
 

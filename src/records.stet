@@ -58,9 +58,11 @@ pub fn find_records(geometry: [u8], index: [Place]) -> List<Record> {
     listed_sizes: Map.of(index, place => (place.offset, place.size)),
   }
 
+  finder.landmarks = finder.borne_out_offsets(index)
+
   var records = List<Record>()
   likely = finder.scan(header_size, Lead { number: 1, offsets: [header_size] })
-  var next = finder.allow_for_shift(likely, header_size, 1)
+  var next = finder.settle(likely, header_size, 1)
   while finder.start_at(next) is some(start) {
     invariant every record in records {
       record.end() <= next
@@ -68,7 +70,7 @@ pub fn find_records(geometry: [u8], index: [Place]) -> List<Record> {
         and record.number == geometry.load_be32(record.place.offset)
     }
 
-    next = finder.allow_for_shift(finder.offset_after(start), start.end(0), records.size + 2)
+    next = finder.settle(finder.offset_after(start), start.end(0), records.size + 2)
     place = Place { offset: start.offset, size: start.true_size(geometry[start.end(0)..next]) }
     records.push(Record { place, number: start.number, stated_size: start.stated_size })
   }
@@ -169,8 +171,12 @@ type Lead { number: Int, offsets: List<Int> }
 // Coordinates can show one sign of a record by chance.
 const signs_needed = 2
 
-// `searched_to` is where the latest search for a whole record ended, so that none is made twice.
-type Finder { file: [u8], listed_sizes: Map<Size, Size>, searched_to: Size = 0 }
+type Finder {
+  file: [u8],
+  listed_sizes: Map<Size, Size>,
+  landmarks: List<Size> = [],  // where records certainly start, in the file's order
+  searched_to: Size = 0,  // where the latest search for a whole record ended, so none is made twice
+}
 
 fn Finder.start_at(self, offset: Size) -> Start? {
   rest = try @file.slice(offset + record_header_size, @file.size)
@@ -182,6 +188,27 @@ fn Finder.start_at(self, offset: Size) -> Start? {
     listed_size: @listed_sizes.get(offset),
     counted_sizes: possible_sizes(rest),
   }
+}
+
+// Returns the offsets of the records whose number, length and counts all agree with their entries.
+fn Finder.borne_out_offsets(self, index: [Place]) -> List<Size> {
+  var offsets = List<Size>()
+  for at, place in index {
+    start = @start_at(place.offset) else continue
+    if start.number == at + 1 and start.stated_size == place.size and start.is_whole() {
+      offsets.push(place.offset)
+    }
+  }
+
+  offsets.sorted()
+}
+
+// Returns where the record with this number is taken to start, at `first` or later. Whatever the
+// bytes before a landmark look like, it's never passed over, or taken for a part of a header.
+fn Finder.settle(edit self, likely: Size, first: Size, number: Int) -> Size {
+  found = @allow_for_shift(likely, first, number)
+  landmark = @landmarks.get(@landmarks.partition_point(offset => offset < first)) else return found
+  if landmark < found + record_header_size { landmark } else { found }
 }
 
 // Counts the reasons to believe that one record gives way to the next at this offset.

@@ -81,11 +81,16 @@ pub fn possible_sizes(bytes: [u8]) -> [Int; 2]? {
 }
 
 // Returns the range of the polygon's measures, if the bytes where they would be begin with just the
-// range of the values in them. Other bytes don't do that by chance, unless they're all zeros.
+// range of the values in them. Other bytes seldom do that by chance, unless they're all zeros.
 pub fn evident_measures(bytes: [u8]) -> Span? {
   layout = try layout_of(bytes)
   if layout.point_count == 0 or not layout.has_measures_within(bytes.size) { return none }
   section = bytes[layout.measures_at()..][..layout.section_size()]
+  is_one_value = section[8..] == section[..section.size - 8]
+
+  // An edit that takes corners from a level shape leaves more of its one height behind it.
+  if is_one_value and section == bytes[layout.z_at()..layout.measures_at()] { return none }
+
   var reach = Reach {}
   for at in 16..section.size by 8 {
     // A small whole number, as in a record's header, reads as a float that nobody would measure.
@@ -95,7 +100,7 @@ pub fn evident_measures(bytes: [u8]) -> Span? {
 
   // Where there's no data, the range may repeat the value that says so.
   stated = span_at(section, 0)
-  if reach.m == stated or section[8..] == section[..section.size - 8] { stated } else { none }
+  if reach.m == stated or is_one_value { stated } else { none }
 }
 
 // How many bytes the shape takes in a file.
