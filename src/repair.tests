@@ -408,3 +408,11 @@ test "a drawn set that's been edited in place comes back with just its latest sh
     expect outcome.report.count(:unrepaired) == 0
   }
 }
+
+test "a file that's cut off before an edited shape doesn't bring the old shape back" {
+  var set = Edited(15, [roof(3, 12.0), roof(4, 12.0)])
+  size_before = set.geometry().size
+  set.rewrite(0, roof(9, 12.0))
+  cut = set.geometry()[..size_before + each(0, 6, -20)]
+  expect repair_set(cut, set.index(), table_of(2)) fails Doubt(_)
+}
