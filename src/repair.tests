@@ -416,3 +416,16 @@ test "a file that's cut off before an edited shape doesn't bring the old shape b
   cut = set.geometry()[..size_before + each(0, 6, -20)]
   expect repair_set(cut, set.index(), table_of(2)) fails Doubt(_)
 }
+
+test "wherever an edited set is cut off, it's refused, or no row gets an older shape" (seed: u64) {
+  var rng = random.new(seed)
+  for _ in 0..5 {
+    set = Edited.drawn(edit rng)
+    (geometry, index, table) = (set.geometry(), set.index(), table_of(set.shapes.size))
+    near_records = set.offsets.map(offset => 100 + offset + rng.between(-4, 12))
+    for size in near_records + List.filled_by(5, _ => 100 + rng.below(set.body.size)) {
+      outcome = repair_set(geometry[..max(size, 100)], index, table) catch Doubt(_) { continue }
+      for row, content in outcome.shapes() { expect set.shapes[row].starts_with(content) }
+    }
+  }
+}
