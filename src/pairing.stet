@@ -8,6 +8,7 @@ pub type Doubt =
   | numbers_disagree
   | both_have_shrunk
   | count_is_a_guess
+  | edits_are_lost
 
 pub fn Doubt.description(self) -> Text {
   match self {
@@ -18,6 +19,7 @@ pub fn Doubt.description(self) -> Text {
     :both_have_shrunk =>
       "rows and shapes have both been lost, and they may not have belonged together"
     :count_is_a_guess => "the geometry is too damaged to be sure how many shapes it has"
+    :edits_are_lost => "the geometry is cut short, and has only an older copy of an edited shape"
   }
 }
 

@@ -7,6 +7,8 @@ import ./shape { empty_size, evident_measures, kind_of, possible_sizes }
 // A record's offset in the .shp file and the size of its contents, both in bytes.
 pub data Place { offset: Size, size: Size }
 
+pub fn Place.end(self) -> Int { @offset + record_header_size + @size }
+
 pub fn Place.content(self, geometry: [u8]) -> [u8] {
   from geometry
 

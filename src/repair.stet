@@ -122,6 +122,8 @@ fn paired_records(
     fail doubt
   }
 
+  if has_lost_edits(geometry, entries, paired) { fail Doubt.edits_are_lost }
+
   if not paired.map(record => record.place.offset).is_sorted() {
     found.add(:fixable, "geometry: its records aren't in the order of their numbers")
   }
@@ -222,6 +224,35 @@ fn doubt_of_count(
   is_all_shapes = found_size == geometry.size and paired.all(record => record.is_counted(geometry))
   has_right_lengths = paired.all(record => record.stated_size == record.place.size)
   if is_all_shapes and (has_right_lengths or not has_lost_rows) { none } else { :count_is_a_guess }
+}
+
+// An editor adds a shape that has grown at the end of the file. If that end is lost, the record
+// that it replaced is still there to be found. The index shows that by leading into the part that
+// the header still counts, and by being right about all that comes before the cut.
+fn has_lost_edits(geometry: [u8], entries: [Place], paired: [Record]) -> Bool {
+  claim if result {
+    any row, record in paired { entries.get(row) != record.place }
+  }
+
+  if entries.size != paired.size { return false }
+  last = paired.last() else return false
+
+  // What's left of the lost records may have been taken for the last one's measures.
+  last_end = Place { ..last.place, size: min(last.place.size, last.stated_size) }.end()
+  var leads_past_cut = false
+  for row, record in paired {
+    entry = entries[row]
+    if entry.offset == record.place.offset {
+      if entry.size != record.place.size and record != last { return false }
+    } else if entry.offset >= last_end
+        and geometry.size < entry.end() <= stated_file_size(geometry) {
+      leads_past_cut = true
+    } else {
+      return false
+    }
+  }
+
+  leads_past_cut
 }
 
 // Returns none if no record starts at this offset.

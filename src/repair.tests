@@ -417,6 +417,18 @@ test "a file that's cut off before an edited shape doesn't bring the old shape b
   expect repair_set(cut, set.index(), table_of(2)) fails Doubt(_)
 }
 
+test "offsets and lengths that all count bytes aren't taken for a cut" {
+  sound = set_of(each([polygon([square(0, 9)])].list(), sound_shapes()))
+  var geometry = patched(sound.geometry, 24, big([sound.geometry.size])), index = sound.index
+  for at in 100..index.size by 8 {
+    (offset, size) = (2 * Int(index.load_be32(at)), 2 * Int(index.load_be32(at + 4)))
+    geometry = patched(geometry, offset + 4, big([size]))
+    index = patched(index, at, big([offset, size]))
+  }
+
+  expect repair_set(geometry, index, sound.table).files() == sound.files()
+}
+
 test "wherever an edited set is cut off, it's refused, or no row gets an older shape" (seed: u64) {
   var rng = random.new(seed)
   for _ in 0..5 {
