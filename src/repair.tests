@@ -399,6 +399,14 @@ test "nor do they hide the next record, if its header reads as one more measure"
   expect set.repaired().shapes() == set.shapes
 }
 
+test "the points that edits leave behind a PolygonM don't become its measures" {
+  start = Point { x: 500000.0, y: 6000000.0 }
+  var set = Edited(25, [polygon([arch(start, 6)], 25), empty_shape])
+  for corner_count in [4, 3] { set.rewrite(0, polygon([arch(start, corner_count)], 25)) }
+
+  expect set.repaired().shapes() == set.shapes
+}
+
 test "a drawn set that's been edited in place comes back with just its latest shapes" (seed: u64) {
   var rng = random.new(seed)
   for _ in 0..20 {
