@@ -33,7 +33,7 @@
   - The records aren't numbered in order, the index doesn't match them exactly, and some bytes of the geometry aren't accounted for by a shape's counts. If the table has lost rows, the numbers aren't enough, and the records' lengths have to be right too.
 - If the geometry is cut short, and an index that's otherwise right leads a row into the lost part, the set is refused. The record that's left for that row is an older copy.
 - Any of the records' lengths and numbers may be wrong at once. But an empty shape with the wrong length is only found by the index, or by its own and its neighbors' numbers. Otherwise the set is refused, or that shape is reported as unreadable.
-- Bytes after a PolygonZ or PolygonM that are just as many as its measures would take are kept as its measures, whatever its length says. But if the index leaves them out too, their range has to be right, and they can't just repeat a level shape's height. Otherwise they count as bytes outside any record.
+- Bytes after a PolygonZ or PolygonM that are just as many as its measures would take are kept as its measures, whatever its length says. But if the index leaves them out too, their range has to be right, and they can't repeat a level shape's height or a PolygonM's last point, as what's left by an edit does. Otherwise they count as bytes outside any record.
 - Zeros at the end of a record are trimmed as padding, unless they could be a wiped polygon or an open ring's last point.
 - One wrong number in the table's header (row count, header length or row length) is corrected if the rows then fill the file exactly. The values in the rows aren't checked.
 - Anything may follow the table's end mark, unless a row is marked neither as live nor as deleted. Then only zeros may, or the set is refused.

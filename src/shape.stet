@@ -86,10 +86,7 @@ pub fn evident_measures(bytes: [u8]) -> Span? {
   layout = try layout_of(bytes)
   if layout.point_count == 0 or not layout.has_measures_within(bytes.size) { return none }
   section = bytes[layout.measures_at()..][..layout.section_size()]
-  is_one_value = section[8..] == section[..section.size - 8]
-
-  // An edit that takes corners from a level shape leaves more of its one height behind it.
-  if is_one_value and section == bytes[layout.z_at()..layout.measures_at()] { return none }
+  if layout.repeats_coordinates(bytes, section) { return none }
 
   var reach = Reach {}
   for at in 16..section.size by 8 {
@@ -100,7 +97,16 @@ pub fn evident_measures(bytes: [u8]) -> Span? {
 
   // Where there's no data, the range may repeat the value that says so.
   stated = span_at(section, 0)
-  if reach.m == stated or is_one_value { stated } else { none }
+  if reach.m == stated or is_one_value(section) { stated } else { none }
+}
+
+fn is_one_value(section: [u8]) -> Bool { section[8..] == section[..section.size - 8] }
+
+// An edit that takes corners from a shape leaves the end of its old record behind it: more of a
+// level shape's one height, or some points that include its last.
+fn Layout.repeats_coordinates(self, bytes: [u8], section: [u8]) -> Bool {
+  if is_one_value(section) { return section == bytes[@z_at()..@measures_at()] }
+  not @kind.has_z and section.chunks(16).any(point => point == bytes[..@z_at()].last_items(16))
 }
 
 // How many bytes the shape takes in a file.
