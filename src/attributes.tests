@@ -53,3 +53,16 @@ test "a table whose rows may have been pushed past its end mark is refused" {
   pushed = concat([sound[..74], [0; 9], sound[74..83], [0x1a], sound[84..]])
   expect repaired(pushed) fails :rows_do_not_fit
 }
+
+// The names are set to the right, as numbers are, so a row that's a byte out still seems live.
+fn table_of_numbers(row_count: Int) -> List<u8> { table_of(row_count).replace("plot", "    ") }
+
+test "a table that has lost one byte isn't made whole by its end mark" {
+  sound = table_of_numbers(3)
+  bytes = sound[..70] + sound[71..]
+  expect repaired(bytes)
+    == (
+      Table { bytes, row_count: 3 },
+      ["unrepaired: table: its last row ends with the end mark, so a byte has been lost"],
+    )
+}
