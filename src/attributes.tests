@@ -66,3 +66,19 @@ test "a table that has lost one byte isn't made whole by its end mark" {
       ["unrepaired: table: its last row ends with the end mark, so a byte has been lost"],
     )
 }
+
+test "a table that has lost or gained a part of a row is never called sound" {
+  sound = table_of_numbers(4)
+  end_mark = sound.size - 1
+  for at in 65..end_mark {
+    for count in 1..=end_mark - at {
+      if count % 9 == 0 { continue }
+      lost = sound[..at] + sound[at + count..]
+      gained = sound[..at] + List.filled(count, live) + sound[at..]
+      for bytes in [lost, gained] {
+        (_, lines) = repaired(bytes) catch :rows_do_not_fit { continue }
+        expect lines.any(line => line.starts_with("unrepaired: "))
+      }
+    }
+  }
+}
