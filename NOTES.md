@@ -37,5 +37,6 @@
 - Zeros at the end of a record are trimmed as padding, unless they could be a wiped polygon or an open ring's last point.
 - One wrong number in the table's header (row count, header length or row length) is corrected if the rows then fill the file exactly. The values in the rows aren't checked.
 - Anything may follow the table's end mark, unless a row is marked neither as live nor as deleted. Then only zeros may, or the set is refused.
+- A table whose end mark is inside a row has lost or gained bytes. It's reported as unrepaired, and copied.
 - A row that's marked as deleted stays, and so does its shape. It gets a note, which doesn't affect the exit code.
 - The other files' extensions may be in lower case or in capitals.

@@ -44,6 +44,10 @@ pub fn repair_table(bytes: [u8], edit report: Report) -> Table {
     }
   }
 
+  if layout.has_end_mark_in_rows(bytes) {
+    report.add(:unrepaired, "table: its end mark is inside a row, so its values may have shifted")
+  }
+
   var repaired = copy bytes
   repaired[numbers_at..numbers_end].copy_from(layout.encoded())
   Table { bytes: repaired, row_count: layout.row_count }
@@ -94,6 +98,12 @@ fn Layout.tail(self, bytes: [u8], fields: Fields) -> [u8]? {
 
 fn Layout.has_sound_flags(self, bytes: [u8]) -> Bool {
   every row in 0..Int(@row_count) { [live, deleted].has(@flag(bytes, row)) }
+}
+
+// Bytes that are lost from the rows are made up by the end mark, and by any zeros after it.
+fn Layout.has_end_mark_in_rows(self, bytes: [u8]) -> Bool {
+  last = bytes.find_last_where(byte => byte != 0) else return false
+  bytes[last] == end_of_file and @header_size <= last < @row_at(@row_count)
 }
 
 fn Layout.fits_exactly(self, bytes: [u8], fields: Fields) -> Bool {

@@ -63,13 +63,13 @@ test "a table that has lost one byte isn't made whole by its end mark" {
   expect repaired(bytes)
     == (
       Table { bytes, row_count: 3 },
-      ["unrepaired: table: its last row ends with the end mark, so a byte has been lost"],
+      ["unrepaired: table: its end mark is inside a row, so its values may have shifted"],
     )
 }
 
 test "a table that has lost or gained a part of a row is never called sound" {
-  sound = table_of_numbers(4)
-  end_mark = sound.size - 1
+  end_mark = table_of_numbers(4).size - 1
+  sound = table_of_numbers(4) + List.filled(each(0, 20), u8(0))
   for at in 65..end_mark {
     for count in 1..=end_mark - at {
       if count % 9 == 0 { continue }
