@@ -118,6 +118,17 @@ test "names in capitals are found, and a missing index gets one too" with scenar
   })
 }
 
+test "a set in capitals isn't given the table of its namesake in lower case" with scenarios {
+  with_delivery(sound(), () => {
+    table = table_of(2).replace("plot", "PLOT")
+    write_file("in/plots.SHP", geometry_of(sound()))
+    write_file("in/plots.SHX", index_of(sound(), [0, 1]))
+    write_file("in/plots.DBF", table)
+    expect run_command("in/plots.SHP -o new").exit_code == 0
+    expect read_file_bytes("new/plots.DBF") == table
+  })
+}
+
 test "the delivery can't be overwritten" with scenarios {
   with_delivery(backwards(), () => {
     stderr = "shprepair: can't write the repaired set: in: it already exists\n"
