@@ -129,6 +129,25 @@ test "a set in capitals isn't given the table of its namesake in lower case" wit
   })
 }
 
+test "a set takes a file in the other case only if it lacks its own and has no namesake"
+    with scenarios {
+  (own, other) = each(("shp", "SHP"), ("SHP", "shp"))
+  (has_own, has_namesake) = (each(false, true), each(false, true))
+  (own_prj, other_prj) = if own == "shp" { ("prj", "PRJ") } else { ("PRJ", "prj") }
+  with_delivery(sound(), () => {
+    write_file("a.{own}", geometry_of(sound()))
+    for extension in ["dbf", "DBF"] { write_file("a.{extension}", table_of(2)) }
+
+    write_file("a.{other_prj}", "other")
+    if has_own { write_file("a.{own_prj}", "own") }
+    if has_namesake { write_file("a.{other}", geometry_of(sound())) }
+
+    expect run_command("a.{own} -o new").exit_code == 0
+    expect (read_file("new/a.{own_prj}") is not none) == has_own
+    expect (read_file("new/a.{other_prj}") is not none) == not (has_own or has_namesake)
+  })
+}
+
 test "the delivery can't be overwritten" with scenarios {
   with_delivery(backwards(), () => {
     stderr = "shprepair: can't write the repaired set: in: it already exists\n"
