@@ -39,4 +39,4 @@
 - Anything may follow the table's end mark, unless a row is marked neither as live nor as deleted. Then only zeros may, or the set is refused.
 - A table whose end mark is inside a row has lost or gained bytes. It's reported as unrepaired, and copied.
 - A row that's marked as deleted stays, and so does its shape. It gets a note, which doesn't affect the exit code.
-- The other files' extensions may be in lower case or in capitals.
+- The other files' extensions may be in lower case or in capitals. The case of the geometry's comes first, and if there's both a plots.shp and a plots.SHP, each keeps to its own.

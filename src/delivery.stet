@@ -9,7 +9,8 @@ pub data Delivery { geometry: File, index: File?, table: File }
 
 pub fn read_delivery(shp: Setting) -> Delivery {
   geometry = read_file("{shp}", max_file_size)
-  table = read_beside(shp, "dbf", "DBF") else fail io.error(beside(shp, "dbf"), :missing)
+  table =
+    read_beside(shp, "dbf", "DBF") else fail io.error(spellings(shp, "dbf", "DBF").0, :missing)
   Delivery { geometry, index: read_beside(shp, "shx", "SHX"), table }
 }
 
@@ -56,13 +57,19 @@ fn beside(shp: Setting, extension: Literal) -> Path {
   "{sibling}"
 }
 
-// Returns none if there's no file with either spelling of the extension.
-fn read_beside(shp: Setting, lower: Literal, upper: Literal) -> File? {
-  for path in [beside(shp, lower), beside(shp, upper)] {
-    if io.exists(path) { return read_file(path) }
-  }
+// Returns the path whose extension is in the same case as the geometry's, and then the other.
+fn spellings(shp: Setting, lower: Literal, upper: Literal) -> (Path, Path) {
+  (own, other) = if shp.ends_with(".SHP") { (upper, lower) } else { (lower, upper) }
+  (beside(shp, own), beside(shp, other))
+}
 
-  none
+// Returns none if the set has no such file. One whose extension is in the other case will do,
+// unless there's a geometry file in that case for it to belong to.
+fn read_beside(shp: Setting, lower: Literal, upper: Literal) -> File? {
+  (own, other) = spellings(shp, lower, upper)
+  if io.exists(own) { return read_file(own) }
+  (_, namesake) = spellings(shp, "shp", "SHP")
+  if io.exists(other) and not io.exists(namesake) { read_file(other) } else { none }
 }
 
 fn read_file(path: Path, max_bytes: Int = system.no_limit) -> File {
