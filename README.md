@@ -6,7 +6,7 @@ Checks a polygon shapefile against its index (.shx) and its attribute table (.db
     tmp/shprepair plots.shp                  # only checks
     tmp/shprepair plots.shp --out repaired   # also writes repaired/plots.shp, .shx and .dbf
 
-The folder has to be new or empty, and appears whole or not at all. Any .prj, .cpg, .shp.xml or memo file is copied into it. Spatial indexes (.sbn, .sbx, .qix) aren't, so make those again. A report looks like this, with shapes, rings and rows counted from 1:
+The folder has to be new or empty, in a folder that exists, and it appears whole or not at all. Any .prj, .cpg, .shp.xml or memo file is copied into it. Spatial indexes (.sbn, .sbx, .qix) aren't, so make those again. A report looks like this, with shapes, rings and rows counted from 1:
 
     fixed: shape 1: ring 2 is a hole in ring 1, but runs clockwise
     fixed: shape 1: ring 3 is an island in ring 2, but runs counterclockwise
@@ -19,9 +19,9 @@ The folder has to be new or empty, and appears whole or not at all. Any .prj, .c
 | 0 | The set is sound. With `--out`, the new set is. |
 | 1 | It has faults. With `--out`, the new set was written, and still has the unrepaired ones. |
 | 2 | The command line is wrong, or a file couldn't be read or written. |
-| 3 | Nothing was written: it isn't a polygon shapefile, or its shapes and rows can't be paired safely. |
+| 3 | Nothing was written: it isn't a polygon shapefile, its shapes and rows can't be paired safely, or the end of the file is lost and an older copy would replace an edited shape. |
 
-A million small parcels take about 2 seconds. A file at the format's limit of 4 GiB took 45 seconds and 12 GiB of memory. A shape in which most edges are long and lie side by side takes time by the square of their number.
+A million small parcels take about 2 seconds. A file at the format's limit of 4 GiB took 45 seconds and 12 GiB of memory. A shape in which most edges are long and lie side by side takes time by the square of their number: 20,000 slanting strips took 50 seconds.
 
 ## What's proved
 These hold for every run that finishes. That it doesn't crash is only tested.
@@ -30,26 +30,28 @@ These hold for every run that finishes. That it doesn't crash is only tested.
 - Entry n of the new index leads to record number n, and its shape is made from the record that was paired with row n. The index has one entry for each row that the new table counts, and both new headers have their files' lengths.
 - Each row is paired with a record of its own. Either all records keep their order, or each row gets the record that both the index and the record's number give it. A record that was found is only left out if one with its number is kept.
 - Where an index entry and a record's number agree on its row, it goes to that row, or the set is refused. Two entries that have changed places are never overruled, whatever else is wrong.
-- The step that weighs the file's order, the index and the numbers refuses just the cases that NOTES.md lists as doubt about the order. Doubt about counts that agree by chance is only tested.
+- The step that weighs the file's order, the index and the numbers refuses just the cases that NOTES.md lists as doubt about the order. Doubt about counts that agree by chance, or about a file that's cut short, is only tested.
 - If the delivered index, numbers and lengths agree on the whole geometry, every row keeps the shape that the index gave it, whatever is in the shapes. If the table has that many rows and says so, the pairing is never in doubt.
-- In any other set, the records that are found lie within the file and don't overlap. That they're the right ones is only tested, and so is counting the table's rows.
+- In any other set, the records that are found lie within the file and don't overlap. That they're the right ones, with just their own measures, is only tested, and so is counting the table's rows.
 - Nothing in the table changes after the first 12 bytes of its header.
 
 **Rings**
 - A shape is written with the rings of its record, in their order. Each has the same x, y, z and measures to the last bit, forwards or backwards.
-- The step that repairs a shape cuts nothing but zeros off its end, and copies and reports one that it can't read. Which shapes can be read is only tested.
+- The step that repairs a shape cuts nothing but zeros off its end, and never cuts a record with room for a triangle down to a shape without points. It copies and reports a shape that it can't read. Which shapes can be read is only tested.
 - In a shape that it can read, with nothing after it, that step either finds a fault and turns no ring, or gives every ring a direction and a depth, and turns just those whose direction doesn't suit their depth. That the faults, directions and depths are the true ones is only tested, and so is that the turned rings are the ones that reach the file.
 
 **The command**
-- Nothing is written without `--out`, or for a set that's refused. What's handed to the folder's writer includes the three repaired files, and it's never asked to replace anything.
-- Of the runs that finish a check or a repair, just those exit with 0 in which every fault that was found has been fixed and written.
+- Nothing is written without `--out`, or for a set that's refused. What's handed to the folder's writer includes the three repaired files, and it's never asked to replace anything. That the repair is given the set's own files is only tested.
+- Of the runs that finish a check or a repair, just those call the set sound in which every fault that was found has been fixed and written. The exit codes themselves are only tested.
 
 ## What's checked at run time
 The runtime denies any write outside the folder that `--out` names.
 
 ## What's only tested
-- Crossing, touching, direction and nesting, against a slow, exact model. It's given thousands of small rings, on a grid and at a survey's coordinates, and rings of up to 400 corners. The program's arithmetic is exact too, with no tolerance.
+- Crossing, touching, direction and nesting, against a slow, exact model. It's given thousands of small rings, on a grid and at a survey's coordinates, rings of up to 400 corners, and every way of passing one spot twice on ten bearings. The program's arithmetic is exact too, with no tolerance.
 - Finding the records. Random sets of every kind, with empty shapes anywhere, come back sound when their lengths or numbers are wrong, with or without an index, unless NOTES.md says that they're refused.
+- That a set which was edited in place comes back with just its latest shapes, and that no row gets an older one if its end is cut off.
+- That a wiped polygon, or a table that has lost or gained a part of a row, isn't called sound. For the table, that takes an end mark.
 - That a badly damaged set is refused only for a file that was damaged, and that otherwise no row gets another's polygon and no whole record is spoiled, unless it has moved by an odd number of bytes. This isn't so if one file has both lost and gained bytes: if a row was removed and another added, nothing shows it.
 - The bounding boxes, the rest of the headers, and the report's words.
 - That a sound set comes out byte for byte as it went in, that no set changes without a reported fix, and that a second run changes nothing.
