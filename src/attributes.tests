@@ -82,3 +82,8 @@ test "a table that has lost or gained a part of a row is never called sound" {
     }
   }
 }
+
+test "a table that has lost a field's description isn't given a shorter header" {
+  sound = table_of(3)
+  expect repaired(sound[..32] + sound[64..]) fails :rows_do_not_fit
+}
