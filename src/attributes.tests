@@ -83,6 +83,16 @@ test "a table that has lost or gained a part of a row is never called sound" {
   }
 }
 
+test "nor is one that has lost a part of its header" {
+  sound = table_of_numbers(4)
+  for at in 12..65 {
+    for end in at + 1..=65 {
+      (_, lines) = repaired(sound[..at] + sound[end..]) catch Unreadable(_) { continue }
+      expect lines.any(line => line.starts_with("unrepaired: "))
+    }
+  }
+}
+
 test "a table that has lost a field's description isn't given a shorter header" {
   sound = table_of(3)
   expect repaired(sound[..32] + sound[64..]) fails :rows_do_not_fit
