@@ -51,7 +51,7 @@ The runtime denies any write outside the folder that `--out` names.
 - Crossing, touching, direction and nesting, against a slow, exact model. It's given thousands of small rings, on a grid and at a survey's coordinates, rings of up to 400 corners, and every way of passing one spot twice on ten bearings. The program's arithmetic is exact too, with no tolerance.
 - Finding the records. Random sets of every kind, with empty shapes anywhere, come back sound when their lengths or numbers are wrong, with or without an index, unless NOTES.md says that they're refused.
 - That a set which was edited in place comes back with just its latest shapes, and that no row gets an older one if its end is cut off.
-- That a wiped polygon, or a table that has lost or gained a part of a row, isn't called sound. For the table, that takes an end mark.
+- That a wiped polygon, or a table that has lost a part of its header or lost or gained a part of a row, isn't called sound. For the table, that takes an end mark.
 - That a badly damaged set is refused only for a file that was damaged, and that otherwise no row gets another's polygon and no whole record is spoiled, unless it has moved by an odd number of bytes. This isn't so if one file has both lost and gained bytes: if a row was removed and another added, nothing shows it.
 - The bounding boxes, the rest of the headers, and the report's words.
 - That a sound set comes out byte for byte as it went in, that no set changes without a reported fix, and that a second run changes nothing.

@@ -113,14 +113,14 @@ fn Layout.fits_exactly(self, bytes: [u8], fields: Fields) -> Bool {
 
 // One of the header's numbers is overruled only if that makes the rows fill the file exactly.
 fn true_layout(bytes: [u8], stated: Layout, fields: Fields) -> Layout? {
-  var candidates: List<Layout> = [
-    stated,
-    Layout { ..stated, header_size: fields.header_size },
-    Layout { ..stated, row_size: fields.row_size },
-  ]
-  if stated.row_size == fields.row_size
-      and u32.of((bytes.size - stated.header_size) / fields.row_size) is some(row_count) {
-    candidates.push(Layout { ..stated, row_count })
+  var candidates: List<Layout> = [stated, Layout { ..stated, row_size: fields.row_size }]
+
+  // If the fields don't add up to a row, the header may have lost one of them.
+  if stated.row_size == fields.row_size {
+    candidates.push(Layout { ..stated, header_size: fields.header_size })
+    if u32.of((bytes.size - stated.header_size) / fields.row_size) is some(row_count) {
+      candidates.push(Layout { ..stated, row_count })
+    }
   }
 
   if candidates.first_where(each => each.fits_exactly(bytes, fields)) is some(exact) {

@@ -83,12 +83,11 @@ test "a table that has lost or gained a part of a row is never called sound" {
   }
 }
 
-test "nor is one that has lost a part of its header" {
+test "a table that has lost any part of its header is refused" {
   sound = table_of_numbers(4)
   for at in 12..65 {
     for end in at + 1..=65 {
-      (_, lines) = repaired(sound[..at] + sound[end..]) catch Unreadable(_) { continue }
-      expect lines.any(line => line.starts_with("unrepaired: "))
+      expect repaired(sound[..at] + sound[end..]) fails Unreadable(_)
     }
   }
 }
