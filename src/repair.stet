@@ -56,6 +56,8 @@ pub fn repair_set(geometry: [u8], index: [u8]?, table: [u8]) -> Outcome {
   var shapes = List<List<u8>>(), reach = Reach {}
   for row, record in paired {
     invariant shapes.size == row
+
+    // Each shape so far is made from its own row's record.
     invariant every done in 0..row {
       is_made_from(
         shapes[done],
