@@ -3,7 +3,7 @@ import server/scenarios {
   CommandResult, check_all_or_nothing, check_concurrent, read_file, read_file_bytes, run_command,
   write_file,
 }
-import ./samples { empty_shape, geometry_of, index_of, numbered, polygon, table_of }
+import ./samples { empty_shape, geometry_of, index_of, numbered, polygon, record, table_of }
 import ./sketches { square }
 
 fn sound() -> List<List<u8>> {
@@ -65,14 +65,46 @@ test "a missing geometry file or table exits with 2" with scenarios {
   })
 }
 
+fn expect_refusal(reason: Str) {
+  stderr = "shprepair: can't repair in/plots.shp: {reason}\n"
+  expect run_command("in/plots.shp") == CommandResult { exit_code: 3, stderr }
+  expect run_command("in/plots.shp --out new") == CommandResult { exit_code: 3, stderr }
+  expect read_file_bytes("new/plots.shp") is none
+}
+
 test "a set whose rows can't be paired exits with 3" with scenarios {
   with_delivery(sound(), () => {
     write_file("in/plots.dbf", table_of(1))
-    stderr =
-      "shprepair: can't repair in/plots.shp: the geometry has 2 shapes, but the table has 1 row\n"
-    expect run_command("in/plots.shp") == CommandResult { exit_code: 3, stderr }
-    expect run_command("in/plots.shp --out new") == CommandResult { exit_code: 3, stderr }
-    expect read_file_bytes("new/plots.shp") is none
+    expect_refusal("the geometry has 2 shapes, but the table has 1 row")
+  })
+}
+
+// The sound set after an editor has given shape 2 an island.
+fn edited() -> List<List<u8>> {
+  sound() + [record(2, polygon([square(0, 9), square(1, 5).reversed(), square(2, 3)]))]
+}
+
+test "an edited geometry is refused with the index from before, and repaired with its own"
+    with scenarios {
+  with_delivery(sound(), () => {
+    write_file("in/plots.shp", geometry_of(edited()))
+    expect_refusal("shape 2 has a later record than the one that the index leads to")
+
+    write_file("in/plots.shx", index_of(edited(), [0, 2]))
+    stdout = """
+      fixed: geometry: it still holds 1 record that the index has replaced
+      1 fixed, 0 unrepaired
+
+      """
+    expect run_command("in/plots.shp --out new") == CommandResult { stdout }
+    expect read_file_bytes("new/plots.shp") == geometry_of([edited()[0], edited()[2]])
+  })
+}
+
+test "a later record counts even if it's alike, and the lowest shape is named" with scenarios {
+  pieces = [1, 2, 2, 1].map(number => record(number, empty_shape))
+  with_delivery(pieces, () => {
+    expect_refusal("shape 1 has a later record than the one that the index leads to")
   })
 }
 
