@@ -64,8 +64,11 @@ fn Style.shape(self, start: Point, corner_count: Int, height: F64) -> List<u8> {
   if self is :level { level(ring, height) } else { polygon([ring], @code, @has_measures) }
 }
 
-// Each edit gives a shape a few more corners, or a few fewer.
-pub fn Edited.drawn(edit rng: Rng) -> Edited {
+pub fn Edited.drawn(edit rng: Rng) -> Edited { drawn_days(edit rng).last() else panic("no days") }
+
+// Returns a set as it was at first, and after each edit. An edit gives a shape a few more corners,
+// or a few fewer.
+pub fn drawn_days(edit rng: Rng) -> List<Edited> {
   style = Style.all[rng.below(Style.all.size)]
   surveyed = Point { x: 512345.1 + rng.float(), y: 6123456.7 + rng.float() }
   origin = if rng.chance(0.5) { surveyed } else { Point { x: 0.0, y: 0.0 } }
@@ -75,11 +78,13 @@ pub fn Edited.drawn(edit rng: Rng) -> Edited {
   shapes = List.filled_by(corners.size, row => style.shape(starts[row], corners[row], height))
 
   var set = Edited(style.code, shapes)
+  var days: List<Edited> = [set]
   for _ in 0..1 + rng.below(corners.size + 2) {
     row = rng.below(corners.size)
     corners[row] += rng.between(-5, 3)
     set.rewrite(row, style.shape(starts[row], corners[row], height))
+    days.push(set)
   }
 
-  set
+  days
 }

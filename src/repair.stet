@@ -117,6 +117,17 @@ fn paired_records(
     succeeds
   }
 
+  // A record is only left out in favor of one that comes later in the file.
+  claim if succeeds {
+    every record in find_records(geometry, entries) {
+      if is_surely_a_record(record, geometry) and not result.has(record) {
+        any kept in result {
+          kept.number == record.number and kept.place.offset > record.place.offset
+        }
+      }
+    }
+  }
+
   in_file = find_records(geometry, entries)
   paired = pair_records(in_file, entries, row_count)
   found_size = header_size + in_file.sum(record => record_header_size + record.place.size)
@@ -144,6 +155,13 @@ fn paired_records(
   }
 
   paired
+}
+
+// Its length is right, or it has a polygon's type. What an edit leaves behind may have just a
+// number that makes it look like a record.
+spec fn is_surely_a_record(record: Record, geometry: [u8]) -> Bool {
+  record.stated_size == record.place.size
+    or (record.place.size >= 4 and geometry.le32(record.place.offset + 8) is some(5 | 15 | 25))
 }
 
 // Returns the record for each row.

@@ -1,7 +1,7 @@
 import random
 import ./attributes { Unreadable }
 import ./drawn { Drawn, arch }
-import ./edits { Edited, level }
+import ./edits { Edited, drawn_days, level }
 import ./header { Foreign }
 import ./pairing { Doubt }
 import ./plane { Point }
@@ -446,6 +446,25 @@ test "wherever an edited set is cut off, it's refused, or no row gets an older s
     for size in near_records + List.filled_by(5, _ => 100 + rng.below(set.body.size)) {
       outcome = repair_set(geometry[..max(size, 100)], index, table) catch Doubt(_) { continue }
       for row, content in outcome.shapes() { expect set.shapes[row].starts_with(content) }
+    }
+  }
+}
+
+fn with_index_of(set: Edited, other_day: Edited) -> Outcome {
+  repair_set(set.geometry(), other_day.index(), table_of(set.shapes.size))
+}
+
+test "with an index from any earlier day, no row gets an older shape" (seed: u64) {
+  var rng = random.new(seed)
+  for _ in 0..20 {
+    days = drawn_days(edit rng)
+    latest = days[days.size - 1]
+    for day in days {
+      outcome = with_index_of(latest, day) catch Doubt(_) { continue }
+      expect day.offsets == latest.offsets
+
+      // What an edit left behind may be taken for measures, if the index still counts it.
+      for row, content in outcome.shapes() { expect content.starts_with(latest.shapes[row]) }
     }
   }
 }
