@@ -19,7 +19,7 @@ The folder has to be new or empty, in a folder that exists, and it appears whole
 | 0 | The set is sound. With `--out`, the new set is. |
 | 1 | It has faults. With `--out`, the new set was written, and still has the unrepaired ones. |
 | 2 | The command line is wrong, or a file couldn't be read or written. |
-| 3 | Nothing was written: it isn't a polygon shapefile, its shapes and rows can't be paired safely, or the end of the file is lost and an older copy would replace an edited shape. |
+| 3 | Nothing was written: it isn't a polygon shapefile, its shapes and rows can't be paired safely, or an older copy would replace an edited shape. |
 
 A million small parcels take about 2 seconds. A file at the format's limit of 4 GiB took 45 seconds and 12 GiB of memory. A shape in which most edges are long and lie side by side takes time by the square of their number: 20,000 slanting strips took 50 seconds.
 
@@ -28,7 +28,7 @@ These hold for every run that finishes. That it doesn't crash is only tested.
 
 **Rows and shapes**
 - Entry n of the new index leads to record number n, and its shape is made from the record that was paired with row n. The index has one entry for each row that the new table counts, and both new headers have their files' lengths.
-- Each row is paired with a record of its own. Either all records keep their order, or each row gets the record that both the index and the record's number give it. A record that was found is only left out if one with its number is kept.
+- Each row is paired with a record of its own. Either all records keep their order, or each row gets the record that both the index and the record's number give it. A record that was found is only left out if one with its number is kept. If it has its right length or a polygon's type, the one that's kept comes later in the file.
 - Where an index entry and a record's number agree on its row, it goes to that row, or the set is refused. Two entries that have changed places are never overruled, whatever else is wrong.
 - The step that weighs the file's order, the index and the numbers refuses just the cases that NOTES.md lists as doubt about the order. Doubt about counts that agree by chance, or about a file that's cut short, is only tested.
 - If the delivered index, numbers and lengths agree on the whole geometry, every row keeps the shape that the index gave it, whatever is in the shapes. If the table has that many rows and says so, the pairing is never in doubt.
@@ -50,7 +50,7 @@ The runtime denies any write outside the folder that `--out` names.
 ## What's only tested
 - Crossing, touching, direction and nesting, against a slow, exact model. It's given thousands of small rings, on a grid and at a survey's coordinates, rings of up to 400 corners, and every way of passing one spot twice on ten bearings. The program's arithmetic is exact too, with no tolerance.
 - Finding the records. Random sets of every kind, with empty shapes anywhere, come back sound when their lengths or numbers are wrong, with or without an index, unless NOTES.md says that they're refused.
-- That a set which was edited in place comes back with just its latest shapes, and that no row gets an older one if its end is cut off.
+- That a set which was edited in place comes back with just its latest shapes, and that no row gets an older one if its end is cut off, or if its index is from any earlier day.
 - That a wiped polygon, or a table that has lost a part of its header or lost or gained a part of a row, isn't called sound. For the table, that takes an end mark.
 - That a badly damaged set is refused only for a file that was damaged, and that otherwise no row gets another's polygon and no whole record is spoiled, unless it has moved by an odd number of bytes. This isn't so if one file has both lost and gained bytes: if a row was removed and another added, nothing shows it.
 - The bounding boxes, the rest of the headers, and the report's words.

@@ -9,6 +9,7 @@ pub type Doubt =
   | both_have_shrunk
   | count_is_a_guess
   | edits_are_lost
+  | has_later_record(shape: Int)
 
 pub fn Doubt.description(self) -> Text {
   match self {
@@ -20,6 +21,8 @@ pub fn Doubt.description(self) -> Text {
       "rows and shapes have both been lost, and they may not have belonged together"
     :count_is_a_guess => "the geometry is too damaged to be sure how many shapes it has"
     :edits_are_lost => "the geometry is cut short, and has only an older copy of an edited shape"
+    :has_later_record(shape) =>
+      "shape {shape} has a later record than the one that the index leads to"
   }
 }
 

@@ -1,8 +1,8 @@
 // Finds the records in a .shp file. Their numbers, their lengths and the index may each be wrong,
 // and editing in place leaves dead bytes between them, so no one of those is taken on trust.
 import ./assembly { index_entry_size, record_header_size }
-import ./header { header_size, word_size }
-import ./shape { empty_size, evident_measures, kind_of, possible_sizes }
+import ./header { header_size, stated_file_size, word_size }
+import ./shape { begins_as_polygon, empty_size, evident_measures, kind_of, possible_sizes }
 
 // A record's offset in the .shp file and the size of its contents, both in bytes.
 pub data Place { offset: Size, size: Size }
@@ -39,6 +39,14 @@ pub fn Record.is_counted(self, geometry: [u8]) -> Bool {
   possible_sizes(@place.content(geometry)) is some(sizes) and sizes.has(@place.size)
 }
 
+// Whether nothing but its number makes it look like a record. The coordinates that an edit leaves
+// behind can spell the next number by chance.
+pub fn Record.is_leftover(self, geometry: [u8]) -> Bool {
+  @stated_size != @place.size
+    and not @is_counted(geometry)
+    and not begins_as_polygon(@place.content(geometry))
+}
+
 // Returns every record in the file's order, including any that the index leaves out.
 pub fn find_records(geometry: [u8], index: [Place]) -> List<Record> {
   // The records lie in the file, have the numbers that it gives them, and don't overlap.
@@ -51,6 +59,7 @@ pub fn find_records(geometry: [u8], index: [Place]) -> List<Record> {
   claim if is_undisputed(geometry, index) {
     result.size == index.size
       and every at, record in result { record.place == index[at] and record.number == at + 1 }
+      and every record in result { record.stated_size == record.place.size }
   }
 
   if undisputed_records(geometry, index) is some(records) { return records }
@@ -78,6 +87,55 @@ pub fn find_records(geometry: [u8], index: [Place]) -> List<Record> {
   }
 
   records
+}
+
+// A record that the index doesn't list can be missed, if it's cut off or comes after what an edit
+// left behind. This tries every offset that's no sure part of a record that was found.
+pub fn overlooked_records(geometry: [u8], found: [Record]) -> List<Record> {
+  // There's no room for one if the records have their right lengths and fill the file.
+  claim if every at, record in found {
+    record.stated_size == record.place.size
+      and record.end() == (found.get(at + 1)?.place.offset else geometry.size)
+  } {
+    result.is_empty()
+  }
+
+  var overlooked = List<Record>()
+  for at, record in found {
+    next = found.get(at + 1)?.place.offset else geometry.size
+    for offset in record.sure_end(geometry)..next by word_size {
+      if evident_record(geometry, offset) is some(other) { overlooked.push(other) }
+    }
+  }
+
+  overlooked
+}
+
+// If the record's length is wrong, what was taken for its measures may be something else.
+fn Record.sure_end(self, geometry: [u8]) -> Int {
+  if @stated_size == @place.size { return @place.end() }
+  [without_measures, _] = possible_sizes(@place.content(geometry)) else return @place.offset
+  Place { ..@place, size: without_measures }.end()
+}
+
+// Returns none unless a record starts here whose length agrees with its counts, or a polygon's
+// record that's cut off in a part of the file that the header still counts.
+fn evident_record(geometry: [u8], offset: Size) -> Record? {
+  rest = try geometry.slice(offset + record_header_size, geometry.size)
+  stated = Place { offset, size: size_at(geometry, offset + 4) }
+  record = Record {
+    place: Place { offset, size: min(stated.size, rest.size) },
+    number: geometry.load_be32(offset),
+    stated_size: stated.size,
+  }
+
+  is_evident = if stated.size <= rest.size {
+    record.is_counted(geometry)
+  } else {
+    begins_as_polygon(rest) and stated.end() <= stated_file_size(geometry)
+  }
+
+  if is_evident { record } else { none }
 }
 
 spec fn Record.end(self) -> Int { @place.offset + 8 + @place.size }
@@ -114,6 +172,7 @@ fn undisputed_records(geometry: [u8], index: [Place]) -> List<Record>? {
     are_in_order(records)
       and records.size == index.size
       and every at, record in records { record.place == index[at] and record.number == at + 1 }
+      and every record in records { record.stated_size == record.place.size }
   }
 
   var records = List<Record>(), next = header_size

@@ -5,7 +5,9 @@ import ./extent { Reach }
 import ./format { is_made_from, listed_shape }
 import ./header { Header, header_size, stated_file_size }
 import ./pairing { Doubt, pair_rows }
-import ./records { Place, Record, are_in_order, find_records, is_undisputed, read_index }
+import ./records {
+  Place, Record, are_in_order, find_records, is_undisputed, overlooked_records, read_index,
+}
 import ./report { Report }
 import ./shape { Kind, kind_of }
 import ./shape_repair { repair_shape }
@@ -136,6 +138,9 @@ fn paired_records(
   }
 
   if has_lost_edits(geometry, entries, paired) { fail Doubt.edits_are_lost }
+  if lowest_with_later_record(geometry, in_file, paired) is some(shape) {
+    fail Doubt.has_later_record(shape)
+  }
 
   if not paired.map(record => record.place.offset).is_sorted() {
     found.add(:fixable, "geometry: its records aren't in the order of their numbers")
@@ -273,6 +278,35 @@ fn has_lost_edits(geometry: [u8], entries: [Place], paired: [Record]) -> Bool {
   }
 
   leads_past_cut
+}
+
+// An editor never puts a shape's new record before its old one. So if one that would be left out
+// comes after the one that's kept, the index is from before the edit.
+fn lowest_with_later_record(geometry: [u8], in_file: [Record], paired: [Record]) -> Int? {
+  claim if in_file != paired {
+    every record in in_file {
+      if is_surely_a_record(record, geometry)
+          and paired.get(record.number - 1) is some(kept)
+          and kept.place.offset < record.place.offset {
+        result is some(lowest) and lowest <= record.number
+      }
+    }
+  }
+
+  claim if in_file == paired and overlooked_records(geometry, in_file).is_empty() { result is none }
+
+  var copies = overlooked_records(geometry, in_file)
+
+  // If every record keeps its place, none is a copy of another, whatever their numbers are.
+  if in_file != paired {
+    copies += in_file.filter(record => not record.is_leftover(geometry))
+  }
+
+  later = copies.filter(record => {
+    paired.get(record.number - 1) is some(kept) and kept.place.offset < record.place.offset
+  })
+
+  later.map(record => record.number).min()
 }
 
 // Returns none if no record starts at this offset.

@@ -468,3 +468,41 @@ test "with an index from any earlier day, no row gets an older shape" (seed: u64
     }
   }
 }
+
+test "a later record is seen behind what an edit left, even if it's empty or reads as measures" {
+  // The heights of 0 that are left, and the later record, can be just the size of measures.
+  before = Edited(15, [roof(7, 0.0), roof(6, 0.0)])
+  var set = copy before
+  set.rewrite(1, roof(each(3, 4, 5), 0.0))
+  set.rewrite(0, roof(each(8..20), 0.0))
+  if each(false, true) { set.rewrite(0, empty_shape) }
+
+  expect with_index_of(set, before) fails Doubt.has_later_record(1)
+}
+
+test "a later record counts even if it's cut off" {
+  before = Edited(15, [roof(3, 12.0), roof(4, 12.0)])
+  var set = copy before
+  set.rewrite(0, roof(9, 12.0))
+  for size in before.geometry().size + 12..set.geometry().size {
+    cut = set.geometry()[..size]
+    expect repair_set(cut, before.index(), table_of(2)) fails Doubt.has_later_record(1)
+  }
+}
+
+test "a leftover coordinate that spells a row's number isn't a later record" {
+  // This x was once an F32, so its low bytes read as 32.
+  start = Point { x: F64.from_bits(0x411f_4564_2000_0000), y: 6000000.0 }
+  var set = Edited(5, List.filled(32, polygon([arch(start, 3)])))
+  for corner_count in [5, each(3, 4)] { set.rewrite(30, polygon([arch(start, corner_count)])) }
+
+  expect set.repaired().shapes() == set.shapes
+}
+
+test "a set that's refused for another reason keeps it, though it has a later record" {
+  pieces = numbered(sound_shapes()) + [record(1, empty_shape) + [9, 9]]
+  table = patched(table_of(4), 4, little([5]))
+  index = index_of(pieces, [0, 1, 2, 3])
+  expect repair_set(geometry_of(pieces), index, table) fails Doubt.both_have_shrunk
+  expect repair_set(geometry_of(pieces), none, table_of(4)) fails Doubt.counts_differ(5, 4)
+}

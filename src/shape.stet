@@ -72,6 +72,11 @@ fn layout_of(bytes: [u8]) -> Layout? {
 // Returns none for an empty shape, and for a polygon whose counts don't fit.
 pub fn kind_of(bytes: [u8]) -> Kind? { layout_of(bytes)?.kind }
 
+// Whether the bytes begin with a polygon's kind, whatever follows it.
+pub fn begins_as_polygon(bytes: [u8]) -> Bool {
+  bytes.le32(0) is some(code) and Kind.with_code(code) is not none
+}
+
 // Returns the sizes, without measures and with them, that a shape at the start of `bytes` could
 // have by its own counts. They're the same if it can't have measures.
 pub fn possible_sizes(bytes: [u8]) -> [Int; 2]? {
