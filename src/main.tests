@@ -108,6 +108,13 @@ test "a later record counts even if it's alike, and the lowest shape is named" w
   })
 }
 
+test "an index from after an edit is refused with the geometry from before" with scenarios {
+  with_delivery(sound(), () => {
+    write_file("in/plots.shx", index_of(edited(), [0, 2]))
+    expect_refusal("the index lists an edit of shape 2 that the geometry doesn't have")
+  })
+}
+
 test "a repair writes a sound set with its companions, and leaves the delivery alone"
     with scenarios {
   with_delivery(backwards(), () => {
