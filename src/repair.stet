@@ -130,6 +130,11 @@ fn paired_records(
     }
   }
 
+  // An index that shows an edit which the geometry lacks is never rebuilt.
+  claim if succeeds {
+    every row in 0..entries.size { not lists_missing_edit(entries, result, geometry.size, row) }
+  }
+
   in_file = find_records(geometry, entries)
   paired = pair_records(in_file, entries, row_count)
   found_size = header_size + in_file.sum(record => record_header_size + record.place.size)
@@ -167,6 +172,16 @@ fn paired_records(
 spec fn is_surely_a_record(record: Record, geometry: [u8]) -> Bool {
   record.stated_size == record.place.size
     or (record.place.size >= 4 and geometry.le32(record.place.offset + 8) is some(5 | 15 | 25))
+}
+
+// The index has an entry for each row, this one starts where the file ends, and every one that
+// starts before that leads to its own row's record.
+spec fn lists_missing_edit(entries: [Place], paired: [Record], file_size: Int, row: Int) -> Bool {
+  entries.size == paired.size
+    and entries.get(row)?.offset == file_size
+    and every at, entry in entries {
+      if entry.offset < file_size { entry.offset == paired[at].place.offset }
+    }
 }
 
 // Returns the record for each row.

@@ -506,3 +506,17 @@ test "a set that's refused for another reason keeps it, though it has a later re
   expect repair_set(geometry_of(pieces), index, table) fails Doubt.both_have_shrunk
   expect repair_set(geometry_of(pieces), none, table_of(4)) fails Doubt.counts_differ(5, 4)
 }
+
+test "with an index from a later day, a set is refused if it lists the next record to be added" (
+  seed: u64,
+) {
+  var rng = random.new(seed)
+  for _ in 0..10 {
+    days = drawn_days(edit rng)
+    for at, set in days {
+      for later in days[at..] {
+        if later.offsets.has(set.body.size) { expect with_index_of(set, later) fails Doubt(_) }
+      }
+    }
+  }
+}
