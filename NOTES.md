@@ -5,7 +5,6 @@
 - When two rings of a shape cross, should its other rings still be turned? What they lie inside may depend on how the crossing is settled, so for now no ring of that shape is turned.
 - When there are more shapes than rows, or fewer, nothing says which one is the odd one out. For now the set is refused, and nothing is written.
 - Should records that are numbered out of order be refused even when the index follows the file? Mapping software goes by the index and ignores the numbers, so for now they're just renumbered. So are records with numbers that no row has, such as 101, 103 and 102, even with no index.
-- Should a set be refused if its index may be from after an edit that its geometry lacks? For now the index is rebuilt to fit the geometry. The edit is lost, and the exit code can be 0.
 - Should a record that's shorter than its length says be refused, even if what's left is a whole shape? Some writers count bytes that they don't write, so for now the length is just corrected. But a record that was cut off just before its measures, or among measures that are all 0, loses them, and one that has lost its middle can, rarely, pass for a polygon with no rings.
 - When a record's length and the index both leave out what look like its measures, which is right? For now the measures are kept. But if an edit took only the measures off a shape, that brings them back.
 - Should a table whose rows are longer than its fields add up to be reported? Some writers leave room, so for now it's called sound. But so is one in which damage has made a field narrower.
@@ -43,6 +42,7 @@
 - If a record that would be left out lies later in the file than the one that's kept for its number, the set is refused, even if the two are alike. The lowest such shape is named, and any other reason to refuse the set comes first.
   - That includes a record among the bytes outside any other, if its length agrees with its counts, or if it's a polygon that's cut off in a part of the file that the header still counts.
   - It doesn't include what an edit left behind, where that only spells a row's number, with neither a right length nor a shape after it.
+- A set is refused if its index has one entry for each row, some entry starts exactly where the geometry ends, and every entry that starts before that leads to its own row's record, whatever length it gives. The lowest such shape is named, and any other reason to refuse the set comes first.
 - Any of the records' lengths and numbers may be wrong at once. But an empty shape with the wrong length is only found by the index, or by its own and its neighbors' numbers. Otherwise the set is refused, or that shape is reported as unreadable.
 - Bytes after a PolygonZ or PolygonM that are just as many as its measures would take are kept as its measures, whatever its length says. But if the index leaves them out too, their range has to be right, and they can't repeat a level shape's height or a PolygonM's last point, as what's left by an edit does. Otherwise they count as bytes outside any record.
 - Zeros at the end of a record are trimmed as padding, unless they could be an open ring's last point or a wiped polygon. They could be that if the shape has no points, and its record has room for a triangle.

@@ -21,6 +21,12 @@ The folder has to be new or empty, in a folder that exists, and it appears whole
 | 2 | The command line is wrong, or a file couldn't be read or written. |
 | 3 | Nothing was written: it isn't a polygon shapefile, its shapes and rows can't be paired safely, or an older copy would replace an edited shape. |
 
+An editor puts a shape that has grown at the end of the geometry, so resending only some of the files can lose an edit. Two signs of that are refused:
+- `shape 2 has a later record than the one that the index leads to` means that the index is from before the edit. Ask for the geometry's own index.
+- `the index lists an edit of shape 2 that the geometry doesn't have` means that the index is from after it. Ask for the newer geometry. If you trust the one that you have, take the index away and run the command again.
+
+A newer index can't always be told from a damaged one. It's only refused for this if it has one entry for each row, some entry starts exactly where the geometry ends, and every entry that starts before that leads to its own row's record. Any other wrong index is rebuilt, so the old boundary is written, and the exit code can be 0. That can happen if the shape didn't grow, or if it grew twice.
+
 A million small parcels take about 2 seconds. A file at the format's limit of 4 GiB took 45 seconds and 12 GiB of memory. A shape in which most edges are long and lie side by side takes time by the square of their number: 20,000 slanting strips took 50 seconds.
 
 ## What's proved
@@ -31,6 +37,7 @@ These hold for every run that finishes. That it doesn't crash is only tested.
 - Each row is paired with a record of its own. Either all records keep their order, or each row gets the record that both the index and the record's number give it. A record that was found is only left out if one with its number is kept. If it has its right length or a polygon's type, the one that's kept comes later in the file.
 - Where an index entry and a record's number agree on its row, it goes to that row, or the set is refused. Two entries that have changed places are never overruled, whatever else is wrong.
 - The step that weighs the file's order, the index and the numbers refuses just the cases that NOTES.md lists as doubt about the order. Doubt about counts that agree by chance, or about a file that's cut short, is only tested.
+- No set is repaired whose index lists a missing edit by the rule above, and the step that looks for one finds just those cases, and the lowest shape.
 - If the delivered index, numbers and lengths agree on the whole geometry, every row keeps the shape that the index gave it, whatever is in the shapes. If the table has that many rows and says so, the pairing is never in doubt.
 - In any other set, the records that are found lie within the file and don't overlap. That they're the right ones, with just their own measures, is only tested, and so is counting the table's rows.
 - Nothing in the table changes after the first 12 bytes of its header.

@@ -10,6 +10,7 @@ pub type Doubt =
   | count_is_a_guess
   | edits_are_lost
   | has_later_record(shape: Int)
+  | lacks_listed_edit(shape: Int)
 
 pub fn Doubt.description(self) -> Text {
   match self {
@@ -23,6 +24,8 @@ pub fn Doubt.description(self) -> Text {
     :edits_are_lost => "the geometry is cut short, and has only an older copy of an edited shape"
     :has_later_record(shape) =>
       "shape {shape} has a later record than the one that the index leads to"
+    :lacks_listed_edit(shape) =>
+      "the index lists an edit of shape {shape} that the geometry doesn't have"
   }
 }
 

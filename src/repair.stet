@@ -147,6 +147,10 @@ fn paired_records(
     fail Doubt.has_later_record(shape)
   }
 
+  if row_with_missing_edit(entries, paired, geometry.size) is some(row) {
+    fail Doubt.lacks_listed_edit(row + 1)
+  }
+
   if not paired.map(record => record.place.offset).is_sorted() {
     found.add(:fixable, "geometry: its records aren't in the order of their numbers")
   }
@@ -322,6 +326,24 @@ fn lowest_with_later_record(geometry: [u8], in_file: [Record], paired: [Record])
   })
 
   later.map(record => record.number).min()
+}
+
+// The first shape to grow after the geometry was copied got its new record just where that copy
+// ends. An entry that leads anywhere else can't be told from a damaged one.
+fn row_with_missing_edit(entries: [Place], paired: [Record], file_size: Size) -> Size? {
+  claim if result is some(row) { lists_missing_edit(entries, paired, file_size, row) }
+  claim every row in 0..entries.size {
+    if lists_missing_edit(entries, paired, file_size, row) {
+      result is some(lowest) and lowest <= row
+    }
+  }
+
+  if entries.size != paired.size { return none }
+  for row, entry in entries {
+    if entry.offset < file_size and entry.offset != paired[row].place.offset { return none }
+  }
+
+  entries.find_where(entry => entry.offset == file_size)
 }
 
 // Returns none if no record starts at this offset.

@@ -303,6 +303,7 @@ fn expect_refused_or_paired(sound: Outcome, harms: [(Target, u16, Harm)]) {
         Foreign(_) => geometry.first_items(100) != sound.geometry[..100]
         Unreadable(_) => table != sound.table
         Doubt(:index_disagrees) => index != sound.index or geometry != sound.geometry
+        Doubt(:lacks_listed_edit(shape)) => 2 * index.load_be32(92 + 8 * shape) == geometry.size
         Doubt(:numbers_disagree) => geometry != sound.geometry
         Doubt(_) => geometry != sound.geometry or table != sound.table
       }
@@ -422,7 +423,7 @@ test "a file that's cut off before an edited shape doesn't bring the old shape b
   size_before = set.geometry().size
   set.rewrite(0, roof(9, 12.0))
   cut = set.geometry()[..size_before + each(0, 6, -20)]
-  expect repair_set(cut, set.index(), table_of(2)) fails Doubt(_)
+  expect repair_set(cut, set.index(), table_of(2)) fails Doubt.edits_are_lost
 }
 
 test "offsets and lengths that all count bytes aren't taken for a cut" {
@@ -519,4 +520,29 @@ test "with an index from a later day, a set is refused if it lists the next reco
       }
     }
   }
+}
+
+// The sound set's index, with these offsets in words. Its geometry ends at 240.
+fn index_with(offsets: [Int]) -> List<u8> {
+  lengths = [2, 106, 2, 64, 2]
+  entries = List.filled_by(offsets.size, row => big([offsets[row], lengths[row]]))
+  geometry_of(entries)
+}
+
+test "the lowest entry that starts where the geometry ends is named, whatever lies beyond" {
+  Outcome { geometry, table, .. } = set_of(sound_shapes())
+  index = index_with([each(50, 300), 240, 166, each(172, 240, 300)])
+  expect repair_set(geometry, index, table) fails Doubt.lacks_listed_edit(2)
+}
+
+test "an entry near the end, or in an index that's wrong in other ways, is just rebuilt" {
+  offsets: List<Int> = each(
+    [50, 239, 166, 172],
+    [50, 241, 166, 172],
+    [0, 240, 166, 172],
+    [50, 240, 166, 166],
+    [50, 240, 166],
+    [50, 240, 166, 172, 240],
+  )
+  _ = restore(set_of(sound_shapes()).geometry, index_with(offsets))
 }
