@@ -3,7 +3,9 @@ import server/scenarios {
   CommandResult, check_all_or_nothing, check_concurrent, read_file, read_file_bytes, run_command,
   write_file,
 }
-import ./samples { empty_shape, geometry_of, index_of, numbered, polygon, record, table_of }
+import ./samples {
+  empty_shape, geometry_of, index_of, numbered, patched, polygon, record, table_of,
+}
 import ./sketches { square }
 
 fn sound() -> List<List<u8>> {
@@ -112,6 +114,23 @@ test "an index from after an edit is refused with the geometry from before" with
   with_delivery(sound(), () => {
     write_file("in/plots.shx", index_of(edited(), [0, 2]))
     expect_refusal("the index lists an edit of shape 2 that the geometry doesn't have")
+  })
+}
+
+test "a field that has become narrower gets a note, and the table stays as it is" with scenarios {
+  with_delivery(sound(), () => {
+    table = patched(patched(table_of(2), 48, [6]), 65, "*")
+    write_file("in/plots.dbf", table)
+    notes = """
+      note: table: each row has 2 bytes that no field accounts for
+      note: table: row 1 is marked as deleted, and stays with its shape
+
+      """
+    expect run_command("in/plots.shp --out new")
+      == CommandResult { stdout: "{notes}0 fixed, 0 unrepaired\n" }
+    expect read_file_bytes("new/plots.dbf") == table
+    expect run_command("new/plots.shp")
+      == CommandResult { stdout: "{notes}0 fixable, 0 unrepaired\n" }
   })
 }
 
