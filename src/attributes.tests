@@ -96,3 +96,25 @@ test "a table that has lost a field's description isn't given a shorter header" 
   sound = table_of(3)
   expect repaired(sound[..32] + sound[64..]) fails :rows_do_not_fit
 }
+
+// A table whose fields have these widths, and whose rows have this length with their flags.
+fn table_with(widths: [u8], row_size: Int, row_count: Int) -> List<u8> {
+  sound = table_of(row_count)
+  sizes = concat([u16(33 + 32 * widths.size).le_bytes(), u16(row_size).le_bytes()])
+  fields = widths.flat_map(width => patched(sound[32..64], 16, [width]))
+  rows = List.filled(row_count * row_size, live)
+  concat([patched(sound[..32], 8, sizes), fields, [0x0d], rows, [0x1a]])
+}
+
+test "whichever field has lost some width, one note says how much, unless there are no rows" {
+  (field, row_count) = (each(0..3), each(0, 1, 3))
+  widths: List<u8> = [1, 10, 255]
+  for width in 0..=widths[field] {
+    bytes = table_with(patched(widths, field, [width]), 267, row_count)
+    lost = widths[field] - width
+    amount = if lost == 1 { "1 byte" } else { "{lost} bytes" }
+    note = "note: table: each row has {amount} that no field accounts for"
+    expect repaired(bytes)
+      == (Table { bytes, row_count }, if lost == 0 or row_count == 0 { [] } else { [note] })
+  }
+}
