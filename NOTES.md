@@ -7,7 +7,6 @@
 - Should records that are numbered out of order be refused even when the index follows the file? Mapping software goes by the index and ignores the numbers, so for now they're just renumbered. So are records with numbers that no row has, such as 101, 103 and 102, even with no index.
 - Should a record that's shorter than its length says be refused, even if what's left is a whole shape? Some writers count bytes that they don't write, so for now the length is just corrected. But a record that was cut off just before its measures, or among measures that are all 0, loses them, and one that has lost its middle can, rarely, pass for a polygon with no rings.
 - When a record's length and the index both leave out what look like its measures, which is right? For now the measures are kept. But if an edit took only the measures off a shape, that brings them back.
-- Should a table whose rows are longer than its fields add up to be reported? Some writers leave room, so for now it's called sound. But so is one in which damage has made a field narrower.
 - Should a ring whose last z isn't its first be reported? For now only x and y have to close.
 - Should other files beside the set, such as a .qml, be copied or named in the report? For now only those that README.md lists are copied, and the rest aren't mentioned.
 
@@ -47,6 +46,7 @@
 - Bytes after a PolygonZ or PolygonM that are just as many as its measures would take are kept as its measures, whatever its length says. But if the index leaves them out too, their range has to be right, and they can't repeat a level shape's height or a PolygonM's last point, as what's left by an edit does. Otherwise they count as bytes outside any record.
 - Zeros at the end of a record are trimmed as padding, unless they could be an open ring's last point or a wiped polygon. They could be that if the shape has no points, and its record has room for a triangle.
 - One wrong number in the table's header (row count, header length or row length) is corrected if the fields then add up to a row, and the rows fill the file exactly. The values in the rows aren't checked.
+- If the rows are longer than the flag and the fields add up to, one note says by how much, before any lines about single rows. The table and the exit code stay as they are, and a table with no rows gets no note.
 - Anything may follow the table's end mark, unless a row is marked neither as live nor as deleted. Then only zeros may, or the set is refused.
 - A table whose end mark is inside a row has lost or gained bytes. It's reported as unrepaired, and copied.
 - A row that's marked as deleted stays, and so does its shape. It gets a note, which doesn't affect the exit code.

@@ -14,6 +14,8 @@ The folder has to be new or empty, in a folder that exists, and it appears whole
     fixed: index: it's missing
     3 fixed, 1 unrepaired
 
+A line that begins with `note:` doesn't affect the exit code. If one says that each row has bytes that no field accounts for, look at the table's values: some writers leave room, but a field may have become narrower.
+
 | Exit code | Meaning |
 |-|-|
 | 0 | The set is sound. With `--out`, the new set is. |

@@ -35,6 +35,11 @@ pub fn repair_table(bytes: [u8], edit report: Report) -> Table {
   report_change("row count", stated.row_count, layout.row_count, edit report)
   report_change("header length", stated.header_size, layout.header_size, edit report)
   report_change("row length", stated.row_size, layout.row_size, edit report)
+  if layout.row_count > 0 and layout.row_size > fields.row_size {
+    spare = Int(layout.row_size - fields.row_size).with_noun("byte", "bytes")
+    report.add(:note, "table: each row has {spare} that no field accounts for")
+  }
+
   for row in 0..Int(layout.row_count) {
     flag = layout.flag(bytes, row)
     if flag == deleted {
