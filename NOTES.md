@@ -1,14 +1,7 @@
 # Notes
 
 ## Open questions
-- Should a ring whose last point isn't its first be closed? That adds an edge that nobody surveyed, so for now it's only reported.
-- When two rings of a shape cross, should its other rings still be turned? What they lie inside may depend on how the crossing is settled, so for now no ring of that shape is turned.
-- When there are more shapes than rows, or fewer, nothing says which one is the odd one out. For now the set is refused, and nothing is written.
-- Should records that are numbered out of order be refused even when the index follows the file? Mapping software goes by the index and ignores the numbers, so for now they're just renumbered. So are records with numbers that no row has, such as 101, 103 and 102, even with no index.
-- Should a record that's shorter than its length says be refused, even if what's left is a whole shape? Some writers count bytes that they don't write, so for now the length is just corrected. But a record that was cut off just before its measures, or among measures that are all 0, loses them, and one that has lost its middle can, rarely, pass for a polygon with no rings.
-- When a record's length and the index both leave out what look like its measures, which is right? For now the measures are kept. But if an edit took only the measures off a shape, that brings them back.
-- Should a ring whose last z isn't its first be reported? For now only x and y have to close.
-- Should other files beside the set, such as a .qml, be copied or named in the report? For now only those that README.md lists are copied, and the rest aren't mentioned.
+- Should a set that was edited in place be repaired if what an edit left behind reads as a record with a number that no row has? It takes coordinates whose bytes spell the number after the last row's, and was seen in about 1 of 9,000 drawn sets. For now it's refused for having more shapes than rows, since a set that was refused is to keep its reason. That falls short of rule 9.
 
 ## Rules that must always hold
 1. Every shape stays paired with its own attribute row, including empty shapes. If the pairing is in doubt, nothing is written.
@@ -25,15 +18,18 @@
 - A ring is a hole if an odd number of its own shape's rings are around it. Different shapes aren't compared with each other.
 - Rings keep their order within a shape, so a hole isn't moved to follow its outline.
 - Rings may touch each other or themselves at points, and may repeat a point. Sharing a stretch of line, doubling back, being open or having fewer than three corners is reported like a crossing.
+- An open ring is never closed. Only x and y have to close, so a last z or measure may differ from the first.
+- No ring is turned in a shape that has a faulty ring.
 - A shape with such a fault still has its box and its length corrected. Each pair of rings gets one line, which names one edge.
 - A shape that can't be read, is of another type, or has an x, y or z that isn't finite is copied as it is and keeps its row. The file's box may then grow, but doesn't shrink.
 - Empty shapes are no part of the file's box, and "no data" measures are no part of a range.
 - If a file was edited in place, the index is followed when it leads each row to a record with that row's number, and every record has some row's number. The records that it replaced, and bytes outside any record, are reported and left out.
 - Otherwise rows get the records in the file's order, and that order is in doubt in just these cases:
-  - There are more records than rows, or fewer.
+  - There are more records than rows, or fewer. Nothing says which is the odd one out, so the set is always refused.
   - A record has another row's number, and the index doesn't follow the file exactly. Numbers that all count from 0 don't count.
   - An index entry and a record's number agree that the record belongs somewhere else.
   - An entry leads to another row's record, in an index with one entry for each row, or the entries are out of order, in an index of any length. An entry is passed over if it leads nowhere, or to a record whose own entry leads there too.
+- If the order isn't in doubt, records that are numbered out of order are renumbered. So they are if the index follows the file, or if no row has their numbers, such as 101, 103 and 102.
 - Equal counts can be chance, so the pairing is also in doubt in these cases:
   - The table's row count had to be corrected, and the index or a record's number speaks of more shapes. Or the table has lost rows, and the geometry has lost bytes.
   - The records aren't numbered in order, the index doesn't match them exactly, and some bytes of the geometry aren't accounted for by a shape's counts. If the table has lost rows, the numbers aren't enough, and the records' lengths have to be right too.
@@ -43,6 +39,7 @@
   - It doesn't include what an edit left behind, where that only spells a row's number, with neither a right length nor a shape after it.
 - A set is refused if its index has one entry for each row, some entry starts exactly where the geometry ends, and every entry that starts before that leads to its own row's record, whatever length it gives. The lowest such shape is named, and any other reason to refuse the set comes first.
 - Any of the records' lengths and numbers may be wrong at once. But an empty shape with the wrong length is only found by the index, or by its own and its neighbors' numbers. Otherwise the set is refused, or that shape is reported as unreadable.
+- A record that's shorter than its length says just has its length corrected, if what's left is a whole shape.
 - Bytes after a PolygonZ or PolygonM that are just as many as its measures would take are kept as its measures, whatever its length says. But if the index leaves them out too, their range has to be right, and they can't repeat a level shape's height or a PolygonM's last point, as what's left by an edit does. Otherwise they count as bytes outside any record.
 - Zeros at the end of a record are trimmed as padding, unless they could be an open ring's last point or a wiped polygon. They could be that if the shape has no points, and its record has room for a triangle.
 - One wrong number in the table's header (row count, header length or row length) is corrected if the fields then add up to a row, and the rows fill the file exactly. The values in the rows aren't checked.
@@ -50,4 +47,5 @@
 - Anything may follow the table's end mark, unless a row is marked neither as live nor as deleted. Then only zeros may, or the set is refused.
 - A table whose end mark is inside a row has lost or gained bytes. It's reported as unrepaired, and copied.
 - A row that's marked as deleted stays, and so does its shape. It gets a note, which doesn't affect the exit code.
+- Files beside the set that README.md doesn't list are neither copied nor named in the report.
 - The other files' extensions may be in lower case or in capitals. The case of the geometry's comes first, and if there's both a plots.shp and a plots.SHP, each keeps to its own.

@@ -6,7 +6,7 @@ Checks a polygon shapefile against its index (.shx) and its attribute table (.db
     tmp/shprepair plots.shp                  # only checks
     tmp/shprepair plots.shp --out repaired   # also writes repaired/plots.shp, .shx and .dbf
 
-The folder has to be new or empty, in a folder that exists, and it appears whole or not at all. Any .prj, .cpg, .shp.xml or memo file is copied into it. Spatial indexes (.sbn, .sbx, .qix) aren't, so make those again. A report looks like this, with shapes, rings and rows counted from 1:
+The folder has to be new or empty, in a folder that exists, and it appears whole or not at all. Any .prj, .cpg, .shp.xml or memo file is copied into it. Spatial indexes (.sbn, .sbx, .qix) aren't, so make those again. No other file beside the set, such as a .qml, is copied or named in the report. A report looks like this, with shapes, rings and rows counted from 1:
 
     fixed: shape 1: ring 2 is a hole in ring 1, but runs clockwise
     fixed: shape 1: ring 3 is an island in ring 2, but runs counterclockwise
@@ -28,6 +28,11 @@ An editor puts a shape that has grown at the end of the geometry, so resending o
 - `the index lists an edit of shape 2 that the geometry doesn't have` means that the index is from after it. Ask for the newer geometry. If you trust the one that you have, take the index away and run the command again.
 
 A newer index can't always be told from a damaged one. It's only refused for this if it has one entry for each row, some entry starts exactly where the geometry ends, and every entry that starts before that leads to its own row's record. Any other wrong index is rebuilt, so the old boundary is written, and the exit code can be 0. That can happen if the shape didn't grow, or if it grew twice.
+
+Measures can be lost or brought back, and the exit code can still be 0, because only a record's length says whether it has them:
+- They're lost if the record was cut off just before them, or among measures that are all 0. What's left is a whole shape, so its length is corrected. Rarely, a record that has lost its middle passes for a polygon with no rings in the same way.
+- They're brought back if an edit took only the measures off a shape, and left their bytes in the file. They're kept even if the record's length and the index both leave them out.
+- What an edit left behind a shape that shrank can be taken for measures, if it's just their size and the index is missing or from another day.
 
 A million small parcels take about 2 seconds. A file at the format's limit of 4 GiB took 45 seconds and 12 GiB of memory. A shape in which most edges are long and lie side by side takes time by the square of their number: 20,000 slanting strips took 50 seconds.
 
