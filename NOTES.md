@@ -35,8 +35,8 @@
   - The records aren't numbered in order, the index doesn't match them exactly, and some bytes of the geometry aren't accounted for by a shape's counts. If the table has lost rows, the numbers aren't enough, and the records' lengths have to be right too.
 - If the geometry is cut short, and an index that's otherwise right leads a row into the lost part, the set is refused. The record that's left for that row is an older copy.
 - If a record that would be left out lies later in the file than the one that's kept for its number, the set is refused, even if the two are alike. The lowest such shape is named, and any other reason to refuse the set comes first.
-  - That includes a record among the bytes outside any other, if its length agrees with its counts, or if it's a polygon that's cut off in a part of the file that the header still counts.
-  - It doesn't include what an edit left behind, where that only spells a row's number, with neither a right length nor a shape after it.
+  - That includes a record among the bytes outside any other, if its length agrees with its counts or reaches just to the next record or the file's end, or if it's a polygon that's cut off in a part of the file that the header still counts.
+  - It doesn't include bytes that only spell a row's number, with neither a right length nor a shape after it, as what an edit left behind can. So a later record that's damaged in both ways may be left out with them.
 - A set is refused if its index has one entry for each row, some entry starts exactly where the geometry ends, and every entry that starts before that leads to its own row's record, whatever length it gives. The lowest such shape is named, and any other reason to refuse the set comes first.
 - Any of the records' lengths and numbers may be wrong at once. But an empty shape with the wrong length is only found by the index, or by its own and its neighbors' numbers. Otherwise the set is refused, or that shape is reported as unreadable.
 - A record that's shorter than its length says just has its length corrected, if what's left is a whole shape.

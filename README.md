@@ -24,7 +24,7 @@ A line that begins with `note:` doesn't affect the exit code. If one says that e
 | 3 | Nothing was written: it isn't a polygon shapefile, its shapes and rows can't be paired safely, or an older copy would replace an edited shape. |
 
 An editor puts a shape that has grown at the end of the geometry, so resending only some of the files can lose an edit. Two signs of that are refused:
-- `shape 2 has a later record than the one that the index leads to` means that the index is from before the edit. Ask for the geometry's own index.
+- `shape 2 has a later record than the one that the index leads to` means that the index is from before the edit. Ask for the geometry's own index. A later record whose header is damaged too may not be seen.
 - `the index lists an edit of shape 2 that the geometry doesn't have` means that the index is from after it. Ask for the newer geometry. If you trust the one that you have, take the index away and run the command again.
 
 A newer index can't always be told from a damaged one. It's only refused for this if it has one entry for each row, some entry starts exactly where the geometry ends, and every entry that starts before that leads to its own row's record. Any other wrong index is rebuilt, so the old boundary is written, and the exit code can be 0. That can happen if the shape didn't grow, or if it grew twice.

@@ -104,7 +104,7 @@ pub fn overlooked_records(geometry: [u8], found: [Record]) -> List<Record> {
   for at, record in found {
     next = found.get(at + 1)?.place.offset else geometry.size
     for offset in record.sure_end(geometry)..next by word_size {
-      if evident_record(geometry, offset) is some(other) { overlooked.push(other) }
+      if evident_record(geometry, offset, next) is some(other) { overlooked.push(other) }
     }
   }
 
@@ -114,13 +114,13 @@ pub fn overlooked_records(geometry: [u8], found: [Record]) -> List<Record> {
 // If the record's length is wrong, what was taken for its measures may be something else.
 fn Record.sure_end(self, geometry: [u8]) -> Int {
   if @stated_size == @place.size { return @place.end() }
-  [without_measures, _] = possible_sizes(@place.content(geometry)) else return @place.offset
+  without_measures = possible_sizes(@place.content(geometry))?.first() else 0
   Place { ..@place, size: without_measures }.end()
 }
 
-// Returns none unless a record starts here whose length agrees with its counts, or a polygon's
-// record that's cut off in a part of the file that the header still counts.
-fn evident_record(geometry: [u8], offset: Size) -> Record? {
+// Returns none unless a record starts here whose length agrees with its counts or reaches just to
+// `next`, or a polygon's record that's cut off in a part of the file that the header still counts.
+fn evident_record(geometry: [u8], offset: Size, next: Size) -> Record? {
   rest = try geometry.slice(offset + record_header_size, geometry.size)
   stated = Place { offset, size: size_at(geometry, offset + 4) }
   record = Record {
@@ -130,7 +130,7 @@ fn evident_record(geometry: [u8], offset: Size) -> Record? {
   }
 
   is_evident = if stated.size <= rest.size {
-    record.is_counted(geometry)
+    record.is_counted(geometry) or (stated.size >= empty_size and stated.end() == next)
   } else {
     begins_as_polygon(rest) and stated.end() <= stated_file_size(geometry)
   }

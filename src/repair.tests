@@ -491,6 +491,21 @@ test "a later record counts even if it's cut off" {
   }
 }
 
+test "a later record counts even if its shape can't be read" {
+  sound = set_of(sound_shapes())
+  content = polygon([square(0, 9)])
+  spoiled = each(patched(content, 0, little([3])), patched(content, 40, little([99])))
+  geometry = geometry_of(numbered(sound_shapes()) + [record(2, spoiled)])
+  expect repair_set(geometry, sound.index, sound.table) fails Doubt.has_later_record(2)
+}
+
+test "a record that's kept is no later copy, though it's cut off and has another row's number" {
+  content = polygon([square(0, 9)])
+  cut = geometry_of([record(1, empty_shape), record(1, content)])[..200]
+  index = index_of(numbered([empty_shape, content[..80]]), [0, 1])
+  expect repair_set(cut, index, table_of(2)).shapes() == [empty_shape, content[..80]]
+}
+
 test "a leftover coordinate that spells a row's number isn't a later record" {
   // This x was once an F32, so its low bytes read as 32.
   start = Point { x: F64.from_bits(0x411f_4564_2000_0000), y: 6000000.0 }
