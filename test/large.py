@@ -2,7 +2,7 @@
 """Runs the built program on large sets, and compares what it writes with the right bytes.
 
 Each set is drawn with its rings the right way round, and delivered with a random half of them
-backwards. The last is delivered with damaged records instead. An argument multiplies the sizes,
+backwards. The last two have damaged or edited records instead. An argument multiplies the sizes,
 for timing by hand.
 """
 import itertools
@@ -113,3 +113,16 @@ entries = list(struct.iter_unpack(">2i", sound["shx"][100:]))
 for offset, length in entries:
     struct.pack_into(">i", geometry, 2 * offset + 4, random.choice([0, 2 * length, length + 4]))
 expect_repair("mismeasured", {"shp": geometry, "dbf": sound["dbf"]}, sound, len(entries) + 1)
+
+# Each parcel has grown and then shrunk, so its record is at the end, with a tail to be searched.
+geometry, index = bytearray(sound["shp"]), bytearray(sound["shx"])
+for row, (offset, length) in enumerate(entries):
+    struct.pack_into(">i", index, 100 + 8 * row, len(geometry) // 2)
+    geometry += sound["shp"][2 * offset : 2 * offset + 8 + 2 * length] + struct.pack("<2d", 5e5, 4e6) * 8
+struct.pack_into(">i", geometry, 24, len(geometry) // 2)
+expect_repair("edited", {"shp": geometry, "shx": index, "dbf": sound["dbf"]}, sound, 2)
+
+Path("edited.shx").write_bytes(sound["shx"])
+stale = subprocess.run([os.environ["PROGRAM"], "edited.shp"], capture_output=True, text=True)
+assert (stale.returncode, stale.stdout) == (3, "")
+assert stale.stderr.endswith(": shape 1 has a later record than the one that the index leads to\n")
