@@ -1,7 +1,7 @@
 # Notes
 
 ## Open questions
-- Should a set that was edited in place be repaired if what an edit left behind reads as a record with a number that no row has? It takes coordinates whose bytes spell the number after the last row's, and was seen in about 1 of 9,000 drawn sets. For now it's refused for having more shapes than rows, since a set that was refused is to keep its reason. That falls short of rule 9.
+- Should a set that was edited in place be repaired if what an edit left behind reads as a record with a number that no row has? That was seen in about 1 of 9,000 drawn sets. For now it's refused for having more shapes than rows, since a set that was refused is to keep its reason. That falls short of rule 9.
 
 ## Rules that must always hold
 1. Every shape stays paired with its own attribute row, including empty shapes. If the pairing is in doubt, nothing is written.

@@ -104,7 +104,10 @@ pub fn overlooked_records(geometry: [u8], found: [Record]) -> List<Record> {
   for at, record in found {
     next = found.get(at + 1)?.place.offset else geometry.size
     for offset in record.sure_end(geometry)..next by word_size {
-      if evident_record(geometry, offset, next) is some(other) { overlooked.push(other) }
+      has_number = geometry.be32(offset) is some(number) and 1 <= number <= found.size
+      if has_number and evident_record(geometry, offset, next) is some(other) {
+        overlooked.push(other)
+      }
     }
   }
 
