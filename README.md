@@ -41,7 +41,7 @@ These hold for every run that finishes. That it doesn't crash is only tested.
 
 **Rows and shapes**
 - Entry n of the new index leads to record number n, and its shape is made from the record that was paired with row n. The index has one entry for each row that the new table counts, and both new headers have their files' lengths.
-- Each row is paired with a record of its own. Either all records keep their order, or each row gets the record that both the index and the record's number give it. A record that was found is only left out if one with its number is kept. If it has its right length or a polygon's type, the one that's kept comes later in the file.
+- Each row is paired with a record of its own. Either all records keep their order, or each row gets the record that both the index and the record's number give it. A record that was found is only left out if one with its number is kept. If it has its right length or a polygon's type, the one that's kept comes later in the file. That no later record is overlooked is only tested.
 - Where an index entry and a record's number agree on its row, it goes to that row, or the set is refused. Two entries that have changed places are never overruled, whatever else is wrong.
 - The step that weighs the file's order, the index and the numbers refuses just the cases that NOTES.md lists as doubt about the order. Doubt about counts that agree by chance, or about a file that's cut short, is only tested.
 - No set is repaired whose index lists a missing edit by the rule above, and the step that looks for one finds just those cases, and the lowest shape.
@@ -67,6 +67,7 @@ The runtime denies any write outside the folder that `--out` names.
 - That a set which was edited in place comes back with just its latest shapes, and that no row gets an older one if its end is cut off, or if its index is from any earlier day.
 - That a wiped polygon, or a table that has lost a part of its header or lost or gained a part of a row, isn't called sound. For the table, that takes an end mark.
 - That a badly damaged set is refused only for a file that was damaged, and that otherwise no row gets another's polygon and no whole record is spoiled, unless it has moved by an odd number of bytes. This isn't so if one file has both lost and gained bytes: if a row was removed and another added, nothing shows it.
+- The note on bytes that no field accounts for.
 - The bounding boxes, the rest of the headers, and the report's words.
 - That a sound set comes out byte for byte as it went in, that no set changes without a reported fix, and that a second run changes nothing.
 - That a kill, a power cut or a failing disk leaves no half-written set.
