@@ -1,7 +1,7 @@
 # Notes
 
 ## Open questions
-- Should a set that was edited in place be repaired if what an edit left behind reads as a record with a number that no row has? That was seen in about 1 of 9,000 drawn sets. For now it's refused for having more shapes than rows, since a set that was refused is to keep its reason. That falls short of rule 9.
+- What should `--hold` do if the only polygons to hold are of another type than the file's, such as one PolygonZ among Polygons? A check overrules a header that none of its polygons agrees with, and checks aren't to change, so no held set can show that fault again. For now the held set takes the type of its first polygon, and its shapes are repaired as that type, with `fixed` lines, so that rule 5 holds. The report and faults.csv still name the fault, but a check of the held set judges its shapes by their new type. That falls short of rule 12.
 
 ## Rules that must always hold
 1. Every shape stays paired with its own attribute row, including empty shapes. If the pairing is in doubt, nothing is written.
@@ -12,7 +12,10 @@
 6. Nothing changes without being reported, so a sound set comes out byte for byte as it went in.
 7. The delivered files are never touched, and the new set appears whole or not at all.
 8. A record is never left out in favor of one that comes earlier in the file.
-9. A set that was edited in place, and has its own index, comes back with just its latest shapes.
+9. A set that was edited in place, and has its own index, comes back with just its latest shapes. The exception is a set in which what an edit left behind reads as a record with no row's number. It's refused, since that could be a shape that has lost its row.
+10. With `--hold`, every delivered shape is in exactly one of the two sets, with its own row, and the two appear together or not at all.
+11. A check of the passed set finds no fault.
+12. A check of the held set finds nothing to fix, and just the faults that were reported, under its own numbers.
 
 ## Other rules
 - A ring is a hole if an odd number of its own shape's rings are around it. Different shapes aren't compared with each other.
@@ -49,3 +52,7 @@
 - A row that's marked as deleted stays, and so does its shape. It gets a note, which doesn't affect the exit code.
 - Files beside the set that README.md doesn't list are neither copied nor named in the report.
 - The other files' extensions may be in lower case or in capitals. The case of the geometry's comes first, and if there's both a plots.shp and a plots.SHP, each keeps to its own.
+- With `--hold`, a set whose table has an unrepaired fault is refused, even if no shape would be held. Any other reason to refuse it comes first.
+- The passed set and the held set each have their own box. A held shape that can't be read could be anywhere, so the held set then has the whole set's box.
+- Each of the two tables ends with whatever followed the delivered rows. If that has no end mark, and the table's own last row ends in a byte that would be taken for one, an end mark is put after that row, so that rules 11 and 12 hold.
+- In faults.csv, a crossing's x and y are each the nearest that a coordinate can be to the true value. For a shared stretch, the point is the westernmost that the named edge shares with that ring, or the southernmost if the edge runs north.

@@ -29,6 +29,8 @@ An editor puts a shape that has grown at the end of the geometry, so resending o
 
 A newer index can't always be told from a damaged one. It's only refused for this if it has one entry for each row, some entry starts exactly where the geometry ends, and every entry that starts before that leads to its own row's record. Any other wrong index is rebuilt, so the old boundary is written, and the exit code can be 0. That can happen if the shape didn't grow, or if it grew twice.
 
+An edited set can be refused even with its own index, if what an edit left behind reads as a record with a number that no row has. That could be a shape that has lost its row, so the reason given is that there are more shapes than rows. It happened to about 1 in 9,000 edited sets that were drawn at random.
+
 Measures can be lost or brought back, and the exit code can still be 0, because only a record's length says whether it has them:
 - They're lost if the record was cut off just before them, or among measures that are all 0. What's left is a whole shape, so its length is corrected. Rarely, a record that has lost its middle passes for a polygon with no rings in the same way.
 - They're brought back if an edit took only the measures off a shape, and left their bytes in the file. They're kept even if the record's length and the index both leave them out.
