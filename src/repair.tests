@@ -515,6 +515,14 @@ test "a leftover coordinate that spells a row's number isn't a later record" {
   expect set.repaired().shapes() == set.shapes
 }
 
+test "an edited set is refused if what's left behind reads as a record with no row's number" {
+  var set = Edited(15, [roof(5, 12.0), roof(4, 12.0)])
+  left_behind = record(7, empty_shape)
+  set.rewrite(0, roof(3, 12.0))
+  set.body = patched(set.body, 8 + set.shapes[0].size, left_behind)
+  expect set.repaired() fails Doubt.counts_differ(3, 2)
+}
+
 test "a set that's refused for another reason keeps it, though it has a later record" {
   pieces = numbered(sound_shapes()) + [record(1, empty_shape) + [9, 9]]
   table = patched(table_of(4), 4, little([5]))
