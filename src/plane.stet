@@ -1,5 +1,6 @@
 // Points, and the one question that all of the geometry rests on: which side of a line is a point
 // on? The answer is exact, so no tolerance decides whether two rings touch or cross.
+import arrays
 import big { Integer }
 
 // Both coordinates have to be finite.
@@ -54,4 +55,36 @@ fn scaled(value: F64, lowest_exponent: Int) -> Integer {
   (fraction, exponent) = value.frexp()
   digits = Integer.from_float(fraction.ldexp(53)) else panic("a coordinate isn't finite")
   digits.shl(exponent - lowest_exponent)
+}
+
+// Returns where the edge from `start` to `end` meets the line through `a` and `b`, which it has to
+// do at just one point. Each of x and y is worked out exactly, and then rounded once.
+pub fn intersection(start: Point, end: Point, a: Point, b: Point) -> Point {
+  var lowest = 0
+  for point in [start, end, a, b] {
+    lowest = min(lowest, min(point.x.frexp().1, point.y.frexp().1))
+  }
+
+  // The nearer that one end is to the line, the less the other end counts.
+  (start_weight, end_weight) = (distance(end, a, b, lowest), distance(start, a, b, lowest))
+  divisor = start_weight.add(end_weight).mul(scaled(1.0, lowest))
+  [x, y] = arrays.map([(start.x, end.x), (start.y, end.y)], ((first, last)) => {
+    sum = scaled(first, lowest).mul(start_weight).add(scaled(last, lowest).mul(end_weight))
+    sum.divide_to_float(divisor) else panic("the edge lies along the line")
+  })
+
+  Point { x, y }
+}
+
+// Returns the point's distance from the line through `a` and `b`, in a unit that depends only on
+// those two and the exponent.
+fn distance(point: Point, a: Point, b: Point, lowest_exponent: Int) -> Integer {
+  [line_x, line_y, point_x, point_y] = arrays.map(
+    [(a.x, b.x), (a.y, b.y), (a.x, point.x), (a.y, point.y)],
+    ((from, to)) => {
+      scaled(to, lowest_exponent).sub(scaled(from, lowest_exponent))
+    },
+  )
+
+  line_x.mul(point_y).sub(line_y.mul(point_x)).abs()
 }

@@ -32,3 +32,35 @@ test "is right when huge and tiny coordinates meet" {
   expect side(start, end, Point { x: 1e-320, y: -0.0 }) == :right
   expect side(start, end, Point { x: 1e-320, y: 1e-320 }) == :on
 }
+
+fn at(x: F64, y: F64) -> Point { Point { x, y } }
+
+// Both numbers are small enough to be floats, so their division rounds once.
+test "an intersection is the nearest there is to the true one, at any scale" (
+  xs: [i8; 4],
+  ys: [i8; 4],
+) {
+  (x, y) = (xs.map(value => Int(value)), ys.map(value => Int(value)))
+  divisor = (x[1] - x[0]) * (y[3] - y[2]) - (y[1] - y[0]) * (x[3] - x[2])
+  along = (x[2] - x[0]) * (y[3] - y[2]) - (y[2] - y[0]) * (x[3] - x[2])
+  if divisor == 0 or not (0 <= along * divisor <= divisor * divisor) { return }
+  right = [x, y].map(v => F64(v[0] * divisor + (v[1] - v[0]) * along) / F64(divisor))
+  for scale in [-1000, -540, 0, 510, 1016] {
+    p = List.filled_by(4, i => at(F64(x[i]).ldexp(scale), F64(y[i]).ldexp(scale)))
+    expect intersection(p[0], p[1], p[2], p[3]) == at(right[0].ldexp(scale), right[1].ldexp(scale))
+  }
+}
+
+test "and so it is for edges that are almost parallel, or both huge and tiny" {
+  (start, end) = (at(512345.1, 6123456.7), at(513345.8, 6124156.3))
+  (a, b) = (at(512345.1, 6123456.700000003), at(513345.8, 6124156.299999996))
+  expect intersection(start, end, a, b) == at(512773.9714285714, 6123756.528571429)
+  expect intersection(at(-1e308, -1e308), at(1e308, 1e308), at(1e-320, -1.0), at(3e-320, 1.0))
+    == at(2e-320, 2e-320)
+}
+
+test "an intersection on an axis has no minus sign, whichever way the edges run" {
+  (east, north) = (each(1.0, -1.0), each(1.0, -1.0))
+  found = intersection(at(-east, 0.0), at(east, 0.0), at(0.0, -north), at(0.0, north))
+  expect "{found.x},{found.y}" == "0,0"
+}

@@ -1,7 +1,7 @@
 // A closed ring, and the ways in which it can run into itself or another. Rings may touch at a
 // point, as the format allows, but they may neither cross nor share a stretch of line.
 import ./bounds { Bounds, Tree }
-import ./plane { Point, Side, side }
+import ./plane { Point, Side, intersection, side }
 
 // `corners` leaves out the closing point, and any point that repeats the one before it. Edge n runs
 // from corner n to the next, and is item n of `edges`.
@@ -102,7 +102,19 @@ pub table Contact | verb: Str {
   overlap         | "runs along"
 }
 
-pub data Conflict { contact: Contact, edge: Edge }
+// `edge` is the one that's named, and `other` is one that it crosses or runs along.
+pub data Conflict { contact: Contact, edge: Edge, other: Edge }
+
+// Returns where the edges cross, or one end of the stretch that they share.
+pub fn Conflict.point(self) -> Point {
+  match @contact {
+    :overlap => start_of_stretch(@edge, @other)
+
+    // Paths may cross at a corner that they leave along one line.
+    :crossing if @edge.start == @other.start => @edge.start
+    :crossing => intersection(@edge.start, @edge.end, @other.start, @other.end)
+  }
+}
 
 // Returns the first crossing, or failing that the first overlap.
 pub fn Ring.conflict_with_itself(self) -> Conflict? {
@@ -132,8 +144,17 @@ pub fn Ring.conflict_with(self, other: Ring) -> Conflict? {
 // billions.
 fn compare_edges(edge: Edge, other: Edge, edit first_overlap: Conflict?) {
   contact = contact_between(edge, other) else return
-  if contact is :crossing { fail Conflict { contact, edge } }
-  if first_overlap is none { first_overlap = Conflict { contact, edge } }
+  if contact is :crossing { fail Conflict { contact, edge, other } }
+  edit first = first_overlap else {
+    first_overlap = Conflict { contact, edge, other }
+    return
+  }
+
+  // A stretch may go on along several edges, so the one where it begins is kept.
+  if (edge == first.edge or other == first.edge)
+      and start_of_stretch(edge, other).is_before(first.point()) {
+    first.other = if edge == first.edge { other } else { edge }
+  }
 }
 
 // An edge owns its start but not its end, so a meeting at a corner is judged by the edge that
@@ -165,6 +186,12 @@ fn share_a_stretch(a: Edge, b: Edge) -> Bool {
   (a_first, a_last) = a.ends_in_order()
   (b_first, b_last) = b.ends_in_order()
   a_first.is_before(b_last) and b_first.is_before(a_last)
+}
+
+// The two edges have to share a stretch.
+fn start_of_stretch(a: Edge, b: Edge) -> Point {
+  (a_first, b_first) = (a.ends_in_order().0, b.ends_in_order().0)
+  if a_first.is_before(b_first) { b_first } else { a_first }
 }
 
 fn Edge.ends_in_order(self) -> (Point, Point) {

@@ -1,5 +1,8 @@
 import random
-import ./sketches { any_crossing, any_overlap, closed, path, random_ring, square, surveyed }
+import ./sketches {
+  any_crossing, any_overlap, closed, crossings_on, shared_corners_on, path, random_ring, square,
+  surveyed,
+}
 
 fn own_contact(text: Str) -> Contact? { Ring(closed(text)).conflict_with_itself()?.contact }
 
@@ -80,4 +83,41 @@ test "and for every way in which a ring can pass one spot twice" {
       }
     }
   }
+}
+
+test "a crossing's point may be a corner, even one that both paths leave along one line" {
+  for (ring, point) in [("0,0 6,3 6,0 0,3", "3,1.5"), ("0,0 2,2 4,4 4,0 2,2 0,4", "2,2")] {
+    expect Ring(closed(ring)).conflict_with_itself()?.point() == path(point)[0]
+  }
+
+  expect Ring(closed("0,0 4,0 4,-4 0,0 -4,0 0,-4")).conflict_with_itself()?.point()
+    == path("0,0")[0]
+}
+
+test "a shared stretch's point is at its end, though the other ring has corners along it" {
+  corners = path("2,0 4,0 6,0 8,0 5,-3")
+  first = each(0..5)
+  other = corners[first..] + corners[..=first]
+  found = Ring(square(0, 9)).conflict_with(Ring(each(other, other.reversed())))
+  expect found?.point() == corners[0]
+}
+
+test "a conflict's point is one that the model finds on the named edge" {
+  var rng = random.new(4), overlaps_of_two = 0
+  for _ in 0..5000 {
+    (a, b) = (random_ring(edit rng), random_ring(edit rng))
+    own = Ring(a).conflict_with_itself()
+    found = own else Ring(a).conflict_with(Ring(b)) else continue
+    if own is none and Ring(b).conflict_with_itself() is not none { continue }
+    paths = if own is none { [a, b].list() } else { [a].list() }
+    Edge { start, end, .. } = found.edge
+    match found.contact {
+      :crossing => expect crossings_on(start, end, paths).has(found.point())
+      :overlap => expect shared_corners_on(start, end, paths).first() == found.point()
+    }
+
+    if own is none and found.contact is :overlap { overlaps_of_two += 1 }
+  }
+
+  expect overlaps_of_two > 20
 }

@@ -129,13 +129,51 @@ fn Step.separates(self, other: Step) -> Bool {
   first < 0 < second or second < 0 < first
 }
 
+fn paths_cross_at(steps: [Step], spot: Spot) -> Bool {
+  passes = passes_through(steps, spot).map(((p, q)) => (min(p, q), max(p, q)))
+  passes.any(p => passes.any(q => p.0 < q.0 < p.1 < q.1))
+}
+
 pub fn any_crossing(rings: [List<Point>]) -> Bool {
   steps = steps_of(rings)
   steps.any(step => {
-    passes = passes_through(steps, step.start).map(((p, q)) => (min(p, q), max(p, q)))
-    passes.any(p => passes.any(q => p.0 < q.0 < p.1 < q.1))
+    paths_cross_at(steps, step.start)
       or steps.any(other => step.separates(other) and other.separates(step))
   })
+}
+
+fn Step.has(self, spot: Spot) -> Bool { spot == @start or spot == @end or @passes_over(spot) }
+
+fn point_of(spot: Spot) -> Point {
+  Point { x: F64(spot.x).ldexp(-34), y: F64(spot.y).ldexp(-34) }
+}
+
+// The points of an edge at which paths cross. On the grid, only the division has to round.
+pub fn crossings_on(start: Point, end: Point, rings: [List<Point>]) -> List<Point> {
+  steps = steps_of(rings)
+  edge = steps_of([[start, end].list()])[0]
+  corners = steps.map(step => step.start).filter(at => edge.has(at) and paths_cross_at(steps, at))
+  crossed = steps.filter(step => step.separates(edge) and edge.separates(step))
+  corners.map(point_of) + crossed.map(step => {
+    near = F64(cross(step.start, step.end, edge.start))
+    far = F64(cross(step.start, step.end, edge.end))
+    Point {
+      x: (end.x * near - start.x * far) / (near - far),
+      y: (end.y * near - start.y * far) / (near - far),
+    }
+  })
+}
+
+// The corners on the stretches that an edge shares with any other, from west to east.
+pub fn shared_corners_on(start: Point, end: Point, rings: [List<Point>]) -> List<Point> {
+  steps = steps_of(rings)
+  edge = steps_of([[start, end].list()])[0]
+  corners = steps.map(step => step.start).filter(at => edge.has(at))
+  shared = corners.filter(at => {
+    corners.any(to => to != at and steps.count(step => step.has(at) and step.has(to)) > 1)
+  })
+
+  shared.sorted_by(at => (at.x, at.y)).map(point_of)
 }
 
 // Goes by the sign of the ring's area.
