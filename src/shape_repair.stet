@@ -3,7 +3,7 @@ import ./extent { Reach, Vertex }
 import ./format { code_in, holds_ring, is_made_from, points_in, turning_keeps_points }
 import ./nesting { Fault, Nesting, Placement, nest }
 import ./plane { Point }
-import ./report { Report }
+import ./report { Report, ShapeFault, Site }
 import ./shape { Kind, Polygon, Shape, decode, encode }
 
 // `reach` is none if the shape couldn't be read.
@@ -61,7 +61,8 @@ pub fn repair_shape(content: [u8], kind: Kind, number: Int, edit report: Report)
   spec delivered = found
   var reach = Reach {}
   if edit found is :polygon(polygon) {
-    report_rings(turn_backwards_rings(edit polygon.rings), number, edit report)
+    arrangement = turn_backwards_rings(edit polygon.rings)
+    report_rings(arrangement, polygon.rings, number, edit report)
     reach = polygon.reach()
     fitted = polygon.extent.fitted_to(reach)
     if fitted != polygon.extent {
@@ -86,7 +87,7 @@ spec fn is_turned(found: Nesting, ring: Int) -> Bool {
 }
 
 fn left_as_it_is(content: [u8], number: Int, reason: Str, edit report: Report) -> Repaired {
-  report.add(:unrepaired, "shape {number}: {reason}")
+  report.add_shape_fault(ShapeFault { shape: number, description: reason })
   Repaired { content: copy content, reach: none }
 }
 
@@ -142,7 +143,7 @@ fn paths_of(rings: [List<Vertex>]) -> List<List<Point>> {
   rings.map(ring => ring.map(vertex => vertex.point))
 }
 
-fn report_rings(found: Nesting, number: Int, edit report: Report) {
+fn report_rings(found: Nesting, rings: [List<Vertex>], number: Int, edit report: Report) {
   match found {
     :nested(placements) => for at, placement in placements {
       if placement.is_backwards() {
@@ -150,8 +151,18 @@ fn report_rings(found: Nesting, number: Int, edit report: Report) {
       }
     }
     :faulty(faults) => for fault in faults {
-      report.add(:unrepaired, "shape {number}: {describe_fault(fault)}")
+      site = site_of(fault, rings)
+      report.add_shape_fault(ShapeFault { shape: number, description: describe_fault(fault), site })
     }
+  }
+}
+
+fn site_of(fault: Fault, rings: [List<Vertex>]) -> Site {
+  match fault {
+    :conflict(_, _, conflict) => :conflict(conflict)
+    :defect(ring, _) if rings[ring].is_empty() => :nowhere
+    :defect(ring, :unclosed) => :at(rings[ring][rings[ring].size - 1].point)
+    :defect(ring, :too_few_points) => :at(rings[ring][0].point)
   }
 }
 

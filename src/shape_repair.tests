@@ -105,3 +105,24 @@ test "a shape that can't be read is kept byte for byte" {
   expect repaired(cut)
     == (cut, ["unrepaired: shape 7: it's too short for the rings and points that it counts"])
 }
+
+fn sites(content: [u8]) -> List<Point?> {
+  var found = Report {}
+  _ = repair_shape(content, :polygon, 7, edit found)
+  expect found.shape_faults.map(fault => "unrepaired: shape {fault.shape}: {fault.description}")
+    == found.lines()
+  found.shape_faults.map(fault => fault.site.point())
+}
+
+test "each fault is kept with its place on the map, if it has one" {
+  open = path("0,0 4,0 4,4 1,4")
+  crossed = closed("10,0 16,3 16,0 10,3")
+  expect sites(polygon([open, closed("7,8 9,9"), [], crossed, path("5,6")])) == [
+    some(Point { x: 1.0, y: 4.0 }),
+    some(Point { x: 7.0, y: 8.0 }),
+    none,
+    some(Point { x: 13.0, y: 1.5 }),
+    some(Point { x: 5.0, y: 6.0 }),
+  ]
+  expect sites(polygon([square(0, 4)])[..100]) == [none]
+}
