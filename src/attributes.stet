@@ -58,6 +58,21 @@ pub fn repair_table(bytes: [u8], edit report: Report) -> Table {
   Table { bytes: repaired, row_count: layout.row_count }
 }
 
+// Returns a table of just these rows of a repaired one, with the same header and the same ending.
+pub fn table_of_rows(whole: [u8], rows: [Size]) -> List<u8> {
+  layout = Layout.read(whole)
+  own = Layout { ..layout, row_count: u32(rows.size) }
+  ending = whole[layout.row_at(layout.row_count)..]
+  var table = copy whole[..layout.header_size]
+  table[numbers_at..numbers_end].copy_from(own.encoded())
+  for row in rows { table.extend(whole[layout.row_at(row)..][..layout.row_size]) }
+
+  // Without an end mark, the last byte of a value in what's now the last row could pass for one.
+  if ending.all(byte => byte == 0) and own.has_end_mark_in_rows(table) { table.push(end_of_file) }
+  table.extend(ending)
+  table
+}
+
 fn report_change(name: Str, stated: Int, actual: Int, edit report: Report) {
   if stated != actual {
     report.add(:fixable, "table: its {name} is {actual}, but its header says {stated}")

@@ -118,3 +118,27 @@ test "whichever field has lost some width, one note says how much, unless there 
       == (Table { bytes, row_count }, if lost == 0 or row_count == 0 { [] } else { [note] })
   }
 }
+
+test "a table of some rows has them byte for byte, with the whole one's header and ending" {
+  gap = List.filled(each(0, 263), u8(7))
+  ending = each("", "\u{1a}", "\u{1a} left over", "\0\0\0")
+  header = patched(table_of(3)[..65] + gap, 8, u16(65 + gap.size).le_bytes())
+  rows = [" plot0001", "*plot0002", " plot0003"]
+  whole = concat([header, rows.join(""), ending])
+  kept: List<Size> = each([], [1], [0, 2], [0, 1, 2])
+  bytes = concat([patched(header, 4, [u8(kept.size)]), kept.map(row => rows[row]).join(""), ending])
+  expect table_of_rows(whole, kept) == bytes
+  expect repaired(bytes).0 == Table { bytes, row_count: kept.size }
+  expect repaired(bytes).1.all(line => line.starts_with("note: "))
+}
+
+test "a row that ends like an end mark gets a real one, if it becomes the last and there's none" {
+  row = each(" plot000\u{1a}", " plot\u{1a}\0\0\0")
+  (ending, added) = each(("", "\u{1a}"), ("\0\0", "\u{1a}"), ("\u{1a}", ""))
+  whole = concat([table_of(2)[..65], row, " plot0002", ending])
+  expect repaired(whole).1.is_empty()
+
+  bytes = concat([table_of(1)[..65], row, added, ending])
+  expect table_of_rows(whole, [0]) == bytes
+  expect repaired(bytes) == (Table { bytes, row_count: 1 }, [])
+}
