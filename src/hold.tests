@@ -1,0 +1,125 @@
+import random { Rng }
+import ./drawn { Drawn }
+import ./repair { repair_set }
+import ./samples { empty_shape, floats, geometry_of, little, numbered, patched, polygon, table_of }
+import ./sketches { closed, path, random_ring, square }
+
+fn repaired(shapes: [List<u8>]) -> Outcome {
+  repair_set(geometry_of(numbered(shapes), reach: 50.0), none, table_of(shapes.size))
+}
+
+fn crossed() -> List<u8> { polygon([closed("20,20 26,23 26,20 20,23")]) }
+fn Part.checked(self) -> List<Text> { repair_set(@geometry, @index, @table).report.lines() }
+
+// Reads the shapes as any other program would, by the index.
+fn shapes_in(geometry: [u8], index: [u8]) -> List<List<u8>> {
+  index[100..].chunks(8)
+    .map(entry => copy geometry[2 * entry.load_be32(0) + 8..][..2 * entry.load_be32(4)])
+}
+
+test "each set has its own shapes, rows and box, and empty shapes pass" {
+  division = divide(repaired([polygon([square(1, 4).reversed()]), crossed(), empty_shape]))
+  Division { passed, held, .. } = division
+  expect shapes_in(passed.geometry, passed.index) == [polygon([square(1, 4)]), empty_shape]
+  expect passed.table[65..] == " plot0001 plot0003\u{1a}".bytes
+  expect passed.geometry[36..68] == floats([1.0, 1.0, 4.0, 4.0])
+  expect shapes_in(held.geometry, held.index) == [crossed()]
+  expect held.table[65..] == " plot0002\u{1a}".bytes
+  expect held.geometry[36..68] == floats([20.0, 20.0, 26.0, 23.0])
+}
+
+test "a shape that can't be read takes the old box with it, and the passed set's shrinks" {
+  spoiled = each(crossed()[..100].list(), crossed() + [9, 9])
+  Division { passed, held, .. } = divide(repaired([spoiled, polygon([square(1, 4)])]))
+  expect passed.geometry[36..68] == floats([1.0, 1.0, 4.0, 4.0])
+  expect held.geometry[36..68] == floats([0.0, 0.0, 50.0, 50.0])
+}
+
+test "the passed set may have no shapes" {
+  passed = divide(repaired([crossed()])).passed
+  bare = geometry_of([], reach: 0.0)
+  expect passed == Part { rows: [], geometry: bare, index: bare, table: table_of(0) }
+}
+
+test "a table with a fault isn't divided, even if no shape would be held" {
+  geometry = geometry_of(numbered([each(empty_shape, crossed()), empty_shape]))
+  table = each(patched(table_of(2), 74, "?"), table_of(2)[..80] + table_of(2)[81..])
+  expect divide(repair_set(geometry, none, table)) fails :faulty_table
+}
+
+// A shape of this type that's likely to have something wrong with it, fixable or not.
+fn doubtful_shape(code: Int, edit rng: Rng) -> List<u8> {
+  rings = List.filled_by(1 + rng.below(2), _ => random_ring(edit rng))
+  content = polygon(rings, code, has_measures: code != 5 and rng.chance(0.5))
+  match rng.below(9) {
+    0 => polygon(rings + [path(["", "7,7", "7,7 8,8 9,7"][rng.below(3)])], code)
+    1 => copy content[..4 + 2 * rng.below(content.size / 2 - 2)]
+    2 => content + [0, u8(rng.below(2))]
+    3 => patched(content, 4, floats([-3.0]))
+    4 => patched(content, 52, floats([F64.nan()]))
+    5 => patched(content, 0, little([3]))
+    else => content
+  }
+}
+
+// Rows may be deleted or end like an end mark, and the table may end in any way that's accepted.
+fn drawn_table(row_count: Int, edit rng: Rng) -> List<u8> {
+  var table = copy table_of(row_count)[..65 + 9 * row_count]
+  for row in 0..row_count {
+    if rng.chance(0.2) { table[65 + 9 * row] = '*' }
+    if row < row_count - 1 and rng.chance(0.2) { table[73 + 9 * row] = 0x1a }
+  }
+
+  concat([table, ["", "\u{1a}", "\u{1a}left over, and long", "\0\0\0\0\0\0\0\0\0\0"][rng.below(4)]])
+}
+
+fn drawn_outcome(edit rng: Rng) -> Outcome {
+  var set = Drawn(edit rng)
+  for at in 0..set.shapes.size {
+    if rng.chance(0.3) {
+      set.shapes[at] = doubtful_shape(set.heading.load_le32(4), edit rng)
+    }
+
+    set.lengths[at] = set.shapes[at].size / 2
+  }
+
+  repair_set(set.geometry(), set.index(), drawn_table(set.shapes.size, edit rng))
+}
+
+// What the report says is unrepaired in the shape at this position.
+fn faults_of(whole: Outcome, row: Int) -> List<Text> {
+  whole.report.lines()
+    .filter_map(line => { "{try line.strip_prefix("unrepaired: shape {row + 1}: ")}" })
+}
+
+fn expect_part_of(whole: Outcome, rows: [Int], part: Part) {
+  shapes = shapes_in(whole.geometry, whole.index)
+  expect shapes_in(part.geometry, part.index) == rows.map(row => shapes[row])
+  expect part.table.load_le32(4) == rows.size
+  expect part.table[65..][..9 * rows.size]
+    == rows.flat_map(row => whole.table[65 + 9 * row..][..9].list())
+
+  faults = List.filled_by(rows.size, at => {
+    faults_of(whole, rows[at]).map(fault => "unrepaired: shape {at + 1}: {fault}")
+  })
+
+  expect part.checked().filter(line => not line.starts_with("note: ")) == faults.flatten()
+}
+
+test "each drawn shape is in one set with its row, and checks find just the reported faults" (
+  seed: u64,
+) {
+  var rng = random.new(seed)
+  for _ in 0..20 {
+    whole = drawn_outcome(edit rng)
+    Division { passed, held, report } = divide(whole)
+    rows = List.filled_by(whole.table.load_le32(4), row => row)
+    expect_part_of(whole, rows.filter(row => faults_of(whole, row).is_empty()), passed)
+    expect_part_of(whole, rows.filter(row => not faults_of(whole, row).is_empty()), held)
+    expect report == whole.report
+    if held.rows.is_empty() {
+      expect [passed.geometry, passed.index, passed.table]
+        == [whole.geometry, whole.index, whole.table]
+    }
+  }
+}
