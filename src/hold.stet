@@ -4,9 +4,10 @@ import ./attributes { table_of_rows }
 import ./extent { Reach }
 import ./header { Header }
 import ./records { read_index }
-import ./repair { Outcome }
+import ./repair { Outcome, true_kind }
 import ./report { Report }
-import ./shape { Kind, decode }
+import ./shape { Kind, decode, kind_of }
+import ./shape_repair { repair_shape }
 
 // `rows` are the positions that its shapes had in the whole set.
 pub data Part { rows: List<Size>, geometry: List<u8>, index: List<u8>, table: List<u8> }
@@ -26,23 +27,34 @@ pub fn divide(take whole: Outcome) -> Division {
   for fault in whole.report.shape_faults { is_held[fault.shape - 1] = true }
 
   rows = List.filled_by(is_held.size, row => Size(row))
-  passed = part_of(whole, rows.filter(row => not is_held[row]))
-  held = part_of(whole, rows.filter(row => is_held[row]))
+  var later = Report {}
+  passed = part_of(whole, rows.filter(row => not is_held[row]), edit later)
+  held = part_of(whole, rows.filter(row => is_held[row]), edit later)
+  whole.report.findings += later.findings.filter(finding => finding.verdict is :fixable)
   Division { passed, held, report: take whole.report }
 }
 
-fn part_of(whole: Outcome, take rows: List<Size>) -> Part {
+fn part_of(whole: Outcome, take rows: List<Size>, edit report: Report) -> Part {
   stated = Header.read(whole.geometry)
   places = read_index(whole.index)
-  shapes = rows.map(row => copy places[row].content(whole.geometry))
+  var shapes = rows.map(row => copy places[row].content(whole.geometry))
+
+  // If just polygons of another kind are held, a check will overrule the header and read them. It
+  // mustn't find anything to fix.
+  kind = true_kind(stated.kind, shapes.filter_map(content => kind_of(content)))
+  if kind != stated.kind {
+    for at, row in rows {
+      shapes[at] = repair_shape(shapes[at], kind, row + 1, edit report).content
+    }
+  }
 
   // A shape that can't be read could be anywhere in the whole set's box.
   var reach = Reach {}
   for content in shapes {
-    reach = reach.union(reach_of(content, stated.kind) else stated.extent.reach())
+    reach = reach.union(reach_of(content, kind) else stated.extent.reach())
   }
 
-  files = assemble(Header { kind: stated.kind, extent: stated.extent.fitted_to(reach) }, shapes)
+  files = assemble(Header { kind, extent: stated.extent.fitted_to(reach) }, shapes)
   table = table_of_rows(whole.table, rows)
   Part { rows, geometry: files.geometry, index: files.index, table }
 }

@@ -1,7 +1,9 @@
 import random { Rng }
 import ./drawn { Drawn }
 import ./repair { repair_set }
-import ./samples { empty_shape, floats, geometry_of, little, numbered, patched, polygon, table_of }
+import ./samples {
+  empty_shape, floats, geometry_of, index_of, little, numbered, patched, polygon, table_of,
+}
 import ./sketches { closed, path, random_ring, square }
 
 fn repaired(shapes: [List<u8>]) -> Outcome {
@@ -121,5 +123,38 @@ test "each drawn shape is in one set with its row, and checks find just the repo
       expect [passed.geometry, passed.index, passed.table]
         == [whole.geometry, whole.index, whole.table]
     }
+  }
+}
+
+test "a polygon of another type keeps its fault if one of the file's type is held with it" {
+  foreign = polygon([square(1, 4).reversed()], each(15, 25))
+  whole = repaired([polygon([square(1, 4)]), foreign, crossed()])
+  expect_part_of(whole, [1, 2], divide(whole).held)
+}
+
+test "if it's held alone, the held set has its type, and leaves nothing to fix" {
+  (code, is_backwards) = (each(15, 25), each(false, true))
+  right = polygon([square(1, 4)], code, has_measures: true)
+  foreign = if is_backwards { polygon([square(1, 4).reversed()], code, true) } else { right }
+  whole = repaired([polygon([square(1, 4)]), foreign])
+  Division { passed, held, report } = divide(whole)
+  expect_part_of(whole, [0], passed)
+  expect held.geometry.load_le32(32) == code
+  expect shapes_in(held.geometry, held.index) == [right]
+  expect held.checked().is_empty()
+
+  fix: Text = "fixable: shape 2: ring 1 is an outline, but runs counterclockwise"
+  expect report.lines() == whole.report.lines() + if is_backwards { [fix].list() } else { [] }
+}
+
+test "whatever types are mixed, neither set leaves anything to fix" (seed: u64) {
+  var rng = random.new(seed)
+  for _ in 0..20 {
+    shapes = List.filled_by(rng.below(5), _ => doubtful_shape([5, 15, 25][rng.below(3)], edit rng))
+    pieces = numbered([polygon([square(1, 4)])] + shapes)
+    index = index_of(pieces, List.filled_by(pieces.size, at => at))
+    division = divide(repair_set(geometry_of(pieces), index, table_of(pieces.size)))
+    expect division.passed.checked().is_empty()
+    expect division.held.checked().all(line => line.starts_with("unrepaired: "))
   }
 }

@@ -54,7 +54,8 @@ pub fn repair_set(geometry: [u8], index: [u8]?, table: [u8]) -> Outcome {
   entries = read_index(index else [])
   paired = paired_records(geometry, entries, rows.row_count, stated_row_count(table), edit found)
 
-  kind = true_kind(stated.kind, geometry, paired)
+  kind =
+    true_kind(stated.kind, paired.filter_map(record => kind_of(record.place.content(geometry))))
   var shapes = List<List<u8>>(), reach = Reach {}
   for row, record in paired {
     invariant shapes.size == row
@@ -359,8 +360,7 @@ fn position_at(offset: Size, in_file: [Record]) -> Size? {
 }
 
 // The header is overruled only if none of the polygons agrees with it.
-fn true_kind(stated: Kind, geometry: [u8], paired: [Record]) -> Kind {
-  kinds = paired.filter_map(record => kind_of(record.place.content(geometry)))
+pub fn true_kind(stated: Kind, kinds: [Kind]) -> Kind {
   if kinds.is_empty() or kinds.has(stated) { stated } else { kinds[0] }
 }
 
