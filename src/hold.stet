@@ -65,3 +65,27 @@ fn reach_of(content: [u8], kind: Kind) -> Reach? {
   if found.size() != content.size { return none }
   if found is :polygon(polygon) { polygon.reach() } else { Reach {} }
 }
+
+// The report's lines once both sets have been written, with its summary.
+pub fn Division.lines(self) -> List<Text> {
+  var lines = @report.lines(is_written: true)
+  for at, row in @held.rows {
+    lines.push("held: shape {row + 1} is shape {at + 1} of the held set")
+  }
+
+  counts = "{@passed.rows.size} passed, {@held.rows.size} held"
+  lines.push("{@report.summary(is_written: true)}; {counts}")
+  lines
+}
+
+// No description has a double quote in it, so none needs escaping.
+pub fn Division.faults_csv(self) -> Text {
+  var csv = "shape,held_shape,x,y,fault\n"
+  for fault in @report.shape_faults {
+    held_shape = @held.rows.partition_point(row => row < fault.shape)
+    place = if fault.site.point() is some(point) { "{point.x},{point.y}" } else { "," }
+    csv.add("{fault.shape},{held_shape},{place},\"{fault.description}\"\n")
+  }
+
+  csv
+}

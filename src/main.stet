@@ -1,11 +1,12 @@
-// shprepair FILE.shp [--out FOLDER]
+// shprepair FILE.shp [--out FOLDER [--hold]]
 import cli
 import error
 import io
 import system
 import ./attributes { Unreadable }
-import ./delivery { File, read_companions, read_delivery, write_folder }
+import ./delivery { Delivery, File, read_companions, read_delivery, write_folder }
 import ./header { Foreign }
+import ./hold { Division, Indivisible, Part, divide }
 import ./pairing { Doubt }
 import ./repair { repair_set }
 
@@ -14,7 +15,8 @@ import ./repair { repair_set }
 data Options {
   file: cli.File,  // the .shp file, with its .shx and .dbf beside it
   out: cli.File?,  // write the repaired set into this new or empty folder
-}
+  hold: Bool,      // put the shapes that can't be repaired in a set of their own, in FOLDER/held
+} where out is not none or not hold, "--hold needs --out"
 
 Options is cli.Cli { file as "FILE", out as "-o --out FOLDER" }
 
@@ -67,6 +69,45 @@ fn run(shp: system.Setting, out: Path?) -> Exit {
   if outcome.report.leaves_faults(is_written) { :faults_left } else { :sound }
 }
 
+fn run_holding(shp: system.Setting, folder: Path) -> Exit {
+  delivered = read_delivery(shp)
+  division =
+    divide(repair_set(delivered.geometry.bytes, delivered.index?.bytes, delivered.table.bytes))
+  lines = division.lines()
+  leaves_faults = division.report.leaves_faults(is_written: true)
+  write_folder(folder, files_of(division, delivered, read_companions(shp)))
+
+  for line in lines { Console.print(line) }
+  if leaves_faults { :faults_left } else { :sound }
+}
+
+fn files_of(take division: Division, delivered: Delivery, companions: [File]) -> List<File> {
+  var files = List<File>()
+  if not division.held.rows.is_empty() {
+    files.push(File { name: "held/faults.csv", bytes: division.faults_csv().into_bytes() })
+    add_set(edit files, "held/", take division.held, delivered, companions)
+  }
+
+  add_set(edit files, "", take division.passed, delivered, companions)
+  files
+}
+
+fn add_set(
+  edit files: List<File>,
+  prefix: Str,
+  take set: Part,
+  delivered: Delivery,
+  companions: [File],
+) {
+  for file in companions {
+    files.push(File { name: prefix + file.name, bytes: file.bytes })
+  }
+
+  files.push(File { name: prefix + delivered.geometry.name, bytes: take set.geometry })
+  files.push(File { name: prefix + delivered.index_name(), bytes: take set.index })
+  files.push(File { name: prefix + delivered.table.name, bytes: take set.table })
+}
+
 fn stop(exit: Exit, message: Str) -> u8 {
   io.report(exit.code, "shprepair: {system.unquoted_line(message)}")
 }
@@ -77,11 +118,15 @@ fn refuse(file: cli.File, reason: Str) -> u8 {
 
 fn main() -> u8 {
   options = cli.read<Options>("shprepair") catch e { return cli.report(e) }
-  exit = run(options.file.setting(), options.out?.path()) catch failure {
+  (shp, out) = (options.file.setting(), options.out?.path())
+  exit = {
+    if options.hold and out is some(folder) { run_holding(shp, folder) } else { run(shp, out) }
+  } catch failure {
     return match failure {
       Foreign(reason) => refuse(options.file, reason.description)
       Unreadable(reason) => refuse(options.file, reason.description)
       Doubt(reason) => refuse(options.file, reason.description())
+      Indivisible(reason) => refuse(options.file, reason.description)
       io.Error(e) => stop(:could_not_run, "{e}")
       error.Error(e) => stop(:could_not_run, "can't write the repaired set: {e.operator_message()}")
     }

@@ -4,9 +4,9 @@ import server/scenarios {
   write_file,
 }
 import ./samples {
-  empty_shape, geometry_of, index_of, numbered, patched, polygon, record, table_of,
+  empty_shape, floats, geometry_of, index_of, little, numbered, patched, polygon, record, table_of,
 }
-import ./sketches { square }
+import ./sketches { closed, path, square }
 
 fn sound() -> List<List<u8>> {
   numbered([empty_shape, polygon([square(0, 9), square(2, 4).reversed()])])
@@ -225,4 +225,164 @@ test "two runs on one folder act as if one ran after the other" (is_second_a_che
   first = "in/plots.shp --out new"
   second = if is_second_a_check { "new/plots.shp" } else { first }
   with_delivery(backwards(), () => check_concurrent(first, second))
+}
+
+// As in the ticket's cases, the headers have 0 for the version.
+fn with_unversioned(shapes: [List<u8>], reach: F64, has_index: Bool, scene: fn()) {
+  pieces = numbered(shapes)
+  index = index_of(pieces, List.filled_by(shapes.size, at => at), reach)
+  scenarios.run(main, autostart: false, () => {
+    write_file("plots.shp", patched(geometry_of(pieces, reach), 28, little([0])))
+    if has_index { write_file("plots.shx", patched(index, 28, little([0]))) }
+    write_file("plots.dbf", table_of(shapes.size))
+    scene()
+  })
+}
+
+fn backwards_triangle() -> List<u8> { polygon([closed("0,0 4,0 0,4")]) }
+
+fn written(path: Str) -> List<u8> { read_file_bytes(path) else panic("it wasn't written") }
+
+test "faulty shapes are held with their rows, and a check of either set finds nothing new"
+    with scenarios {
+  shapes = [
+    backwards_triangle(),
+    empty_shape,
+    polygon([closed("0,0 6,3 6,0 0,3")]),
+    polygon([closed("8,0 8,4 12,0")]),
+    polygon([path("20,20 20,24 24,24 24,20")]),
+  ]
+  with_unversioned(shapes, 24.0, has_index: false, () => {
+    write_file("plots.dbf", patched(table_of(5), 92, "*"))
+    for extension in ["prj", "dbt"] { write_file("plots.{extension}", extension) }
+
+    var stdout = """
+      note: table: row 4 is marked as deleted, and stays with its shape
+      fixed: shape 1: ring 1 is an outline, but runs counterclockwise
+      unrepaired: shape 3: ring 1 crosses itself between (0, 0) and (6, 3)
+      unrepaired: shape 5: ring 1 doesn't end where it starts
+      fixed: geometry: its header has the wrong version
+      fixed: index: it's missing
+      held: shape 3 is shape 1 of the held set
+      held: shape 5 is shape 2 of the held set
+      3 fixed, 2 unrepaired; 3 passed, 2 held
+
+      """
+    expect run_command("plots.shp --out new --hold") == CommandResult { exit_code: 1, stdout }
+    expect written("new/plots.dbf")
+      == concat([table_of(3)[..65], " plot0001 plot0002*plot0004\u{1a}"])
+    expect written("new/held/plots.dbf") == concat([table_of(2)[..65], " plot0003 plot0005\u{1a}"])
+    expect written("new/plots.shp")[36..68] == floats([0.0, 0.0, 12.0, 4.0])
+    expect written("new/held/plots.shp") == geometry_of(numbered([shapes[2], shapes[4]]), 24.0)
+    for extension in ["prj", "dbt"] {
+      expect read_file("new/plots.{extension}") == extension
+      expect read_file("new/held/plots.{extension}") == extension
+    }
+
+    expect read_file("new/held/faults.csv") == """
+      shape,held_shape,x,y,fault
+      3,1,3,1.5,"ring 1 crosses itself between (0, 0) and (6, 3)"
+      5,2,24,20,"ring 1 doesn't end where it starts"
+
+      """
+
+    stdout = """
+      note: table: row 3 is marked as deleted, and stays with its shape
+      0 fixable, 0 unrepaired
+
+      """
+    expect run_command("new/plots.shp") == CommandResult { stdout }
+
+    stdout = """
+      unrepaired: shape 1: ring 1 crosses itself between (0, 0) and (6, 3)
+      unrepaired: shape 2: ring 1 doesn't end where it starts
+      0 fixable, 2 unrepaired
+
+      """
+    expect run_command("new/held/plots.shp") == CommandResult { exit_code: 1, stdout }
+  })
+}
+
+test "if every shape is held, the passed set is still written, and each fault has its line"
+    with scenarios {
+  point = little([1]) + floats([2.0, 2.0])
+  shapes = [point, polygon([closed("0,0 4,4 4,0 0,8"), closed("20,20 20,24")])]
+  with_unversioned(shapes, 24.0, has_index: true, () => {
+    write_file("plots.shp", patched(written("plots.shp"), 24, little([0])))
+    stdout = """
+      unrepaired: shape 1: it isn't the same kind of shape as the file's
+      unrepaired: shape 2: ring 1 crosses itself between (0, 0) and (4, 4)
+      unrepaired: shape 2: ring 2 has too few points to enclose anything
+      fixed: geometry: its header has the wrong file length
+      fixed: geometry: its header has the wrong version
+      fixed: index: its header has the wrong version
+      held: shape 1 is shape 1 of the held set
+      held: shape 2 is shape 2 of the held set
+      3 fixed, 3 unrepaired; 0 passed, 2 held
+
+      """
+    expect run_command("plots.shp --out new --hold") == CommandResult { exit_code: 1, stdout }
+    expect read_file("new/held/faults.csv") == """
+      shape,held_shape,x,y,fault
+      1,1,,,"it isn't the same kind of shape as the file's"
+      2,2,2.6666666666666665,2.6666666666666665,"ring 1 crosses itself between (0, 0) and (4, 4)"
+      2,2,20,20,"ring 2 has too few points to enclose anything"
+
+      """
+    expect run_command("new/plots.shp") == CommandResult { stdout: "0 fixable, 0 unrepaired\n" }
+  })
+}
+
+test "if nothing is held, the files are just as without --hold" with scenarios {
+  with_unversioned([backwards_triangle(), empty_shape], 4.0, has_index: true, () => {
+    write_file("plots.prj", "prj")
+    stdout = """
+      fixed: shape 1: ring 1 is an outline, but runs counterclockwise
+      fixed: geometry: its header has the wrong version
+      fixed: index: its header has the wrong version
+      3 fixed, 0 unrepaired; 2 passed, 0 held
+
+      """
+    expect run_command("plots.shp --out new --hold") == CommandResult { stdout }
+    expect run_command("plots.shp --out plain").exit_code == 0
+    for extension in ["shp", "shx", "dbf", "prj"] {
+      expect written("new/plots.{extension}") == written("plain/plots.{extension}")
+      expect read_file_bytes("new/held/plots.{extension}") is none
+    }
+
+    expect read_file("new/held/faults.csv") is none
+  })
+}
+
+test "--hold refuses a table with a fault, unless the set is refused already" with scenarios {
+  (row_count, reason) = each(
+    (2, "the table has faults, so its rows can't be divided safely"),
+    (3, "the geometry has 2 shapes, but the table has 3 rows"),
+  )
+  with_unversioned([backwards_triangle(), empty_shape], 4.0, has_index: true, () => {
+    write_file("plots.dbf", patched(table_of(row_count), 74, "x"))
+    stderr = "shprepair: can't repair plots.shp: {reason}\n"
+    expect run_command("plots.shp --out new --hold") == CommandResult { exit_code: 3, stderr }
+    expect read_file_bytes("new/plots.shp") is none
+  })
+}
+
+test "--hold without --out is a wrong command line" with scenarios {
+  with_delivery(sound(), () => {
+    result = run_command("in/plots.shp --hold")
+    expect result.exit_code == 2 and result.stdout == ""
+    expect result.stderr.contains("--hold needs --out")
+  })
+}
+
+test "whatever fails, the two sets appear together or not at all" with scenarios {
+  with_delivery(crossed(), () => check_all_or_nothing("in/plots.shp --out new --hold", reads: [
+    "new/plots.shp", "new/held/plots.shp",
+  ]))
+}
+
+test "a run that holds shapes and one that doesn't never mix their files" with scenarios {
+  with_delivery(crossed(), () => {
+    check_concurrent("in/plots.shp --out new --hold", "in/plots.shp --out new")
+  })
 }
