@@ -2,8 +2,8 @@
 """Runs the built program on large sets, and compares what it writes with the right bytes.
 
 Each set is drawn with its rings the right way round, and delivered with a random half of them
-backwards. The last two have damaged or edited records instead. An argument multiplies the sizes,
-for timing by hand.
+backwards. The last three have damaged records, edited records or faulty shapes instead. An argument
+multiplies the sizes, for timing by hand.
 """
 import itertools
 import math
@@ -13,6 +13,7 @@ import struct
 import subprocess
 import sys
 import time
+from fractions import Fraction
 from pathlib import Path
 
 SCALE = int(sys.argv[1]) if len(sys.argv) > 1 else 1
@@ -33,7 +34,7 @@ def content(rings):
     return struct.pack("<i", 5) + box(points) + counts + coordinates
 
 
-def files(shapes):
+def files(shapes, ids=None):
     records, entries = bytearray(), bytearray()
     for number, body in enumerate(map(content, shapes), 1):
         entries += struct.pack(">2i", 50 + len(records) // 2, len(body) // 2)
@@ -46,7 +47,7 @@ def files(shapes):
 
     table = struct.pack("<4BIHH20x", 3, 127, 1, 8, len(shapes), 65, 10)
     table += struct.pack("<11sc4xB15xc", b"ID", b"N", 9, b"\r")
-    table += b"".join(b" %9d" % row for row in range(len(shapes))) + b"\x1a"
+    table += b"".join(b" %9d" % row for row in ids or range(len(shapes))) + b"\x1a"
     return {"shp": with_header(records), "shx": with_header(entries), "dbf": table}
 
 
@@ -126,3 +127,46 @@ Path("edited.shx").write_bytes(sound["shx"])
 stale = subprocess.run([os.environ["PROGRAM"], "edited.shp"], capture_output=True, text=True)
 assert (stale.returncode, stale.stdout) == (3, "")
 assert stale.stderr.endswith(": shape 1 has a later record than the one that the index leads to\n")
+
+
+def bow_tie(x, y):
+    """A ring whose first and third edges cross, and are often within a few bits of parallel."""
+    start, end = (x + random.random(), y + random.random()), (x + 5.3, y + 5 + random.random())
+    above, below = (random.randint(1, 9) * 10.0 ** random.randint(-9, -1) for _ in range(2))
+    return [start, end, (end[0], end[1] - below), (start[0], start[1] + above), start]
+
+
+def crossing(ring):
+    (x0, y0), (x1, y1), (_, y2), (_, y3) = [map(Fraction, point) for point in ring[:4]]
+    along = (y3 - y0) / (y3 - y0 + y1 - y2)
+    return float(x0 + along * (x1 - x0)), float(y0 + along * (y1 - y0))
+
+
+# One parcel in ten crosses itself, and is held.
+shapes = parcels()
+spots = grid(len(shapes))
+held = sorted(random.sample(range(len(shapes)), len(shapes) // 10))
+passed = sorted(set(range(len(shapes))) - set(held))
+for row in held:
+    shapes[row] = [bow_tie(*spots[row])]
+for extension, data in files(shapes).items():
+    Path(f"faulty.{extension}").write_bytes(data)
+
+began = time.monotonic()
+command = [os.environ["PROGRAM"], "faulty.shp", "--out", "faulty", "--hold"]
+run = subprocess.run(command, stdout=subprocess.PIPE, text=True)
+print(f"faulty: {time.monotonic() - began:.1f} s")
+
+assert run.returncode == 1
+assert run.stdout.splitlines()[-2:] == [
+    f"held: shape {held[-1] + 1} is shape {len(held)} of the held set",
+    f"0 fixed, {len(held)} unrepaired; {len(passed)} passed, {len(held)} held",
+]
+for folder, rows in [("faulty", passed), ("faulty/held", held)]:
+    for extension, data in files([shapes[row] for row in rows], rows).items():
+        assert Path(folder, f"faulty.{extension}").read_bytes() == data, f"{folder}: {extension}"
+
+lines = [line.split(",") for line in Path("faulty/held/faults.csv").read_text().splitlines()[1:]]
+assert [(int(a), int(b), float(x), float(y)) for a, b, x, y, *_ in lines] == [
+    (row + 1, number, *crossing(shapes[row][0])) for number, row in enumerate(held, 1)
+]
