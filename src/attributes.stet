@@ -1,5 +1,6 @@
 // The attribute table, a dBASE (.dbf) file. Its header has three little-endian numbers that say
 // where the rows are, and then 32 bytes to describe each field. Each row begins with a flag.
+import ./format { row_in }
 import ./report { Report }
 
 const numbers_at = 4
@@ -60,12 +61,26 @@ pub fn repair_table(bytes: [u8], edit report: Report) -> Table {
 
 // Returns a table of just these rows of a repaired one, with the same header and the same ending.
 pub fn table_of_rows(whole: [u8], rows: [Size]) -> List<u8> {
+  claim result.le32(4) is some(count) and count == rows.size
+  claim every at, row in rows { row_in(result, at) == row_in(whole, row) }
+
   layout = Layout.read(whole)
   own = Layout { ..layout, row_count: u32(rows.size) }
   ending = whole[layout.row_at(layout.row_count)..]
   var table = copy whole[..layout.header_size]
   table[numbers_at..numbers_end].copy_from(own.encoded())
-  for row in rows { table.extend(whole[layout.row_at(row)..][..layout.row_size]) }
+  for at, row in rows {
+    invariant table.size == layout.header_size + at * layout.row_size
+    invariant table.load_le32(4) == rows.size
+      and table.load_le16(8) == layout.header_size
+      and table.load_le16(10) == layout.row_size
+    invariant every done in 0..at {
+      (done + 1) * layout.row_size <= at * layout.row_size
+        and row_in(table, done) == row_in(whole, rows[done])
+    }
+
+    table.extend(whole[layout.row_at(row)..][..layout.row_size])
+  }
 
   // Without an end mark, the last byte of a value in what's now the last row could pass for one.
   if ending.all(byte => byte == 0) and own.has_end_mark_in_rows(table) { table.push(end_of_file) }

@@ -1,5 +1,5 @@
-// What the published format says that a record's contents hold. Only claims use this, and it shares
-// nothing with the code that reads and writes shapes.
+// What the published format says that a record's contents and a table's rows hold. Only claims use
+// this, and it shares nothing with the code that reads and writes them.
 import ./extent { Vertex }
 
 // The contents of the record that the index's entry at this position leads to.
@@ -7,6 +7,13 @@ pub spec fn listed_shape(index: [u8], geometry: [u8], position: Int) -> [u8] {
   start = 2 * Int(index.be32(100 + 8 * position) else 0) + 8
   end = start + 2 * Int(index.be32(104 + 8 * position) else 0)
   if end <= geometry.size { geometry[start..end] } else { [] }
+}
+
+// The bytes of a table's row at this position, with its flag.
+pub spec fn row_in(table: [u8], position: Int) -> [u8] {
+  size = Int(table.le16(10) else 0)
+  start = Int(table.le16(8) else 0) + position * size
+  if 0 <= start and start + size <= table.size { table[start..start + size] } else { [] }
 }
 
 // A point's bits. It has no z or measure if its shape has none.

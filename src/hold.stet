@@ -1,7 +1,8 @@
 // Divides a repaired set in two: the shapes that can be loaded, and those that are held back.
-import ./assembly { assemble }
+import ./assembly { assemble, leads_to }
 import ./attributes { table_of_rows }
 import ./extent { Reach }
+import ./format { is_made_from, listed_shape, row_in }
 import ./header { Header }
 import ./records { read_index }
 import ./repair { Outcome, true_kind }
@@ -18,23 +19,79 @@ pub table Indivisible | description: Str {
 }
 
 pub fn divide(take whole: Outcome) -> Division {
+  // A shape is held if it has a fault, and otherwise it passes. None is in both sets.
+  claim if succeeds {
+    every row in 0..(old whole.index.size - 100) / 8 {
+      result.held.rows.has(row)
+          == (old whole.report.shape_faults).any(fault => fault.shape == row + 1)
+        and result.passed.rows.has(row) != result.held.rows.has(row)
+    }
+  }
+
+  // Each set has its shapes once each, in the delivered order and with their own rows.
+  claim if succeeds {
+    is_part_of(result.passed, old whole) and is_part_of(result.held, old whole)
+  }
+
+  claim if succeeds {
+    is_rising(result.passed.rows) and is_rising(result.held.rows)
+  }
+
+  // The report has just as many unrepaired lines as it had.
+  claim if succeeds {
+    result.report.count(:unrepaired) == (old whole.report).count(:unrepaired)
+  }
+
   // A fault that isn't a shape's is the table's.
   if whole.report.count(:unrepaired) > whole.report.shape_faults.size {
     fail Indivisible.faulty_table
   }
 
   var is_held = List.filled(read_index(whole.index).size, false)
-  for fault in whole.report.shape_faults { is_held[fault.shape - 1] = true }
+  for at, fault in whole.report.shape_faults {
+    invariant every row, held in is_held {
+      held == whole.report.shape_faults[..at].any(done => done.shape == row + 1)
+    }
+
+    is_held[fault.shape - 1] = true
+  }
 
   rows = List.filled_by(is_held.size, row => Size(row))
+  prove every row in 0..is_held.size { rows[row] == row and rows.has(row) }
   var later = Report {}
   passed = part_of(whole, rows.filter(row => not is_held[row]), edit later)
   held = part_of(whole, rows.filter(row => is_held[row]), edit later)
+  prove every row in 0..is_held.size {
+    held.rows.has(row) == is_held[row] and passed.rows.has(row) != is_held[row]
+  }
+
   whole.report.findings += later.findings.filter(finding => finding.verdict is :fixable)
   Division { passed, held, report: take whole.report }
 }
 
+spec fn is_rising(rows: [Size]) -> Bool {
+  every later in 0..rows.size {
+    every earlier in 0..later { rows[earlier] < rows[later] }
+  }
+}
+
+// Entry n leads to record number n. That and row n come from one position in the whole set, and the
+// part has no other entries or rows.
+pub spec fn is_part_of(part: Part, whole: Outcome) -> Bool {
+  part.index.size == 100 + 8 * part.rows.size
+    and part.table.le32(4) is some(count)
+    and count == part.rows.size
+    and every at, row in part.rows {
+      written = listed_shape(part.index, part.geometry, at)
+      leads_to(part.index, part.geometry, at, written)
+        and is_made_from(written, listed_shape(whole.index, whole.geometry, row))
+        and row_in(part.table, at) == row_in(whole.table, row)
+    }
+}
+
 fn part_of(whole: Outcome, take rows: List<Size>, edit report: Report) -> Part {
+  claim if succeeds { result.rows == old rows and is_part_of(result, whole) }
+
   stated = Header.read(whole.geometry)
   places = read_index(whole.index)
   var shapes = rows.map(row => copy places[row].content(whole.geometry))

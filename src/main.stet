@@ -70,6 +70,27 @@ fn run(shp: system.Setting, out: Path?) -> Exit {
 }
 
 fn run_holding(shp: system.Setting, folder: Path) -> Exit {
+  // Both sets are written in one step, and nothing is if the repair or the division is refused.
+  claim never uses files except [files.read, write_folder]
+  claim write_folder.calls.size <= 1
+  claim before divide(whole) {
+    last repair_set returned repaired and identical(whole, repaired)
+  }
+
+  claim before write_folder(_, files) {
+    last read_delivery returned given
+      and last divide returned division
+      and has_set(files, "", division.passed, given)
+      and (division.held.rows.is_empty() or has_set(files, "held/", division.held, given))
+  }
+
+  // A set is called sound exactly when no fault was left unrepaired.
+  claim if succeeds {
+    last repair_set returned repaired
+      and (result == :sound)
+        == every finding in repaired.report.findings { finding.verdict != :unrepaired }
+  }
+
   delivered = read_delivery(shp)
   division =
     divide(repair_set(delivered.geometry.bytes, delivered.index?.bytes, delivered.table.bytes))
@@ -81,14 +102,36 @@ fn run_holding(shp: system.Setting, folder: Path) -> Exit {
   if leaves_faults { :faults_left } else { :sound }
 }
 
+spec fn has_set(files: [File], prefix: Str, set: Part, delivered: Delivery) -> Bool {
+  any at in 0..files.size { is_set_at(files, at, prefix, set, delivered) }
+}
+
+spec fn is_set_at(files: [File], at: Int, prefix: Str, set: Part, delivered: Delivery) -> Bool {
+  0 <= at
+    and at + 3 <= files.size
+    and files[at].name.bytes == prefix.bytes + delivered.geometry.name.bytes
+    and files[at].bytes == set.geometry
+    and files[at + 1].bytes == set.index
+    and files[at + 2].name.bytes == prefix.bytes + delivered.table.name.bytes
+    and files[at + 2].bytes == set.table
+}
+
 fn files_of(take division: Division, delivered: Delivery, companions: [File]) -> List<File> {
+  claim has_set(result, "", old division.passed, delivered)
+  claim (old division.held.rows).is_empty()
+    or has_set(result, "held/", old division.held, delivered)
+
   var files = List<File>()
   if not division.held.rows.is_empty() {
     files.push(File { name: "held/faults.csv", bytes: division.faults_csv().into_bytes() })
     add_set(edit files, "held/", take division.held, delivered, companions)
   }
 
+  spec held_at = files.size - 3
   add_set(edit files, "", take division.passed, delivered, companions)
+  prove is_set_at(files, files.size - 3, "", old division.passed, delivered)
+  prove (old division.held.rows).is_empty()
+    or is_set_at(files, held_at, "held/", old division.held, delivered)
   files
 }
 
@@ -99,6 +142,9 @@ fn add_set(
   delivered: Delivery,
   companions: [File],
 ) {
+  claim (old files).is_prefix_of(files)
+    and is_set_at(files, files.size - 3, prefix, old set, delivered)
+
   for file in companions {
     files.push(File { name: prefix + file.name, bytes: file.bytes })
   }
