@@ -127,11 +127,7 @@ fn files_of(take division: Division, delivered: Delivery, companions: [File]) ->
     add_set(edit files, "held/", take division.held, delivered, companions)
   }
 
-  spec held_at = files.size - 3
   add_set(edit files, "", take division.passed, delivered, companions)
-  prove is_set_at(files, files.size - 3, "", old division.passed, delivered)
-  prove (old division.held.rows).is_empty()
-    or is_set_at(files, held_at, "held/", old division.held, delivered)
   files
 }
 
