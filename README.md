@@ -19,10 +19,29 @@ A line that begins with `note:` doesn't affect the exit code. If one says that e
 | Exit code | Meaning |
 |-|-|
 | 0 | The set is sound. With `--out`, the new set is. |
-| 1 | It has faults. With `--out`, the new set was written, and still has the unrepaired ones. |
+| 1 | It has faults. With `--out`, the new set was written, and still has the unrepaired ones. With `--hold`, they're all in the held set. |
 | 2 | The command line is wrong, or a file couldn't be read or written. |
-| 3 | Nothing was written: it isn't a polygon shapefile, its shapes and rows can't be paired safely, or an older copy would replace an edited shape. |
+| 3 | Nothing was written: it isn't a polygon shapefile, its shapes and rows can't be paired safely, or an older copy would replace an edited shape. With `--hold`, a table that has an unrepaired fault is refused too. |
 
+## Holding back the faulty shapes
+    tmp/shprepair plots.shp --out repaired --hold
+
+Everything is repaired as usual. Then each shape that has an `unrepaired` line goes, with its row, into a set of its own in repaired/held, and the rest are in repaired, ready to load. Both sets keep the delivered order and file names, are numbered from 1, and get copies of the other files. They appear together or not at all, and if nothing is held, there's no `held`. The report uses the delivered numbers:
+
+    unrepaired: shape 7: ring 1 crosses itself between (0, 0) and (6, 3)
+    held: shape 7 is shape 1 of the held set
+    0 fixed, 1 unrepaired; 49 passed, 1 held
+
+held/faults.csv has a line for each `unrepaired` one, to show as points on a map:
+
+    shape,held_shape,x,y,fault
+    7,1,3,1.5,"ring 1 crosses itself between (0, 0) and (6, 3)"
+
+The point is where the named edge is crossed, one end of a stretch that it shares, an open ring's last point, or the first point of a ring that has too few. Any other fault has none.
+
+A check of the passed set finds no fault, and one of the held set finds just those that were reported. There's one exception. If the only polygons to be held are of another type than the file's, such as a PolygonZ among Polygons, the held set takes the first one's type, and its shapes are repaired and checked as that type. So a check may call it sound, and only the report and faults.csv say why they were held.
+
+## Limits
 An editor puts a shape that has grown at the end of the geometry, so resending only some of the files can lose an edit. Two signs of that are refused:
 - `shape 2 has a later record than the one that the index leads to` means that the index is from before the edit. Ask for the geometry's own index. A later record whose header is damaged too may not be seen.
 - `the index lists an edit of shape 2 that the geometry doesn't have` means that the index is from after it. Ask for the newer geometry. If you trust the one that you have, take the index away and run the command again.
@@ -36,12 +55,12 @@ Measures can be lost or brought back, and the exit code can still be 0, because 
 - They're brought back if an edit took only the measures off a shape, and left their bytes in the file. They're kept even if the record's length and the index both leave them out.
 - What an edit left behind a shape that shrank can be taken for measures, if it's just their size and the index is missing or from another day.
 
-A million small parcels take about 2 seconds. A file at the format's limit of 4 GiB took 45 seconds and 12 GiB of memory. A shape in which most edges are long and lie side by side takes time by the square of their number: 20,000 slanting strips took 50 seconds.
+A million small parcels take about 2 seconds. A file at the format's limit of 4 GiB took 45 seconds and 12 GiB of memory. `--hold` takes about half as long again, and 17 GiB for such a file. A shape in which most edges are long and lie side by side takes time by the square of their number: 20,000 slanting strips took 50 seconds.
 
 ## What's proved
 These hold for every run that finishes. That it doesn't crash is only tested.
 
-**Rows and shapes**
+**Rows and shapes,** before `--hold` divides them
 - Entry n of the new index leads to record number n, and its shape is made from the record that was paired with row n. The index has one entry for each row that the new table counts, and both new headers have their files' lengths.
 - Each row is paired with a record of its own. Either all records keep their order, or each row gets the record that both the index and the record's number give it. A record that was found is only left out if one with its number is kept. If it has its right length or a polygon's type, the one that's kept comes later in the file. That no later record is overlooked is only tested.
 - Where an index entry and a record's number agree on its row, it goes to that row, or the set is refused. Two entries that have changed places are never overruled, whatever else is wrong.
@@ -56,8 +75,12 @@ These hold for every run that finishes. That it doesn't crash is only tested.
 - The step that repairs a shape cuts nothing but zeros off its end, and never cuts a record with room for a triangle down to a shape without points. It copies and reports a shape that it can't read. Which shapes can be read is only tested.
 - In a shape that it can read, with nothing after it, that step either finds a fault and turns no ring, or gives every ring a direction and a depth, and turns just those whose direction doesn't suit their depth. That the faults, directions and depths are the true ones is only tested, and so is that the turned rings are the ones that reach the file.
 
+**Holding back**
+- Every shape of the repaired set is in exactly one of the two sets, and is held just if a fault was recorded for it. That those faults are the report's `unrepaired` lines is only tested.
+- Each set has its shapes in the delivered order, numbered from 1, with the same rings and points. Row n of its table is, byte for byte, the row of its shape n, and it counts no other rows or index entries.
+
 **The command**
-- Nothing is written without `--out`, or for a set that's refused. What's handed to the folder's writer includes the three repaired files, and it's never asked to replace anything. That the repair is given the set's own files is only tested.
+- Nothing is written without `--out`, or for a set that's refused. What's handed to the folder's writer includes the three repaired files, and it's never asked to replace anything. With `--hold`, it's handed the passed set's three and any held set's three, in one call. That the repair is given the set's own files is only tested.
 - Of the runs that finish a check or a repair, just those call the set sound in which every fault that was found has been fixed and written. The exit codes themselves are only tested.
 
 ## What's checked at run time
@@ -69,6 +92,8 @@ The runtime denies any write outside the folder that `--out` names.
 - That a set which was edited in place comes back with just its latest shapes, and that no row gets an older one if its end is cut off, or if its index is from any earlier day.
 - That a wiped polygon, or a table that has lost a part of its header or lost or gained a part of a row, isn't called sound. For the table, that takes an end mark.
 - That a badly damaged set is refused only for a file that was damaged, and that otherwise no row gets another's polygon and no whole record is spoiled, unless it has moved by an odd number of bytes. This isn't so if one file has both lost and gained bytes: if a row was removed and another added, nothing shows it.
+- With `--hold`: that a check of either set finds nothing new, that the records are otherwise as without it, each table's header and ending, the copies of the other files, and that a faulty table is refused.
+- faults.csv. Its points are compared with the model's on a grid, and with exact fractions for thousands of almost parallel edges at a survey's coordinates.
 - The note on bytes that no field accounts for.
 - The bounding boxes, the rest of the headers, and the report's words.
 - That a sound set comes out byte for byte as it went in, that no set changes without a reported fix, and that a second run changes nothing.
