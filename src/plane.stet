@@ -1,6 +1,5 @@
 // Points, and the one question that all of the geometry rests on: which side of a line is a point
 // on? The answer is exact, so no tolerance decides whether two rings touch or cross.
-import arrays
 import big { Integer }
 
 // Both coordinates have to be finite.
@@ -68,23 +67,22 @@ pub fn intersection(start: Point, end: Point, a: Point, b: Point) -> Point {
   // The nearer that one end is to the line, the less the other end counts.
   (start_weight, end_weight) = (distance(end, a, b, lowest), distance(start, a, b, lowest))
   divisor = start_weight.add(end_weight).mul(scaled(1.0, lowest))
-  [x, y] = arrays.map([(start.x, end.x), (start.y, end.y)], ((first, last)) => {
+  means = [(start.x, end.x), (start.y, end.y)].map(((first, last)) => {
     sum = scaled(first, lowest).mul(start_weight).add(scaled(last, lowest).mul(end_weight))
     sum.divide_to_float(divisor) else panic("the edge lies along the line")
   })
 
-  Point { x, y }
+  Point { x: means[0], y: means[1] }
 }
 
 // Returns the point's distance from the line through `a` and `b`, in a unit that depends only on
-// those two and the exponent.
-fn distance(point: Point, a: Point, b: Point, lowest_exponent: Int) -> Integer {
-  [line_x, line_y, point_x, point_y] = arrays.map(
-    [(a.x, b.x), (a.y, b.y), (a.x, point.x), (a.y, point.y)],
-    ((from, to)) => {
-      scaled(to, lowest_exponent).sub(scaled(from, lowest_exponent))
-    },
-  )
-
+// those two and the lowest exponent.
+fn distance(point: Point, a: Point, b: Point, lowest: Int) -> Integer {
+  (line_x, point_x) = (offset(a.x, b.x, lowest), offset(a.x, point.x, lowest))
+  (line_y, point_y) = (offset(a.y, b.y, lowest), offset(a.y, point.y, lowest))
   line_x.mul(point_y).sub(line_y.mul(point_x)).abs()
+}
+
+fn offset(from: F64, to: F64, lowest_exponent: Int) -> Integer {
+  scaled(to, lowest_exponent).sub(scaled(from, lowest_exponent))
 }
