@@ -16,7 +16,7 @@ data Options {
   file: cli.File,  // the .shp file, with its .shx and .dbf beside it
   out: cli.File?,  // write the repaired set into this new or empty folder
   hold: Bool,      // put the shapes that can't be repaired in a set of their own, in FOLDER/held
-} where out is not none or not hold, "--hold needs --out"
+}
 
 Options is cli.Cli { file as "FILE", out as "-o --out FOLDER" }
 
@@ -160,7 +160,12 @@ fn refuse(file: cli.File, reason: Str) -> u8 {
 
 fn main() -> u8 {
   options = cli.read<Options>("shprepair") catch e { return cli.report(e) }
-  (shp, out) = (options.file.setting(), options.out?.path())
+  shp = options.file.setting()
+  out = options.out?.path()
+  if options.hold and out is none {
+    return cli.report(cli.invalid("shprepair", "--hold needs --out"))
+  }
+
   exit = {
     if options.hold and out is some(folder) { run_holding(shp, folder) } else { run(shp, out) }
   } catch failure {
