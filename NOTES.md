@@ -1,7 +1,7 @@
 # Notes
 
 ## Open questions
-- What should `--hold` do if the only polygons to hold are of another type than the file's, such as one PolygonZ among Polygons? A check overrules a header that none of its polygons agrees with, and checks aren't to change, so no held set can show that fault again. For now the held set takes the type of its first polygon, and its shapes are repaired as that type, with `fixed` lines, so that rule 5 holds. The report and faults.csv still name the fault, but a check of the held set judges its shapes by their new type. That falls short of rule 12.
+- Should `--replace` ever replace a folder that holds the delivered files, as in `out/held/plots.shp --out out --replace`? By its names the folder may be replaced, but the delivery would be deleted, and in that example so would every shape that had passed. For now rule 7 wins, and the run exits with 2.
 
 ## Rules that must always hold
 1. Every shape stays paired with its own attribute row, including empty shapes. If the pairing is in doubt, nothing is written.
@@ -15,7 +15,11 @@
 9. A set that was edited in place, and has its own index, comes back with just its latest shapes. The exception is a set in which what an edit left behind reads as a record with no row's number. It's refused, since that could be a shape that has lost its row.
 10. With `--hold`, every delivered shape is in exactly one of the two sets, with its own row, and the two appear together or not at all.
 11. A check of the passed set finds no fault.
-12. A check of the held set finds nothing to fix, and just the faults that were reported, under its own numbers.
+12. A check of the held set finds nothing to fix, and just the faults that were reported, under its own numbers. The exception is when the only polygons to hold are of another type than the file's. The held set then takes the first one's type, and its shapes are repaired and checked as that type, so only the report and faults.csv may name that fault.
+13. After a run that replaces a folder, it holds just what that run would have written into a new one.
+14. A run that's refused, or can't write its set, leaves the folder as it was.
+15. Without `--replace`, nothing is ever replaced.
+16. A folder is only replaced if all that it holds is this set's. That means ordinary files with the set's name and an extension that the program writes or copies, or .sbn, .sbx or .qix, and a folder `held` with only such files and faults.csv.
 
 ## Other rules
 - A ring is a hole if an odd number of its own shape's rings are around it. Different shapes aren't compared with each other.
@@ -56,3 +60,7 @@
 - The passed set and the held set each have their own box. A held shape that can't be read could be anywhere, so the held set then has the whole set's box.
 - Each of the two tables ends with whatever followed the delivered rows. If that has no end mark, and the table's own last row ends in a byte that would be taken for one, an end mark is put after that row, so that rules 11 and 12 hold.
 - In faults.csv, a crossing's x and y are each the nearest that a coordinate can be to the true value. For a shared stretch, the point is the westernmost that the named edge shares with that ring, or the southernmost if the edge runs north.
+- For `--replace`, an extension is all in lower case or all in capitals, and the rest of a name has to match exactly, as do `held` and faults.csv. The geometry's own name always counts, such as plots.Shp, since it's written under that name.
+- A link in the folder isn't an ordinary file, wherever it leads, and `--out` can't itself be a link.
+- A folder holds the delivered files if any of the set's files lies in it, even by way of a link. A second hard link there doesn't count, since the delivered file stays as it is.
+- Any reason to refuse the set comes before one not to replace the folder. Of those, files that aren't this set's come first.
