@@ -1,7 +1,7 @@
 // A shapefile's files on the disk. They share one name, and differ in their extensions.
 import file_trees
 import io
-import system { Setting }
+import system { FileKind, Setting }
 import ./header { max_file_size }
 
 pub data File { name: Text, bytes: List<u8> }
@@ -21,6 +21,12 @@ pub fn Delivery.index_name(self) -> Text {
   if extension == "DBF" { "{stem}.SHX" } else { "{stem}.shx" }
 }
 
+table Essential | lower: Literal | upper: Literal {
+  geometry      | "shp"          | "SHP"
+  index         | "shx"          | "SHX"
+  attributes    | "dbf"          | "DBF"
+}
+
 // The extensions of files that are still true after a repair. A spatial index isn't, since it was
 // made from the old boxes and offsets.
 table Companion | lower: Literal | upper: Literal {
@@ -31,25 +37,83 @@ table Companion | lower: Literal | upper: Literal {
   metadata      | "shp.xml"      | "SHP.XML"
 }
 
+table SpatialIndex | lower: Literal | upper: Literal {
+  bins             | "sbn"          | "SBN"
+  bin_index        | "sbx"          | "SBX"
+  quadtree         | "qix"          | "QIX"
+}
+
 pub fn read_companions(shp: Setting) -> List<File> {
   Companion.all.filter_map(companion => read_beside(shp, companion.lower, companion.upper))
 }
 
-// Makes the folder with all of its files in one step. It fails if the folder has anything in it, so
-// it can't replace a file.
-pub fn write_folder(folder: Path, files: [File]) {
-  claim never uses files except [file_trees.save_tree_with, file_trees.TreeWriter.add_file]
-  claim before file_trees.save_tree_with(_, options, _) { not options.replace_target }
+// Makes the folder with all of its files in one step. It fails if the folder has anything in it,
+// unless `replace` is true and all of that is an earlier copy of the set that `shp` names.
+pub fn write_folder(folder: Path, files: [File], shp: Setting, replace: Bool) {
+  claim never uses files except [
+    files.read,
+    file_trees.save_tree_with,
+    file_trees.TreeWriter.add_file,
+  ]
+  claim before file_trees.save_tree_with(_, options, _) { options.replace_target == replace }
+
+  if replace { check_replaceable(folder, shp) }
 
   options = system.TreeOptions {
     max_total_bytes: files.sum(file => file.bytes.size),
     mode: 0o666,
     allow_empty_target: true,
+    replace_target: replace,
   }
 
   file_trees.save_tree_with(folder, options, (edit tree) => {
     for file in files { tree.add_file(file.name, fill: add => add(file.bytes)) }
   })
+}
+
+pub table Irreplaceable | description: Str {
+  other_files           | "it holds files that aren't this set's"
+  delivered_files       | "it holds the delivered files"
+}
+
+fn check_replaceable(folder: Path, shp: Setting) {
+  // If something else is there, the save says what.
+  if io.stat(folder)?.kind != :folder { return }
+
+  paths = set_paths(shp)
+  names = paths.map(path => name_of(path))
+  for entry in io.walk(folder, enter: below => below == "held") {
+    if not belongs(entry.name, entry.stat.kind, names) { fail Irreplaceable.other_files }
+  }
+
+  if holds_delivery(folder, shp, paths) { fail Irreplaceable.delivered_files }
+}
+
+// Every path at which the set may have a file.
+fn set_paths(shp: Setting) -> List<Path> {
+  var paths: List<Path> = ["{shp}"]
+  for kind in Essential.all { paths += [beside(shp, kind.lower), beside(shp, kind.upper)] }
+  for kind in Companion.all { paths += [beside(shp, kind.lower), beside(shp, kind.upper)] }
+  for kind in SpatialIndex.all { paths += [beside(shp, kind.lower), beside(shp, kind.upper)] }
+  paths
+}
+
+// `entry` is a path below the folder, and `names` are those that the set's files may have.
+fn belongs(entry: Str, kind: FileKind, names: [Text]) -> Bool {
+  match kind {
+    :folder => entry == "held"
+    :file => entry == "held/faults.csv" or names.has(entry.strip_prefix("held/") else entry)
+    else => false
+  }
+}
+
+// Resolving the paths finds a file that's linked from elsewhere. Comparing the folders themselves
+// finds one that has two names, as on a disk that ignores case.
+fn holds_delivery(folder: Path, shp: Setting, paths: [Path]) -> Bool {
+  home: Path = "{shp.parent_folder()}"
+  io.is_same_file(home, folder)
+    or io.is_same_file(home, "{folder}/held")
+    or paths.any(path => io.exists(path) and io.is_within(path, folder))
 }
 
 fn beside(shp: Setting, extension: Literal) -> Path {
@@ -74,6 +138,10 @@ fn read_beside(shp: Setting, lower: Literal, upper: Literal) -> File? {
 
 fn read_file(path: Path, max_bytes: Int = system.no_limit) -> File {
   bytes = io.read(path, max_bytes)
+  File { name: name_of(path), bytes }
+}
+
+fn name_of(path: Path) -> Text {
   name = path.name() else fail io.error(path, :invalid)
-  File { name: system.decode_file_name(name.bytes), bytes }
+  system.decode_file_name(name.bytes)
 }

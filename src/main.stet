@@ -1,10 +1,10 @@
-// shprepair FILE.shp [--out FOLDER [--hold]]
+// shprepair FILE.shp [--out FOLDER [--hold] [--replace]]
 import cli
 import error
 import io
 import system
 import ./attributes { Unreadable }
-import ./delivery { Delivery, File, read_companions, read_delivery, write_folder }
+import ./delivery { Delivery, File, Irreplaceable, read_companions, read_delivery, write_folder }
 import ./header { Foreign }
 import ./hold { Division, Indivisible, Part, divide }
 import ./pairing { Doubt }
@@ -16,6 +16,7 @@ data Options {
   file: cli.File,  // the .shp file, with its .shx and .dbf beside it
   out: cli.File?,  // write the repaired set into this new or empty folder
   hold: Bool,      // put the shapes that can't be repaired in a set of their own, in FOLDER/held
+  replace: Bool,   // let FOLDER hold a set of the same name, and replace all that's in it
 }
 
 Options is cli.Cli { file as "FILE", out as "-o --out FOLDER" }
@@ -27,14 +28,14 @@ table Exit      | code: u8 {
   refused       | 3
 }
 
-fn run(shp: system.Setting, out: Path?) -> Exit {
+fn run(shp: system.Setting, out: Path?, replace: Bool) -> Exit {
   // A check writes nothing, and nor does a repair that's refused.
   claim never uses files except [files.read, write_folder]
   claim if out is none { write_folder never called }
-  claim before write_folder(_, _) { repair_set returned _ }
+  claim before write_folder(_, _, _, _) { repair_set returned _ }
 
   // What's written ends with the repaired geometry, index and table, under the delivered names.
-  claim before write_folder(_, files) {
+  claim before write_folder(_, files, _, _) {
     last read_delivery returned given
       and last repair_set returned repaired
       and files.last_items(3) is [geometry, index, table]
@@ -60,7 +61,7 @@ fn run(shp: system.Setting, out: Path?) -> Exit {
     set.push(File { name: delivered.geometry.name, bytes: take outcome.geometry })
     set.push(File { name: delivered.index_name(), bytes: take outcome.index })
     set.push(File { name: delivered.table.name, bytes: take outcome.table })
-    write_folder(folder, set)
+    write_folder(folder, set, shp, replace)
   }
 
   is_written = out is not none
@@ -69,7 +70,7 @@ fn run(shp: system.Setting, out: Path?) -> Exit {
   if outcome.report.leaves_faults(is_written) { :faults_left } else { :sound }
 }
 
-fn run_holding(shp: system.Setting, folder: Path) -> Exit {
+fn run_holding(shp: system.Setting, folder: Path, replace: Bool) -> Exit {
   // Both sets are written in one step, and nothing is if the repair or the division is refused.
   claim never uses files except [files.read, write_folder]
   claim write_folder.calls.size <= 1
@@ -77,7 +78,7 @@ fn run_holding(shp: system.Setting, folder: Path) -> Exit {
     last repair_set returned repaired and identical(whole, repaired)
   }
 
-  claim before write_folder(_, files) {
+  claim before write_folder(_, files, _, _) {
     last read_delivery returned given
       and last divide returned division
       and has_set(files, "", division.passed, given)
@@ -96,7 +97,7 @@ fn run_holding(shp: system.Setting, folder: Path) -> Exit {
     divide(repair_set(delivered.geometry.bytes, delivered.index?.bytes, delivered.table.bytes))
   lines = division.lines()
   leaves_faults = division.report.leaves_faults(is_written: true)
-  write_folder(folder, files_of(division, delivered, read_companions(shp)))
+  write_folder(folder, files_of(division, delivered, read_companions(shp)), shp, replace)
 
   for line in lines { Console.print(line) }
   if leaves_faults { :faults_left } else { :sound }
@@ -166,14 +167,26 @@ fn main() -> u8 {
     return cli.report(cli.invalid("shprepair", "--hold needs --out"))
   }
 
+  if options.replace and out is none {
+    return cli.report(cli.invalid("shprepair", "--replace needs --out"))
+  }
+
   exit = {
-    if options.hold and out is some(folder) { run_holding(shp, folder) } else { run(shp, out) }
+    if options.hold and out is some(folder) {
+      run_holding(shp, folder, options.replace)
+    } else {
+      run(shp, out, options.replace)
+    }
   } catch failure {
     return match failure {
       Foreign(reason) => refuse(options.file, reason.description)
       Unreadable(reason) => refuse(options.file, reason.description)
       Doubt(reason) => refuse(options.file, reason.description())
       Indivisible(reason) => refuse(options.file, reason.description)
+      Irreplaceable(reason) => {
+        folder = options.out else panic("only --out names a folder to replace")
+        stop(:could_not_run, "can't replace {folder.text()}: {reason.description}")
+      }
       io.Error(e) => stop(:could_not_run, "{e}")
       error.Error(e) => stop(:could_not_run, "can't write the repaired set: {e.operator_message()}")
     }

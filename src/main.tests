@@ -1,7 +1,7 @@
 // These tests run the real main on a simulated machine.
 import server/scenarios {
-  CommandResult, check_all_or_nothing, check_concurrent, read_file, read_file_bytes, run_command,
-  write_file,
+  CommandResult, check_all_or_nothing, check_concurrent, main_host, read_file, read_file_bytes,
+  run_command, write_file,
 }
 import ./samples {
   empty_shape, floats, geometry_of, index_of, little, numbered, patched, polygon, record, table_of,
@@ -384,5 +384,201 @@ test "whatever fails, the two sets appear together or not at all" with scenarios
 test "a run that holds shapes and one that doesn't never mix their files" with scenarios {
   with_delivery(crossed(), () => {
     check_concurrent("in/plots.shp --out new --hold", "in/plots.shp --out new")
+  })
+}
+
+fn write_old(paths: Str) {
+  for path in paths.words() { write_file("out/{path}", "old\n") }
+}
+
+// Every file and folder below this one, with its bytes.
+fn contents(folder: Str) -> Map<Text, List<u8>?> {
+  main_host().edit_disk(disk => {
+    var found = Map<Text, List<u8>?>()
+    for path, bytes in disk.files {
+      if path.strip_prefix("{folder}/") is some(name) { found[name] = some(bytes) }
+    }
+
+    for path, _ in disk.folders {
+      if path.strip_prefix("{folder}/") is some(name) { found[name] = none }
+    }
+
+    found
+  })
+}
+
+fn names_in(folder: Str) -> Text { contents(folder).keys().sorted().join(" ") }
+
+test "--replace leaves nothing of the old set" with scenarios {
+  with_unversioned([backwards_triangle(), empty_shape], 4.0, has_index: true, () => {
+    write_old("plots.shp plots.shx plots.dbf plots.prj plots.QIX plots.shp.xml")
+    write_old("held/plots.shp held/plots.shx held/plots.dbf held/faults.csv")
+    stdout = """
+      fixed: shape 1: ring 1 is an outline, but runs counterclockwise
+      fixed: geometry: its header has the wrong version
+      fixed: index: its header has the wrong version
+      3 fixed, 0 unrepaired
+
+      """
+    expect run_command("plots.shp --out out --replace") == CommandResult { stdout }
+    expect names_in("out") == "plots.dbf plots.shp plots.shx"
+    expect run_command("out/plots.shp") == CommandResult { stdout: "0 fixable, 0 unrepaired\n" }
+
+    stderr = "shprepair: \"out/held/plots.shp\": no such file or folder\n"
+    expect run_command("out/held/plots.shp") == CommandResult { exit_code: 2, stderr }
+  })
+}
+
+fn bow_tie() -> List<u8> { polygon([closed("0,0 6,3 6,0 0,3")]) }
+
+test "--replace with --hold leaves nothing of the old held set" with scenarios {
+  with_unversioned([bow_tie(), empty_shape], 6.0, has_index: true, () => {
+    for path in ["plots.shp", "plots.shx"] {
+      write_file(path, patched(written(path), 60, floats([3.0])))
+    }
+
+    write_old("plots.shp plots.shx plots.dbf")
+    write_old("held/plots.shp held/plots.shx held/plots.dbf held/plots.cpg held/faults.csv")
+    stdout = """
+      unrepaired: shape 1: ring 1 crosses itself between (0, 0) and (6, 3)
+      fixed: geometry: its header has the wrong version
+      fixed: index: its header has the wrong version
+      held: shape 1 is shape 1 of the held set
+      2 fixed, 1 unrepaired; 1 passed, 1 held
+
+      """
+    expect run_command("plots.shp --out out --replace --hold")
+      == CommandResult { exit_code: 1, stdout }
+    expect names_in("out/held") == "faults.csv plots.dbf plots.shp plots.shx"
+    expect run_command("plots.shp --out new --hold").exit_code == 1
+    expect contents("out") == contents("new")
+  })
+}
+
+const allowed_extensions = "shp shx dbf prj cpg dbt fpt shp.xml sbn sbx qix"
+
+test "a new, empty or full folder ends up just as a new one does without --replace" with scenarios {
+  (hold, before) = (each("", " --hold"), each("new", "empty", "empty held", "full"))
+  with_delivery(crossed(), () => {
+    write_file("in/plots.prj", "prj")
+    if before == "empty" { make_folder("out") }
+    if before == "empty held" { make_folder("out/held") }
+    if before == "full" {
+      for lower in allowed_extensions.words() {
+        upper = lower.upper_ascii()
+        write_old("plots.{lower} plots.{upper} held/plots.{lower} held/plots.{upper}")
+      }
+    }
+
+    expect run_command("in/plots.shp --out out --replace{hold}")
+      == run_command("in/plots.shp --out new{hold}")
+    expect contents("out") == contents("new")
+  })
+}
+
+fn make_folder(path: Str) {
+  main_host().edit_disk(disk => { disk.folders[path] = true })
+}
+
+fn expect_no_change(command: Str, exit_code: Int, message: Str) {
+  before = contents("out")
+  expect run_command(command) == CommandResult { exit_code, stderr: "shprepair: {message}\n" }
+  expect contents("out") == before
+}
+
+const other_files = "it holds files that aren't this set's"
+
+test "a folder that holds anything else isn't replaced" with scenarios {
+  other = each(
+    "held/plots.qml",
+    "notes.txt",
+    ".DS_Store",
+    "roads.shp",
+    "PLOTS.SHP",
+    "plots.Shp",
+    "plots",
+    "plots.xml",
+    "plots.shp.XML",
+    "plots.v2.shp",
+    "plots.shp.bak",
+    "myplots.shp",
+    "faults.csv",
+    "held/FAULTS.CSV",
+    "HELD/plots.shp",
+    "held/held/plots.shp",
+    "old/plots.shp",
+    "held/held",
+    "plots.prj/plots.shp",
+    "held/plots.prj/",
+    "old/",
+  )
+  with_delivery(backwards(), () => {
+    write_old("plots.shp plots.shx plots.dbf held/faults.csv")
+    if other.strip_suffix("/") is some(path) { make_folder("out/{path}") } else { write_old(other) }
+    for hold in ["", " --hold"] {
+      expect_no_change("in/plots.shp -o out --replace{hold}", 2, "can't replace out: {other_files}")
+    }
+  })
+}
+
+test "a file isn't taken for the folder held, and the folder is named as it was given"
+    with scenarios {
+  with_delivery(sound(), () => {
+    write_old("held")
+    expect_no_change("in/plots.shp -o ./out/ --replace", 2, "can't replace ./out/: {other_files}")
+  })
+}
+
+test "a set replaces its own last run, however its geometry is named" with scenarios {
+  (geometry, table) =
+    each(("A.V2.SHP", "A.V2.DBF"), ("a.Shp", "a.dbf"), ("a", "a.dbf"), ("held.shp", "held.dbf"))
+  with_delivery(sound(), () => {
+    write_file(geometry, geometry_of(crossed()))
+    write_file(table, table_of(2))
+    first = run_command("{geometry} --out out --hold")
+    expect first.exit_code == 1
+    expect run_command("{geometry} --out out --hold --replace") == first
+  })
+}
+
+test "a set that's refused exits with 3, whatever the folder holds" with scenarios {
+  with_delivery(crossed(), () => {
+    expect run_command("in/plots.shp --out out").exit_code == 1
+    if each(false, true) { write_old("notes.txt") }
+    check = run_command("out/plots.shp")
+    write_file("in/plots.dbf", table_of(3))
+    var reason = "can't repair in/plots.shp: the geometry has 2 shapes, but the table has 3 rows"
+    expect_no_change("in/plots.shp --out out --replace", 3, reason)
+
+    write_file("in/plots.dbf", patched(table_of(2), 74, "x"))
+    reason = "can't repair in/plots.shp: the table has faults, so its rows can't be divided safely"
+    expect_no_change("in/plots.shp --out out --replace --hold", 3, reason)
+    expect run_command("out/plots.shp") == check
+  })
+}
+
+test "a folder that holds the delivery isn't replaced, however it's spelled" with scenarios {
+  (shp, folder) = (each("out/plots.shp", "out/held/plots.shp"), each("out", "in/../out/", "OUT"))
+  with_delivery(crossed(), () => {
+    main_host().edit_disk(disk => { disk.ignores_case = folder == "OUT" })
+    expect run_command("in/plots.shp --out out --hold").exit_code == 1
+    message = "can't replace {folder}: it holds the delivered files"
+    expect_no_change("{shp} --out {folder} --replace", 2, message)
+  })
+}
+
+test "without --replace, not even the same set is replaced" with scenarios {
+  with_delivery(crossed(), () => {
+    write_old("plots.shp plots.shx plots.dbf")
+    message = "can't write the repaired set: out: it already exists"
+    expect_no_change("in/plots.shp --out out{each("", " --hold")}", 2, message)
+  })
+}
+
+test "--replace without --out is a wrong command line" with scenarios {
+  with_delivery(sound(), () => {
+    result = run_command("in/plots.shp --replace")
+    expect result.exit_code == 2 and result.stdout == ""
+    expect result.stderr.contains("--replace needs --out")
   })
 }
