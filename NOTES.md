@@ -17,7 +17,7 @@
 11. A check of the passed set finds no fault.
 12. A check of the held set finds nothing to fix, and just the faults that were reported, under its own numbers. The exception is when the only polygons to hold are of another type than the file's. The held set then takes the first one's type, and its shapes are repaired and checked as that type, so only the report and faults.csv may name that fault.
 13. After a run that replaces a folder, it holds just what that run would have written into a new one.
-14. A run that's refused, or can't write its set, leaves the folder as it was.
+14. A run that's refused, or can't write its set, leaves the folder as it was. If the disk fails just after the new set has taken its place, the set stays, and the run exits with 2. A run that replaced a folder then says so.
 15. Without `--replace`, nothing is ever replaced.
 16. A folder is only replaced if all that it holds is this set's. That means ordinary files with the set's name and an extension that the program writes or copies, or .sbn, .sbx or .qix, and a folder `held` with only such files and faults.csv.
 
@@ -64,3 +64,4 @@
 - A link in the folder isn't an ordinary file, wherever it leads, and `--out` can't itself be a link.
 - A folder holds the delivered files if any of the set's files lies in it, even by way of a link. A second hard link there doesn't count, since the delivered file stays as it is.
 - Any reason to refuse the set comes before one not to replace the folder. Of those, files that aren't this set's come first.
+- If two runs write one folder at once, one may exit with 2 and say that it's busy.

@@ -1,4 +1,5 @@
 // A shapefile's files on the disk. They share one name, and differ in their extensions.
+import error
 import file_trees
 import io
 import system { FileKind, Setting }
@@ -58,6 +59,7 @@ pub fn write_folder(folder: Path, files: [File], shp: Setting, replace: Bool) {
   claim before file_trees.save_tree_with(_, options, _) { options.replace_target == replace }
 
   if replace { check_replaceable(folder, shp) }
+  replaced = if replace { io.stat(folder) } else { none }
 
   options = system.TreeOptions {
     max_total_bytes: files.sum(file => file.bytes.size),
@@ -68,7 +70,24 @@ pub fn write_folder(folder: Path, files: [File], shp: Setting, replace: Bool) {
 
   file_trees.save_tree_with(folder, options, (edit tree) => {
     for file in files { tree.add_file(file.name, fill: add => add(file.bytes)) }
-  })
+
+    // Writing can take a while, and whatever was put in the folder meanwhile would be lost.
+    if replace { check_replaceable(folder, shp) }
+  }) catch error.Error(e) {
+    // The disk is synced once more after the swap, and by then it's too late to go back.
+    if e.code == "other" and replaced is some(stat) and is_replaced(folder, stat) {
+      fail NotDurable {}
+    }
+
+    fail e
+  }
+}
+
+pub type NotDurable {}
+
+// Whether the path now leads to another file or folder than it did.
+fn is_replaced(path: Path, before: io.Stat) -> Bool {
+  io.stat(path) is some(now) and not now.is_same_file(before)
 }
 
 pub table Irreplaceable | description: Str {

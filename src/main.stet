@@ -4,7 +4,9 @@ import error
 import io
 import system
 import ./attributes { Unreadable }
-import ./delivery { Delivery, File, Irreplaceable, read_companions, read_delivery, write_folder }
+import ./delivery {
+  Delivery, File, Irreplaceable, NotDurable, read_companions, read_delivery, write_folder,
+}
 import ./header { Foreign }
 import ./hold { Division, Indivisible, Part, divide }
 import ./pairing { Doubt }
@@ -20,6 +22,8 @@ data Options {
 }
 
 Options is cli.Cli { file as "FILE", out as "-o --out FOLDER" }
+
+fn Options.folder_name(self) -> Str { @out?.text() else panic("there's no --out") }
 
 table Exit      | code: u8 {
   sound         | 0
@@ -183,10 +187,12 @@ fn main() -> u8 {
       Unreadable(reason) => refuse(options.file, reason.description)
       Doubt(reason) => refuse(options.file, reason.description())
       Indivisible(reason) => refuse(options.file, reason.description)
-      Irreplaceable(reason) => {
-        folder = options.out else panic("only --out names a folder to replace")
-        stop(:could_not_run, "can't replace {folder.text()}: {reason.description}")
-      }
+      Irreplaceable(reason) =>
+        stop(:could_not_run, "can't replace {options.folder_name()}: {reason.description}")
+      NotDurable(_) => stop(
+        :could_not_run,
+        "{options.folder_name()} was replaced, but the disk failed before that was safely stored",
+      )
       io.Error(e) => stop(:could_not_run, "{e}")
       error.Error(e) => stop(:could_not_run, "can't write the repaired set: {e.operator_message()}")
     }

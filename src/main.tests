@@ -1,4 +1,5 @@
 // These tests run the real main on a simulated machine.
+import sim
 import server/scenarios {
   CommandResult, check_all_or_nothing, check_concurrent, main_host, read_file, read_file_bytes,
   run_command, write_file,
@@ -580,5 +581,88 @@ test "--replace without --out is a wrong command line" with scenarios {
     result = run_command("in/plots.shp --replace")
     expect result.exit_code == 2 and result.stdout == ""
     expect result.stderr.contains("--replace needs --out")
+  })
+}
+
+// The last run held a shape, and the delivery has been corrected since, with its rows reordered.
+fn with_last_run(scene: fn()) {
+  with_delivery(crossed(), () => {
+    write_file("in/plots.prj", "prj")
+    expect run_command("in/plots.shp --out out --hold").exit_code == 1
+    pieces = numbered([polygon([square(0, 9)]), empty_shape])
+    write_file("next/plots.shp", geometry_of(pieces))
+    write_file("next/plots.shx", index_of(pieces, [0, 1]))
+    write_file("next/plots.dbf", table_of(2).replace("plot", "next"))
+    scene()
+  })
+}
+
+const replace_out = "next/plots.shp --out out --replace"
+
+test "whatever fails, the folder holds the old set or the new one" with scenarios {
+  with_last_run(() => check_all_or_nothing(replace_out, reads: [
+    "out/plots.shp", "out/held/plots.shp",
+  ]))
+}
+
+test "a full disk leaves the folder as it was" with scenarios {
+  with_last_run(() => {
+    before = contents("out")
+    free_bytes = each(0, 300)
+    main_host().edit_disk(disk => { disk.free_bytes = free_bytes })
+    result = run_command(replace_out)
+    expect result.exit_code == 2 and result.stdout == ""
+    expect result.stderr.ends_with(": the disk is full\n")
+    expect contents("out") == before
+  })
+}
+
+test "a failing disk leaves the folder as it was, unless the run says that it was replaced"
+    with scenarios {
+  with_last_run(() => {
+    expect run_command("next/plots.shp --out new").exit_code == 0
+    (before, change) = (contents("out"), each(0..=20))
+    main_host().edit_disk(disk => { disk.failing_changes = [change] })
+    result = run_command(replace_out)
+    if change == 20 { expect result.exit_code == 0 }  // So no step of the save was left out.
+
+    if result.stderr.starts_with("shprepair: can't write the repaired set: ") {
+      expect result.exit_code == 2 and result.stdout == ""
+      expect contents("out") == before
+    } else {
+      stderr = "shprepair: out was replaced, but the disk failed before that was safely stored\n"
+      expect result == CommandResult { exit_code: 2, stderr }
+        or result == CommandResult { stdout: "0 fixed, 0 unrepaired\n" }
+      expect contents("out") == contents("new")
+    }
+  })
+}
+
+test "a file that's put in the folder before the new set is all written isn't lost" with scenarios {
+  with_last_run(() => {
+    operation = each(1..=100)
+    (result, was_all_written) = sim.pause_at_file_operation(
+      operation,
+      1m,
+      () => run_command(replace_out),
+      _ => {
+        write_old("notes.txt")
+        names_in(".partial-tree-of-out").contains("plots.dbf")
+      },
+    )
+    if operation == 100 { expect was_all_written == true }  // So no operation was left out.
+
+    if was_all_written == false {
+      stderr = "shprepair: can't replace out: {other_files}\n"
+      expect result == CommandResult { exit_code: 2, stderr }
+      expect read_file("out/notes.txt") == "old\n"
+    }
+  })
+}
+
+test "two runs that replace one folder never mix their files, though one may give way"
+    with scenarios {
+  with_last_run(() => {
+    check_concurrent(replace_out, "in/plots.shp --out out --replace", busy: ["it's busy"])
   })
 }
