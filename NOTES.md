@@ -65,3 +65,4 @@
 - A folder holds the delivered files if any of the set's files lies in it, even by way of a link. A second hard link there doesn't count, since the delivered file stays as it is.
 - Any reason to refuse the set comes before one not to replace the folder. Of those, files that aren't this set's come first.
 - If two runs write one folder at once, one may exit with 2 and say that it's busy.
+- If a set's geometry is replaced or removed before all of its files have been read, the run exits with 2, so that rule 1 holds.

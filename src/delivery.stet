@@ -6,13 +6,26 @@ import system { FileKind, Setting }
 import ./header { max_file_size }
 
 pub data File { name: Text, bytes: List<u8> }
-pub data Delivery { geometry: File, index: File?, table: File }
+
+// `stat` is the geometry's, from before anything was read.
+pub data Delivery { geometry: File, index: File?, table: File, stat: io.Stat? }
 
 pub fn read_delivery(shp: Setting) -> Delivery {
+  stat = io.stat("{shp}")
   geometry = read_file("{shp}", max_file_size)
   table =
     read_beside(shp, "dbf", "DBF") else fail io.error(spellings(shp, "dbf", "DBF").0, :missing)
-  Delivery { geometry, index: read_beside(shp, "shx", "SHX"), table }
+  delivered = Delivery { geometry, index: read_beside(shp, "shx", "SHX"), table, stat }
+  check_in_place(shp, delivered)
+  delivered
+}
+
+// Another run may have replaced the set's folder between two reads, and then the shapes of one set
+// would get the rows of another.
+fn check_in_place(shp: Setting, delivered: Delivery) {
+  if not (io.stat("{shp}") is some(now) and delivered.stat?.is_same_file(now) == true) {
+    fail io.error("{shp}", :changed)
+  }
 }
 
 // An index that wasn't delivered is spelled to match the table.
@@ -44,8 +57,10 @@ table SpatialIndex | lower: Literal | upper: Literal {
   quadtree         | "qix"          | "QIX"
 }
 
-pub fn read_companions(shp: Setting) -> List<File> {
-  Companion.all.filter_map(companion => read_beside(shp, companion.lower, companion.upper))
+pub fn read_companions(shp: Setting, delivered: Delivery) -> List<File> {
+  files = Companion.all.filter_map(companion => read_beside(shp, companion.lower, companion.upper))
+  check_in_place(shp, delivered)
+  files
 }
 
 // Makes the folder with all of its files in one step. It fails if the folder has anything in it,

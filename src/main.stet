@@ -61,7 +61,7 @@ fn run(shp: system.Setting, out: Path?, replace: Bool) -> Exit {
   delivered = read_delivery(shp)
   outcome = repair_set(delivered.geometry.bytes, delivered.index?.bytes, delivered.table.bytes)
   if out is some(folder) {
-    var set = read_companions(shp)
+    var set = read_companions(shp, delivered)
     set.push(File { name: delivered.geometry.name, bytes: take outcome.geometry })
     set.push(File { name: delivered.index_name(), bytes: take outcome.index })
     set.push(File { name: delivered.table.name, bytes: take outcome.table })
@@ -101,7 +101,7 @@ fn run_holding(shp: system.Setting, folder: Path, replace: Bool) -> Exit {
     divide(repair_set(delivered.geometry.bytes, delivered.index?.bytes, delivered.table.bytes))
   lines = division.lines()
   leaves_faults = division.report.leaves_faults(is_written: true)
-  write_folder(folder, files_of(division, delivered, read_companions(shp)), shp, replace)
+  write_folder(folder, files_of(division, delivered, read_companions(shp, delivered)), shp, replace)
 
   for line in lines { Console.print(line) }
   if leaves_faults { :faults_left } else { :sound }

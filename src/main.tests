@@ -666,3 +666,10 @@ test "two runs that replace one folder never mix their files, though one may giv
     check_concurrent(replace_out, "in/plots.shp --out out --replace", busy: ["it's busy"])
   })
 }
+
+test "a set that's replaced while it's being read isn't mixed with the new one" with scenarios {
+  reader = each("out/plots.shp", "out/plots.shp --out copy", "out/held/plots.shp --out copy --hold")
+
+  // The reader gives way if the geometry is another one, or if a file that it had seen is gone.
+  with_last_run(() => check_concurrent(reader, replace_out, busy: ["changed", "no such file"]))
+}
