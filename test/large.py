@@ -170,3 +170,11 @@ lines = [line.split(",") for line in Path("faulty/held/faults.csv").read_text().
 assert [(int(a), int(b), float(x), float(y)) for a, b, x, y, *_ in lines] == [
     (row + 1, number, *crossing(shapes[row][0])) for number, row in enumerate(held, 1)
 ]
+
+# The corrections have arrived, so nothing is left to hold.
+for extension, data in sound.items():
+    Path(f"faulty.{extension}").write_bytes(data)
+subprocess.run(command + ["--replace"], check=True, stdout=subprocess.DEVNULL)
+assert {path.name: path.read_bytes() for path in Path("faulty").iterdir()} == {
+    f"faulty.{extension}": data for extension, data in sound.items()
+}
