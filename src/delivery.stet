@@ -72,6 +72,9 @@ pub fn write_folder(folder: Path, files: [File], shp: Setting, replace: Bool) {
     file_trees.TreeWriter.add_file,
   ]
   claim before file_trees.save_tree_with(_, options, _) { options.replace_target == replace }
+  claim before file_trees.save_tree_with(target, _, _) {
+    target == folder and (not replace or check_replaceable(folder, shp) returned _)
+  }
 
   if replace { check_replaceable(folder, shp) }
   replaced = if replace { io.stat(folder) } else { none }
@@ -111,11 +114,21 @@ pub table Irreplaceable | description: Str {
 }
 
 fn check_replaceable(folder: Path, shp: Setting) {
+  // A folder only passes if all that was listed in it is the set's, and it doesn't hold the
+  // delivery.
+  claim if succeeds {
+    (last io.stat(folder) returned stat and stat?.kind != :folder)
+      or (last io.walk(folder, _, _) returned entries
+        and last names_of returned allowed
+        and every entry in entries { is_the_sets(entry.name, entry.stat.kind, allowed) }
+        and holds_delivery(folder, shp, _) returned false)
+  }
+
   // If something else is there, the save says what.
   if io.stat(folder)?.kind != :folder { return }
 
   paths = set_paths(shp)
-  names = paths.map(path => name_of(path))
+  names = names_of(paths)
   for entry in io.walk(folder, enter: below => below == "held") {
     if not belongs(entry.name, entry.stat.kind, names) { fail Irreplaceable.other_files }
   }
@@ -130,6 +143,15 @@ fn set_paths(shp: Setting) -> List<Path> {
   for kind in Companion.all { paths += [beside(shp, kind.lower), beside(shp, kind.upper)] }
   for kind in SpatialIndex.all { paths += [beside(shp, kind.lower), beside(shp, kind.upper)] }
   paths
+}
+
+fn names_of(paths: [Path]) -> List<Text> { paths.map(path => name_of(path)) }
+
+spec fn is_the_sets(entry: Str, kind: FileKind, names: [Text]) -> Bool {
+  (kind == :folder and entry == "held")
+    or (kind == :file and entry == "held/faults.csv")
+    or (kind == :file
+      and any name in names { entry == name or entry.bytes == "held/".bytes + name.bytes })
 }
 
 // `entry` is a path below the folder, and `names` are those that the set's files may have.

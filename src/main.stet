@@ -32,6 +32,13 @@ table Exit      | code: u8 {
   refused       | 3
 }
 
+// Nothing is ever replaced unless the command line says --replace.
+claim never uses files except [files.read, write_folder]
+
+claim before write_folder(_, _, _, replace) {
+  any cli.read<Options>(_, _, _, _, _) returned options { replace == options.replace }
+}
+
 fn run(shp: system.Setting, out: Path?, replace: Bool) -> Exit {
   // A check writes nothing, and nor does a repair that's refused.
   claim never uses files except [files.read, write_folder]
