@@ -6,7 +6,7 @@ Checks a polygon shapefile against its index (.shx) and its attribute table (.db
     tmp/shprepair plots.shp                  # only checks
     tmp/shprepair plots.shp --out repaired   # also writes repaired/plots.shp, .shx and .dbf
 
-The folder has to be new or empty, in a folder that exists, and it appears whole or not at all. Any .prj, .cpg, .shp.xml or memo file is copied into it. Spatial indexes (.sbn, .sbx, .qix) aren't, so make those again. No other file beside the set, such as a .qml, is copied or named in the report. A report looks like this, with shapes, rings and rows counted from 1:
+Without `--replace`, the folder has to be new or empty. It has to be in a folder that exists, and it appears whole or not at all. Any .prj, .cpg, .shp.xml or memo file is copied into it. Spatial indexes (.sbn, .sbx, .qix) aren't, so make those again. No other file beside the set, such as a .qml, is copied or named in the report. A report looks like this, with shapes, rings and rows counted from 1:
 
     fixed: shape 1: ring 2 is a hole in ring 1, but runs clockwise
     fixed: shape 1: ring 3 is an island in ring 2, but runs counterclockwise
@@ -20,7 +20,7 @@ A line that begins with `note:` doesn't affect the exit code. If one says that e
 |-|-|
 | 0 | The set is sound. With `--out`, the new set is. |
 | 1 | It has faults. With `--out`, the new set was written, and still has the unrepaired ones. With `--hold`, they're all in the held set. |
-| 2 | The command line is wrong, or a file couldn't be read or written. |
+| 2 | The command line is wrong, a file couldn't be read or written, or the folder can't be replaced. |
 | 3 | Nothing was written: it isn't a polygon shapefile, its shapes and rows can't be paired safely, or an older copy would replace an edited shape. With `--hold`, a table that has an unrepaired fault is refused too. |
 
 ## Holding back the faulty shapes
@@ -40,6 +40,25 @@ held/faults.csv has a line for each `unrepaired` one, to show as points on a map
 The point is where the named edge is crossed, one end of a stretch that it shares, an open ring's last point, or the first point of a ring that has too few. Any other fault has none.
 
 A check of the passed set finds no fault, and one of the held set finds just those that were reported. There's one exception. If the only polygons to be held are of another type than the file's, such as a PolygonZ among Polygons, the held set takes the first one's type, and its shapes are repaired and checked as that type. So a check may call it sound, and only the report and faults.csv say why they were held.
+
+## Replacing the last run's folder
+    tmp/shprepair plots.shp --out repaired --replace
+
+The folder may already hold a set of the same name, and the new files take the place of everything in it. Nothing old stays, such as a `held` folder, a .prj or a spatial index. It works with or without `--hold`, and on a new or empty folder too. The report and the exit code are as for a new folder.
+
+For plots.shp, the folder may hold only:
+- ordinary files named `plots`, with .shp, .shx, .dbf, .prj, .cpg, .dbt, .fpt, .shp.xml, .sbn, .sbx or .qix, in lower case or capitals
+- a folder `held`, with only such files and faults.csv
+
+If it holds anything else, even a link or a hidden file, there's no report, and the exit code is 2:
+
+    shprepair: can't replace repaired: it holds files that aren't this set's
+
+Nor is a folder replaced if it holds the delivered files. So to repair repaired/held/plots.shp, name another folder.
+
+A run that's refused, or can't write its set, leaves the folder as it was. The new set is written beside it, in .partial-tree-of-repaired, so the disk needs room for both. Then the two are swapped in one step. If the disk fails just after that, the exit code is 2, and the message says that the folder was replaced. On a disk that can't swap, such as NFS, the folder is missing for a moment, and after a kill just then, the next run that writes it puts it back.
+
+Don't save anything in the folder during a run. It's looked at again once the new files are written, but what's put there while they're being flushed to the disk is removed with the old set.
 
 ## Limits
 An editor puts a shape that has grown at the end of the geometry, so resending only some of the files can lose an edit. Two signs of that are refused:
@@ -80,7 +99,8 @@ These hold for every run that finishes. That it doesn't crash is only tested.
 - Each set has its shapes in the delivered order, numbered from 1, with the same rings and points. Row n of its table is, byte for byte, the row of its shape n, and it counts no other rows or index entries.
 
 **The command**
-- Nothing is written without `--out`, or for a set that's refused. What's handed to the folder's writer includes the three repaired files, and it's never asked to replace anything. With `--hold`, it's handed the passed set's three and any held set's three, in one call. That the repair is given the set's own files is only tested.
+- Nothing is written without `--out`, or for a set that's refused. What's handed to the folder's writer includes the three repaired files. With `--hold`, it's handed the passed set's three and any held set's three, in one call. That the repair is given the set's own files is only tested.
+- Nothing is replaced without `--replace`. With it, a folder is only replaced after a listing of it has shown nothing but a folder `held`, held/faults.csv, and ordinary files with the set's names in either folder, and after a look for the delivered files has found none there. Which names are the set's, that look itself, and that such a folder does get replaced, are only tested.
 - Of the runs that finish a check or a repair, just those call the set sound in which every fault that was found has been fixed and written. The exit codes themselves are only tested.
 
 ## What's checked at run time
@@ -98,5 +118,6 @@ The runtime denies any write outside the folder that `--out` names.
 - The bounding boxes, the rest of the headers, and the report's words.
 - That a sound set comes out byte for byte as it went in, that no set changes without a reported fix, and that a second run changes nothing.
 - That a kill, a power cut or a failing disk leaves no half-written set.
+- With `--replace`: that the folder ends up just as a new one would, that a run which can't write its set leaves it as it was, and the second look before the swap. Also that two runs never mix their files, even if one is reading the folder that the other replaces.
 
 The test files are built from the published format. None comes from other mapping software.
