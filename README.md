@@ -100,7 +100,7 @@ These hold for every run that finishes. That it doesn't crash is only tested.
 
 **The command**
 - Nothing is written without `--out`, or for a set that's refused. What's handed to the folder's writer includes the three repaired files. With `--hold`, it's handed the passed set's three and any held set's three, in one call. That the repair is given the set's own files is only tested.
-- Nothing is replaced without `--replace`. With it, a folder is only replaced after a listing of it has shown nothing but a folder `held`, held/faults.csv, and ordinary files with the set's names in either folder, and after a look for the delivered files has found none there. Which names are the set's, that look itself, and that such a folder does get replaced, are only tested.
+- Nothing is replaced without `--replace`. With it, a folder that's there when the run looks is only replaced after a listing of it has shown nothing but a folder `held`, held/faults.csv, and ordinary files with the set's names in either folder, and after a look for the delivered files has found none there. Only tested are which names are the set's, that the listing goes into `held`, the look for the delivered files, and that a folder which passes does get replaced.
 - Of the runs that finish a check or a repair, just those call the set sound in which every fault that was found has been fixed and written. The exit codes themselves are only tested.
 
 ## What's checked at run time
