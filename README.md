@@ -77,39 +77,45 @@ Measures can be lost or brought back, and the exit code can still be 0, because 
 A million small parcels take about 2 seconds. A file at the format's limit of 4 GiB took 45 seconds and 12 GiB of memory. `--hold` takes about half as long again, and 17 GiB for such a file. A shape in which most edges are long and lie side by side takes time by the square of their number: 20,000 slanting strips took 50 seconds.
 
 ## What's proved
-These hold for every run that finishes. That it doesn't crash is only tested.
+These hold for every run that finishes. That it doesn't crash is only tested. Where a rule is about one step, it's only tested that the rest of the program uses that step rightly.
+
+A record is one shape in the geometry (.shp), with its number and its length. An entry in the index says where a record is.
 
 **Rows and shapes,** before `--hold` divides them
-- Entry n of the new index leads to record number n, and its shape is made from the record that was paired with row n. The index has one entry for each row that the new table counts, and both new headers have their files' lengths.
-- Each row is paired with a record of its own. Either all records keep their order, or each row gets the record that both the index and the record's number give it. A record that was found is only left out if one with its number is kept. If it has its right length or a polygon's type, the one that's kept comes later in the file. That no later record is overlooked is only tested.
-- Where an index entry and a record's number agree on its row, it goes to that row, or the set is refused. Two entries that have changed places are never overruled, whatever else is wrong.
-- The step that weighs the file's order, the index and the numbers refuses just the cases that NOTES.md lists as doubt about the order. Doubt about counts that agree by chance, or about a file that's cut short, is only tested.
-- No set is repaired whose index lists a missing edit by the rule above, and the step that looks for one finds just those cases, and the lowest shape.
-- If the delivered index, numbers and lengths agree on the whole geometry, every row keeps the shape that the index gave it, whatever is in the shapes. If the table has that many rows and says so, the pairing is never in doubt.
-- In any other set, the records that are found lie within the file and don't overlap. That they're the right ones, with just their own measures, is only tested, and so is counting the table's rows.
-- Nothing in the table changes after the first 12 bytes of its header.
+- In the new set, entry n leads to record number n, whose shape comes from the record that was paired with row n. The index has one entry for each row that the table counts. The geometry's header and the index's each have their file's length.
+- Nothing in the table changes after the first 12 bytes of its header. Counting its rows is only tested.
+- If the delivered index, numbers and lengths agree on the whole geometry, every row keeps the shape that the index gave it, whatever is in the shapes. If the table has that many rows and says so, the step that pairs them never refuses the set.
+
+In any other set, the records have to be searched for. Those that are found lie within the file and don't overlap, and the next rules hold for them. That the search finds all the right records, each with just its own measures, is only tested.
+- No two rows get the same record. Either all records keep their order, or each row gets the record that both the index and the record's number give it.
+- Where an entry and a record's number agree on its row, it goes to that row, or the set is refused. If two entries have changed places, they're followed, or the set is refused.
+- A record is only left out if another with its number is kept. The step that pairs them keeps a later one, if the one that's left out has its right length or a polygon's type.
+- That step refuses a set whose index lists a missing edit, by the rule under Limits. The look for such an edit finds just those cases, and the lowest shape.
+- The step that settles the records' order refuses just the cases that NOTES.md lists as doubt about the order. Doubt about counts that agree by chance, or about a file that's cut short, is only tested.
 
 **Rings**
 - A shape is written with the rings of its record, in their order. Each has the same x, y, z and measures to the last bit, forwards or backwards.
 - The step that repairs a shape cuts nothing but zeros off its end, and never cuts a record with room for a triangle down to a shape without points. It copies and reports a shape that it can't read. Which shapes can be read is only tested.
-- In a shape that it can read, with nothing after it, that step either finds a fault and turns no ring, or gives every ring a direction and a depth, and turns just those whose direction doesn't suit their depth. That the faults, directions and depths are the true ones is only tested, and so is that the turned rings are the ones that reach the file.
+- If it can read a shape, and no spare bytes follow, that step turns just the rings that it finds running the wrong way for an outline or a hole. If it finds a faulty ring, it turns none. Finding crossings, directions and holes is only tested, and so is reporting them.
 
 **Holding back**
-- Every shape of the repaired set is in exactly one of the two sets, and is held just if a fault was recorded for it. That those faults are the report's `unrepaired` lines is only tested.
+- Every shape of the repaired set is in exactly one of the two sets. It's held if the repair listed it as faulty, and not otherwise. That this list matches the report's `unrepaired` lines is only tested.
 - Each set has its shapes in the delivered order, numbered from 1, with the same rings and points. Row n of its table is, byte for byte, the row of its shape n, and it counts no other rows or index entries.
 
 **The command**
-- Nothing is written without `--out`, or for a set that's refused. What's handed to the folder's writer includes the three repaired files. With `--hold`, it's handed the passed set's three and any held set's three, in one call. That the repair is given the set's own files is only tested.
-- Nothing is replaced without `--replace`. With it, a folder that's there when the run looks is only replaced after a listing of it has shown nothing but a folder `held`, held/faults.csv, and ordinary files with the set's names in either folder, and after a look for the delivered files has found none there. Only tested are which names are the set's, that the listing goes into `held`, the look for the delivered files, and that a folder which passes does get replaced.
-- Of the runs that finish a check or a repair, just those call the set sound in which every fault that was found has been fixed and written. The exit codes themselves are only tested.
+- Nothing is written without `--out`, or for a set that's refused.
+- When a set is handed over to be saved, it has the three repaired files. With `--hold`, it has the passed set's three and any held set's three, all at once. That the right files are read, and that the new ones do get saved, is only tested.
+- No folder with anything in it is replaced without `--replace`.
+- With `--replace`, a folder that's there is looked at first. It's only replaced if all that was seen in it is the set's (files with the set's names, `held` and held/faults.csv), and no delivered file was found there. The look itself is only tested: which names count, that it goes into `held`, and that it finds the delivered files.
+- A set is called sound just when its report has no `unrepaired` line, and, in a check, no `fixable` one. That every fault gets its line, and that what's called fixed has been, is only tested. So are the exit codes themselves.
 
 ## What's checked at run time
-The runtime denies any write outside the folder that `--out` names.
+The runtime denies any write outside the folder that `--out` names, apart from the .partial-tree-of folder that's made beside it.
 
 ## What's only tested
 - Crossing, touching, direction and nesting, against a slow, exact model. It's given thousands of small rings, on a grid and at a survey's coordinates, rings of up to 400 corners, and every way of passing one spot twice on ten bearings. The program's arithmetic is exact too, with no tolerance.
 - Finding the records. Random sets of every kind, with empty shapes anywhere, come back sound when their lengths or numbers are wrong, with or without an index, unless NOTES.md says that they're refused.
-- That a set which was edited in place comes back with just its latest shapes, and that no row gets an older one if its end is cut off, or if its index is from any earlier day.
+- That a set which was edited in place comes back with just its latest shapes. No row gets an older one if the geometry is cut short but has its own index, or if it's whole and has an index from any earlier day.
 - That a wiped polygon, or a table that has lost a part of its header or lost or gained a part of a row, isn't called sound. For the table, that takes an end mark.
 - That a badly damaged set is refused only for a file that was damaged, and that otherwise no row gets another's polygon and no whole record is spoiled, unless it has moved by an odd number of bytes. This isn't so if one file has both lost and gained bytes: if a row was removed and another added, nothing shows it.
 - With `--hold`: that a check of either set finds nothing new, that the records are otherwise as without it, each table's header and ending, the copies of the other files, and that a faulty table is refused.
