@@ -673,3 +673,49 @@ test "a set that's replaced while it's being read isn't mixed with the new one" 
   // The reader gives way if the geometry is another one, or if a file that it had seen is gone.
   with_last_run(() => check_concurrent(reader, replace_out, busy: ["changed", "no such file"]))
 }
+
+// The shape's own box is from (10, 10) to (20, 20), wherever its points are.
+fn boxed(corners: Str) -> List<u8> {
+  patched(polygon([closed(corners)]), 4, floats([10.0, 10.0, 20.0, 20.0]))
+}
+
+test "a shape whose points were wiped is held as it is, and no box reaches the origin"
+    with scenarios {
+  wiped = boxed("10,12 10,20 20,16 0,0 0,0")
+  with_unversioned([wiped], 20.0, has_index: true, () => {
+    for path in ["plots.shp", "plots.shx"] {
+      write_file(path, patched(written(path), 36, floats([10.0, 10.0])))
+    }
+
+    fault = "some of its points seem to have been wiped"
+    stdout = """
+      unrepaired: shape 1: {fault}
+      fixed: geometry: its header has the wrong version
+      fixed: index: its header has the wrong version
+      held: shape 1 is shape 1 of the held set
+      2 fixed, 1 unrepaired; 0 passed, 1 held
+
+      """
+    expect run_command("plots.shp --out out --hold") == CommandResult { exit_code: 1, stdout }
+    expect written("out/held/plots.shp")[36..] == written("plots.shp")[36..]
+    expect read_file("out/held/faults.csv") == "shape,held_shape,x,y,fault\n1,1,,,\"{fault}\"\n"
+    expect run_command("out/held/plots.shp") == CommandResult {
+      exit_code: 1,
+      stdout: "unrepaired: shape 1: {fault}\n0 fixable, 1 unrepaired\n",
+    }
+  })
+}
+
+test "a ring that just begins and ends at the origin has its box corrected" with scenarios {
+  with_unversioned([boxed("0,0 0,8 8,0")], 8.0, has_index: true, () => {
+    stdout = """
+      fixed: shape 1: its bounding box doesn't match its points
+      fixed: geometry: its header has the wrong version
+      fixed: index: its header has the wrong version
+      3 fixed, 0 unrepaired
+
+      """
+    expect run_command("plots.shp --out out") == CommandResult { stdout }
+    expect written("out/plots.shp")[112..144] == floats([0.0, 0.0, 8.0, 8.0])
+  })
+}
