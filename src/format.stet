@@ -64,6 +64,25 @@ pub spec fn point_in(content: [u8], position: Int) -> Stored {
   }
 }
 
+spec fn float_in(content: [u8], at: Int) -> F64 { F64.from_bits(bits_at(content, at) else 0) }
+
+pub spec fn is_at_origin(content: [u8], position: Int) -> Bool {
+  point = point_in(content, position)
+  point.x is some(x) and F64.from_bits(x) == 0.0 and point.y is some(y) and F64.from_bits(y) == 0.0
+}
+
+// A ring has two points in a row at (0, 0), and the shape's own box leaves that point out.
+pub spec fn seems_wiped(content: [u8]) -> Bool {
+  code_in(content) != 0
+    and not (float_in(content, 4) <= 0.0 <= float_in(content, 20)
+      and float_in(content, 12) <= 0.0 <= float_in(content, 28))
+    and any ring in 0..rings_in(content) {
+      any at in ring_start(content, ring) + 1..ring_start(content, ring + 1) {
+        is_at_origin(content, at - 1) and is_at_origin(content, at)
+      }
+    }
+}
+
 pub spec fn bits_of(vertex: Vertex, has_z: Bool, has_measure: Bool) -> Stored {
   Stored {
     x: vertex.point.x.bits(),

@@ -1,5 +1,6 @@
 import random { Rng }
-import ./drawn { Drawn }
+import ./drawn { Drawn, arch }
+import ./plane { Point }
 import ./repair { repair_set }
 import ./samples {
   empty_shape, floats, geometry_of, index_of, little, numbered, patched, polygon, table_of,
@@ -156,5 +157,41 @@ test "whatever types are mixed, neither set leaves anything to fix" (seed: u64) 
     division = divide(repair_set(geometry_of(pieces), index, table_of(pieces.size)))
     expect division.passed.checked().is_empty()
     expect division.held.checked().all(line => line.starts_with("unrepaired: "))
+  }
+}
+
+test "wherever a wipe takes two of a ring's points, the shape is held, and no box grows" (
+  seed: u64,
+) {
+  var rng = random.new(seed)
+  for _ in 0..10 {
+    // The rings may be on any side of the origin, and astride one axis.
+    (x, y) = [(5e5, 4e6), (-5e5, 4e6), (-9e3, -7e3), (-1.0, 4e6), (5e5, -1.0)][rng.below(5)]
+    rings = List.filled_by(1 + rng.below(3), at => {
+      arch(Point { x: x + 50.0 * F64(at), y }, 3 + rng.below(40))
+    })
+
+    code = [5, 15, 25][rng.below(3)]
+    shapes = [polygon(rings, code, code != 5 and rng.chance(0.5)), polygon(rings[..1], code)]
+    sound = repaired(shapes)
+    sound_box = sound.geometry[36..68]
+
+    ring = rng.below(rings.size)
+    points_at = 44 + 4 * rings.size
+    pair_at =
+      points_at + 16 * (rings[..ring].sum(each => each.size) + rng.below(rings[ring].size - 1))
+    first = max(pair_at - rng.below(100), points_at)
+    end = min(pair_at + 32 + rng.below(100), shapes[0].size)
+    wiped = patched(shapes[0], first, List.filled(end - first, u8(0)))
+
+    whole = repair_set(patched(sound.geometry, 108, wiped), sound.index, sound.table)
+    expect whole.report.lines()
+      == ["unrepaired: shape 1: some of its points seem to have been wiped"]
+    expect shapes_in(whole.geometry, whole.index) == [wiped, shapes[1]]
+
+    Division { passed, held, .. } = divide(whole)
+    expect_part_of(whole, [1], passed)
+    expect_part_of(whole, [0], held)
+    expect whole.geometry[36..68] == sound_box and held.geometry[36..68] == sound_box
   }
 }

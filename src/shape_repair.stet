@@ -1,6 +1,6 @@
 // Corrects one shape's ring directions, bounding box and length.
 import ./extent { Reach, Vertex }
-import ./format { code_in, holds_ring, is_made_from, points_in, turning_keeps_points }
+import ./format { code_in, holds_ring, is_made_from, points_in, seems_wiped, turning_keeps_points }
 import ./nesting { Fault, Nesting, Placement, nest }
 import ./plane { Point }
 import ./report { Report, ShapeFault, Site }
@@ -27,6 +27,9 @@ pub fn repair_shape(content: [u8], kind: Kind, number: Int, edit report: Report)
   claim if decode(content, kind) returns read_shape and read_shape.size() == content.size {
     result.reach is not none
   }
+
+  // Nor is one whose points seem to have been wiped, so its box stays as the sign of that.
+  claim if seems_wiped(content) { result.reach is none }
 
   // A shape that isn't repaired is copied, and reported.
   claim if result.reach is none {
