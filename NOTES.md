@@ -20,6 +20,7 @@
 14. A run that's refused, or can't write its set, leaves the folder as it was. If the disk fails just after the new set has taken its place, the set stays, and the run exits with 2. A run that replaced a folder then says so.
 15. Without `--replace`, nothing is ever replaced.
 16. A folder is only replaced if all that it holds is this set's. That means ordinary files with the set's name and an extension that the program writes or copies, or .sbn, .sbx or .qix, and a folder `held` with only such files and faults.csv.
+17. A shape that's reported as wiped is reported again by the next run, and `--hold` never passes it.
 
 ## Other rules
 - A ring is a hole if an odd number of its own shape's rings are around it. Different shapes aren't compared with each other.
@@ -28,7 +29,8 @@
 - An open ring is never closed. Only x and y have to close, so a last z or measure may differ from the first.
 - No ring is turned in a shape that has a faulty ring.
 - A shape with such a fault still has its box and its length corrected. Each pair of rings gets one line, which names one edge.
-- A shape that can't be read, is of another type, or has an x, y or z that isn't finite is copied as it is and keeps its row. The file's box may then grow, but doesn't shrink.
+- A shape that can't be read, is of another type, has an x, y or z that isn't finite, or seems wiped is copied as it is and keeps its row. The file's box may then grow, but doesn't shrink.
+- In the rule for wiped points, -0 counts as 0, a ring's last point and its first aren't in a row, and a box with a side that isn't a number leaves out (0, 0). If the shape can't be read for another reason too, that one is given.
 - Empty shapes are no part of the file's box, and "no data" measures are no part of a range.
 - If a file was edited in place, the index is followed when it leads each row to a record with that row's number, and every record has some row's number. The records that it replaced, and bytes outside any record, are reported and left out.
 - Otherwise rows get the records in the file's order, and that order is in doubt in just these cases:

@@ -61,6 +61,11 @@ A run that's refused, or can't write its set, leaves the folder as it was. The n
 Don't save anything in the folder during a run. It's looked at again once the new files are written, but what's put there while they're being flushed to the disk is removed with the old set.
 
 ## Limits
+Zeroed bytes drag a ring out to (0, 0). If a ring has two points in a row at exactly (0, 0), and the shape's delivered box leaves that point out, the report says `some of its points seem to have been wiped`. The shape is copied as it is, no box grows to reach that point, and `--hold` holds it. The rule misses these wipes, so the boxes may be "fixed" to match them, with exit code 0:
+- One that doesn't take two whole points of one ring. That's any of under 32 bytes, and can be a longer one that cuts into its first and last points, or runs past a ring's end.
+- One in a shape whose delivered box has (0, 0) in it or on its edge, such as a box that's all zeros, or one that was made after the wipe.
+- One that takes only heights or measures, or leaves anything but zeros.
+
 An editor puts a shape that has grown at the end of the geometry, so resending only some of the files can lose an edit. Two signs of that are refused:
 - `shape 2 has a later record than the one that the index leads to` means that the index is from before the edit. Ask for the geometry's own index. A later record whose header is damaged too may not be seen.
 - `the index lists an edit of shape 2 that the geometry doesn't have` means that the index is from after it. Ask for the newer geometry. If you trust the one that you have, take the index away and run the command again.

@@ -6,9 +6,13 @@ import ./plane { Point }
 // some writers mark a missing one with a NaN, whose bits an F64 wouldn't keep.
 pub data Vertex { point: Point, z: F64 = 0.0, measure: u64 = 0 }
 
+pub fn Vertex.is_at_origin(self) -> Bool { @point.x == 0.0 and @point.y == 0.0 }
+
 const unused = Span { low: 0.0, high: 0.0 }
 
 pub data Extent { x: Span = unused, y: Span = unused, z: Span = unused, m: Span = unused }
+
+pub fn Extent.has_origin(self) -> Bool { @x.low <= 0.0 <= @x.high and @y.low <= 0.0 <= @y.high }
 
 // The format takes any measure below this to mean "no data".
 const lowest_measure = -1e38

@@ -11,7 +11,7 @@ import ./bounds { Span }
 import ./extent { Extent, Reach, Vertex, box_at, float_at, put_box, put_span, span_at }
 import ./format {
   bits_of, code_in, holds_points, holds_ring, holds_rings, is_measured, point_in, points_in,
-  ring_start, rings_in,
+  ring_start, rings_in, seems_wiped,
 }
 import ./plane { Point }
 
@@ -127,6 +127,7 @@ pub table Damage | description: Str {
   cut_short      | "it's too short for the rings and points that it counts"
   ring_starts    | "its rings don't divide up its points in order"
   not_finite     | "one of its coordinates isn't a finite number"
+  wiped          | "some of its points seem to have been wiped"
 }
 
 // Whether a reader who follows the format finds this shape in `content`, apart from its ranges.
@@ -139,7 +140,7 @@ pub spec fn is_stored(content: [u8], shape: Shape) -> Bool {
 
 // Ignores any bytes after the shape.
 pub fn decode(content: [u8], kind: Kind) -> Shape {
-  claim if succeeds { is_stored(content, result) }
+  claim if succeeds { is_stored(content, result) and not seems_wiped(content) }
 
   code = content.le32(0) else fail Damage.cut_short
   if code == empty_code { return :empty }
@@ -164,7 +165,13 @@ pub fn decode(content: [u8], kind: Kind) -> Shape {
     rings.push(layout.vertices(content, cuts[at], cuts[at + 1]))
   }
 
+  if not stated.has_origin() and rings.any(stays_at_origin) { fail Damage.wiped }
   :polygon(Polygon { kind, has_measures, extent: stated, rings })
+}
+
+// A ring may start and end at (0, 0), but zeroed bytes put it there twice in a row.
+fn stays_at_origin(ring: List<Vertex>) -> Bool {
+  any at in 1..ring.size { ring[at - 1].is_at_origin() and ring[at].is_at_origin() }
 }
 
 fn Layout.vertices(self, content: [u8], first: Int, end: Int) -> List<Vertex> {

@@ -100,6 +100,22 @@ test "wherever a wipe begins before a polygon's last point, it's reported and no
   }
 }
 
+test "a shape isn't called wiped if its box has the origin, or its points there aren't in one ring" {
+  repeated = polygon([closed("0,0 0,0 0,4 4,0")])
+  expect repaired(repeated) == (repeated, [])
+
+  meeting = polygon([closed("0,0 0,4 4,0"), closed("0,0 0,-4 -4,0")])
+  expect repaired(patched(meeting, 4, floats([1.0])))
+    == (meeting, ["fixable: shape 7: its bounding box doesn't match its points"])
+}
+
+test "a box leaves out the origin if any one side does, or isn't a number" {
+  (at, side) = each((4, 1.0), (12, 1.0), (20, -1.0), (28, -1.0), (4, F64.nan()))
+  wiped = patched(polygon([closed("0,4 0,0 0,0 4,0")]), at, floats([side]))
+  expect repaired(wiped)
+    == (wiped, ["unrepaired: shape 7: some of its points seem to have been wiped"])
+}
+
 test "a shape that can't be read is kept byte for byte" {
   cut = polygon([backwards(0, 4)])[..100].list()
   expect repaired(cut)
