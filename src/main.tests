@@ -719,3 +719,35 @@ test "a ring that just begins and ends at the origin has its box corrected" with
     expect written("out/plots.shp")[112..144] == floats([0.0, 0.0, 8.0, 8.0])
   })
 }
+
+// What a run prints, and all that it writes in this folder.
+fn result_of(command: Str, folder: Str) -> (CommandResult, Map<Text, List<u8>?>) {
+  (run_command(command.replace("FOLDER", folder)), contents(folder))
+}
+
+// Makes the change just before this file operation of the run. The run has to stop with nothing
+// written, or else do just what it does for the set from before the change or the one from after.
+fn expect_one_set_or_none(command: Str, operation: Int, change: fn()) {
+  before = result_of(command, "before")
+  (during, paused) =
+    sim.pause_at_file_operation(operation, 1m, () => result_of(command, "during"), _ => change())
+  if paused is none { change() }
+  if during == before or during == result_of(command, "after") { return }
+
+  (result, files) = during
+  expect result.exit_code == 2 and result.stdout == "" and files.is_empty()
+  expect result.stderr.contains("changed") or result.stderr.contains("no such file")
+}
+
+test "a delivery that's copied over during a run isn't mixed with the old one" with scenarios {
+  with_delivery(sound(), () => {
+    write_file("in/plots.prj", "old")
+    pieces = numbered([polygon([square(0, 9), square(2, 4).reversed()]), empty_shape])
+    expect_one_set_or_none("in/plots.shp --out FOLDER", each(1..=150), () => {
+      write_file("in/plots.dbf", table_of(2).replace("plot", "next"))
+      write_file("in/plots.prj", "new")
+      write_file("in/plots.shp", geometry_of(pieces))
+      write_file("in/plots.shx", index_of(pieces, [0, 1]))
+    })
+  })
+}
