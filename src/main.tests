@@ -1,4 +1,5 @@
 // These tests run the real main on a simulated machine.
+import random
 import sim
 import server/scenarios {
   CommandResult, check_all_or_nothing, check_concurrent, main_host, read_file, read_file_bytes,
@@ -748,6 +749,35 @@ test "a delivery that's copied over during a run isn't mixed with the old one" w
       write_file("in/plots.prj", "new")
       write_file("in/plots.shp", geometry_of(pieces))
       write_file("in/plots.shx", index_of(pieces, [0, 1]))
+    })
+  })
+}
+
+test "nor is one in which any files are rewritten, added or removed, at any moment" (seed: u64)
+    with scenarios {
+  var rng = random.new(seed)
+  pieces = numbered([polygon([square(0, 5), square(4, 9)]), empty_shape])
+  var next: Map<Text, List<u8>> = Map.of_pairs([
+    ("shp", geometry_of(pieces)),
+    ("shx", index_of(pieces, [0, 1])),
+    ("dbf", table_of(2).replace("plot", "next")),
+  ])
+  companions = "prj PRJ cpg dbt fpt shp.xml".words().list()
+  for extension in companions { next[extension] = copy "new".bytes }
+
+  delivered = companions.filter(_ => rng.chance(0.5))
+  changed = next.keys().filter(_ => rng.chance(0.4))
+  removed = changed.filter(extension => extension != "shp" and rng.chance(0.2))
+  options = ["", " --out FOLDER", " --out FOLDER --hold", " --out FOLDER --replace"][rng.below(4)]
+  operation = rng.between(1, 150)
+  with_delivery(crossed(), () => {
+    for extension in delivered { write_file("in/plots.{extension}", "old") }
+
+    expect_one_set_or_none("in/plots.shp{options}", operation, () => {
+      for extension in changed { write_file("in/plots.{extension}", next[extension]) }
+      main_host().edit_disk(disk => {
+        for extension in removed { _ = disk.files.swap_remove("in/plots.{extension}") }
+      })
     })
   })
 }
