@@ -21,6 +21,7 @@
 15. Without `--replace`, nothing is ever replaced.
 16. A folder is only replaced if all that it holds is this set's. That means ordinary files with the set's name and an extension that the program writes or copies, or .sbn, .sbx or .qix, and a folder `held` with only such files and faults.csv.
 17. A shape that's reported as wiped is reported again by the next run, and `--hold` never passes it.
+18. If any of the set's files changes while the set is being read, the run exits with 2 and writes nothing.
 
 ## Other rules
 - A ring is a hole if an odd number of its own shape's rings are around it. Different shapes aren't compared with each other.
@@ -67,4 +68,4 @@
 - A folder holds the delivered files if any of the set's files lies in it, even by way of a link. A second hard link there doesn't count, since the delivered file stays as it is.
 - Any reason to refuse the set comes before one not to replace the folder. Of those, files that aren't this set's come first.
 - If two runs write one folder at once, one may exit with 2 and say that it's busy.
-- If a set's geometry is replaced or removed before all of its files have been read, the run exits with 2, so that rule 1 holds.
+- A change to any file that rule 16 counts as the set's stops a run that's reading it, even if the run has no use for that file. So does a new owner, mode or hard link.

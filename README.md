@@ -20,7 +20,7 @@ A line that begins with `note:` doesn't affect the exit code. If one says that e
 |-|-|
 | 0 | The set is sound. With `--out`, the new set is. |
 | 1 | It has faults. With `--out`, the new set was written, and still has the unrepaired ones. With `--hold`, they're all in the held set. |
-| 2 | The command line is wrong, a file couldn't be read or written, or the folder can't be replaced. |
+| 2 | The command line is wrong, a file couldn't be read or written, the set changed while it was being read, or the folder can't be replaced. |
 | 3 | Nothing was written: it isn't a polygon shapefile, its shapes and rows can't be paired safely, or an older copy would replace an edited shape. With `--hold`, a table that has an unrepaired fault is refused too. |
 
 ## Holding back the faulty shapes
@@ -65,6 +65,11 @@ Zeroed bytes drag a ring out to (0, 0). If a ring has two points in a row at exa
 - One that doesn't take two whole points of one ring. That's any of under 32 bytes, and can be a longer one that cuts into its first and last points, or runs past a ring's end.
 - One in a shape whose delivered box has (0, 0) in it or on its edge, such as a box that's all zeros, or one that was made after the wipe.
 - One that takes only heights or measures, or leaves anything but zeros.
+
+If any of the set's files is rewritten, replaced, added or removed while the set is being read, the run exits with 2 and writes nothing. It compares each file's identity, size and times from before the first read and after the last, so it can't see:
+- A copy that's stalled throughout, or that's between two files for all that time. Some files are then old and some new, and if their counts agree they pass for one set. So wait for a copy to finish.
+- A write that keeps the file's size, and comes within a tick of the disk's clock after the one before. That's a few milliseconds, or 2 seconds on FAT.
+- A change that the disk doesn't report in time, as on a network share, or from a program that has the file mapped into memory.
 
 An editor puts a shape that has grown at the end of the geometry, so resending only some of the files can lose an edit. Two signs of that are refused:
 - `shape 2 has a later record than the one that the index leads to` means that the index is from before the edit. Ask for the geometry's own index. A later record whose header is damaged too may not be seen.
@@ -129,6 +134,7 @@ The runtime denies any write outside the folder that `--out` names, apart from t
 - The bounding boxes, the rest of the headers, and the report's words.
 - That a sound set comes out byte for byte as it went in, that no set changes without a reported fix, and that a second run changes nothing.
 - That a kill, a power cut or a failing disk leaves no half-written set.
+- That a set which changes during a run isn't mixed with the new one, whichever files change, and at whatever step of the reading.
 - With `--replace`: that the folder ends up just as a new one would, that a run which can't write its set leaves it as it was, and the second look before the swap. Also that two runs never mix their files, even if one is reading the folder that the other replaces.
 
 The test files are built from the published format. None comes from other mapping software.

@@ -1,31 +1,52 @@
 // A shapefile's files on the disk. They share one name, and differ in their extensions.
 import error
+import file_details
 import file_trees
 import io
-import system { FileKind, Setting }
+import system { FileKind, FileTime, Setting }
 import ./header { max_file_size }
 
 pub data File { name: Text, bytes: List<u8> }
 
-// `stat` is the geometry's, from before anything was read.
-pub data Delivery { geometry: File, index: File?, table: File, stat: io.Stat? }
+// `versions` are those at each of the set's paths, from before anything was read.
+pub data Delivery { geometry: File, index: File?, table: File, versions: List<Version?> }
 
 pub fn read_delivery(shp: Setting) -> Delivery {
-  stat = io.stat("{shp}")
+  if io.stat("{shp}")?.kind == :folder { fail io.error("{shp}", :is_folder) }
+  versions = set_paths(shp).map(path => version_at(path))
   geometry = read_file("{shp}", max_file_size)
   table =
     read_beside(shp, "dbf", "DBF") else fail io.error(spellings(shp, "dbf", "DBF").0, :missing)
-  delivered = Delivery { geometry, index: read_beside(shp, "shx", "SHX"), table, stat }
-  check_in_place(shp, delivered)
+  delivered = Delivery { geometry, index: read_beside(shp, "shx", "SHX"), table, versions }
+  check_unchanged(shp, delivered)
   delivered
 }
 
-// Another run may have replaced the set's folder between two reads, and then the shapes of one set
-// would get the rows of another.
-fn check_in_place(shp: Setting, delivered: Delivery) {
-  if not (io.stat("{shp}") is some(now) and delivered.stat?.is_same_file(now) == true) {
-    fail io.error("{shp}", :changed)
+// If a file was rewritten, replaced, added or removed between two reads, the shapes of one set
+// could get the rows or the projection of another.
+fn check_unchanged(shp: Setting, delivered: Delivery) {
+  for at, path in set_paths(shp) {
+    if version_at(path) != delivered.versions[at] { fail io.error(path, :changed) }
   }
+}
+
+// Which file is at a path, with its size and times. A pipe has none, since it's written to as it's
+// read.
+pub type Version { device: Int, inode: Int, state: (Int, FileTime, FileTime)? }
+
+// Returns none if the path leads to nothing that could be read. If the file is needed, reading it
+// says why.
+fn version_at(path: Path) -> Version? {
+  found = file_details.metadata(path, follow: true) catch io.Error(e) {
+    if e.reason is :invalid | :denied { return none }
+    fail e
+  }
+
+  file = try found
+
+  // `cp -p` puts `modified` back, but it can't set `changed`.
+  state = if file.kind == :file { some((file.size, file.modified, file.changed)) } else { none }
+  Version { device: file.device, inode: file.inode, state }
 }
 
 // An index that wasn't delivered is spelled to match the table.
@@ -59,7 +80,7 @@ table SpatialIndex | lower: Literal | upper: Literal {
 
 pub fn read_companions(shp: Setting, delivered: Delivery) -> List<File> {
   files = Companion.all.filter_map(companion => read_beside(shp, companion.lower, companion.upper))
-  check_in_place(shp, delivered)
+  check_unchanged(shp, delivered)
   files
 }
 

@@ -641,7 +641,7 @@ test "a failing disk leaves the folder as it was, unless the run says that it wa
 
 test "a file that's put in the folder before the new set is all written isn't lost" with scenarios {
   with_last_run(() => {
-    operation = each(1..=100)
+    operation = each(1..=170)
     (result, was_all_written) = sim.pause_at_file_operation(
       operation,
       1m,
@@ -651,7 +651,7 @@ test "a file that's put in the folder before the new set is all written isn't lo
         names_in(".partial-tree-of-out").contains("plots.dbf")
       },
     )
-    if operation == 100 { expect was_all_written == true }  // So no operation was left out.
+    if operation == 170 { expect was_all_written == true }  // So no operation was left out.
 
     if was_all_written == false {
       stderr = "shprepair: can't replace out: {other_files}\n"
@@ -726,12 +726,16 @@ fn result_of(command: Str, folder: Str) -> (CommandResult, Map<Text, List<u8>?>)
   (run_command(command.replace("FOLDER", folder)), contents(folder))
 }
 
+const last_operation = 150
+
 // Makes the change just before this file operation of the run. The run has to stop with nothing
 // written, or else do just what it does for the set from before the change or the one from after.
 fn expect_one_set_or_none(command: Str, operation: Int, change: fn()) {
   before = result_of(command, "before")
   (during, paused) =
     sim.pause_at_file_operation(operation, 1m, () => result_of(command, "during"), _ => change())
+  if operation == last_operation { expect during == before }  // So no read was left out.
+
   if paused is none { change() }
   if during == before or during == result_of(command, "after") { return }
 
@@ -744,7 +748,7 @@ test "a delivery that's copied over during a run isn't mixed with the old one" w
   with_delivery(sound(), () => {
     write_file("in/plots.prj", "old")
     pieces = numbered([polygon([square(0, 9), square(2, 4).reversed()]), empty_shape])
-    expect_one_set_or_none("in/plots.shp --out FOLDER", each(1..=150), () => {
+    expect_one_set_or_none("in/plots.shp --out FOLDER", each(1..=last_operation), () => {
       write_file("in/plots.dbf", table_of(2).replace("plot", "next"))
       write_file("in/plots.prj", "new")
       write_file("in/plots.shp", geometry_of(pieces))
@@ -769,7 +773,7 @@ test "nor is one in which any files are rewritten, added or removed, at any mome
   changed = next.keys().filter(_ => rng.chance(0.4))
   removed = changed.filter(extension => extension != "shp" and rng.chance(0.2))
   options = ["", " --out FOLDER", " --out FOLDER --hold", " --out FOLDER --replace"][rng.below(4)]
-  operation = rng.between(1, 150)
+  operation = rng.between(1, last_operation)
   with_delivery(crossed(), () => {
     for extension in delivered { write_file("in/plots.{extension}", "old") }
 

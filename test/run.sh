@@ -21,5 +21,8 @@ expect_text() {
 expect_exit 2 "$PROGRAM" missing
 expect_text err 'no such file or folder'
 
+expect_exit 2 "$PROGRAM" .
+expect_text err "it's a folder"
+
 expect_exit 0 "$PROGRAM" --help
 expect_text out usage
