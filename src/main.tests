@@ -785,3 +785,50 @@ test "nor is one in which any files are rewritten, added or removed, at any mome
     })
   })
 }
+
+// The rows are (1, 150000), (2, 250000) and (3, 350000), and no end mark follows them.
+fn areas() -> List<u8> {
+  fields = ["ID\0\0", "AREA"].flat_map(name => concat([name, [0; 7], "N", [0; 4], [6], [0; 15]]))
+  header = concat([patched(table_of(3)[..32], 8, [97, 0, 13, 0]), fields, [0x0d]])
+  concat([header, "      1150000      2250000      3350000"])
+}
+
+fn with_table(table: [u8], scene: fn()) {
+  shapes = [empty_shape, empty_shape, polygon([closed("0,0 0,8 8,0")])]
+  with_unversioned(shapes, 8.0, has_index: true, () => {
+    write_file("plots.dbf", table)
+    scene()
+  })
+}
+
+const version_fixes = """
+  fixed: geometry: its header has the wrong version
+  fixed: index: its header has the wrong version
+  """
+
+test "a table whose values have shifted is reported, however many end marks it has" with scenarios {
+  shifted = each(areas()[..99] + areas()[100..], patched(areas(), 8, [98]))
+  table = shifted + List.filled(each(1, 2, 3, 101), u8(0x1a))
+  with_table(table, () => {
+    stdout = """
+      unrepaired: table: its end mark is inside a row, so its values may have shifted
+      {version_fixes}
+      2 fixed, 1 unrepaired
+
+      """
+    expect run_command("plots.shp --out new") == CommandResult { exit_code: 1, stdout }
+    expect written("new/plots.dbf") == table
+
+    reason = "the table has faults, so its rows can't be divided safely"
+    expect_no_change("plots.shp --out out --hold", 3, "can't repair plots.shp: {reason}")
+  })
+}
+
+test "a whole table is sound, however many end marks it has" with scenarios {
+  table = areas() + List.filled(each(0, 1, 2, 101), u8(0x1a))
+  with_table(table, () => {
+    expect run_command("plots.shp --out out")
+      == CommandResult { stdout: "{version_fixes}\n2 fixed, 0 unrepaired\n" }
+    expect written("out/plots.dbf") == table
+  })
+}
