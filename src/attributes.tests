@@ -67,9 +67,16 @@ test "a table that has lost one byte isn't made whole by its end mark" {
     )
 }
 
+// What may follow a table's first end mark. The text is longer than any loss, since a last row that
+// had taken in all of it would look like one with a binary value.
+fn padding() -> List<u8> {
+  marks = List.filled(each(0, 1, 2, 9, 40), end_of_file)
+  concat([marks, each("", "\0".repeat(20), " left over".repeat(25))])
+}
+
 test "a table that has lost or gained a part of a row is never called sound" {
   end_mark = table_of_numbers(4).size - 1
-  sound = table_of_numbers(4) + List.filled(each(0, 20), u8(0))
+  sound = table_of_numbers(4) + padding()
   for at in 65..end_mark {
     for count in 1..=end_mark - at {
       if count % 9 == 0 { continue }
@@ -80,6 +87,26 @@ test "a table that has lost or gained a part of a row is never called sound" {
         expect lines.any(line => line.starts_with("unrepaired: "))
       }
     }
+  }
+}
+
+test "more end marks don't change what's said of a table that has lost a byte" {
+  sound = each(table_of(4), table_of_numbers(4))
+  more = List.filled(each(1, 2, 9, 40), end_of_file) + List.filled(each(0, 20), u8(0))
+  for at in 65..sound.size - 1 {
+    lost = sound[..at] + sound[at + 1..]
+    expect repaired(lost + more).1 == repaired(lost).1
+  }
+}
+
+test "a table with a wrong length in its header is never passed on with it" {
+  (row_count, at) = (each(1, 4), each(8, 10))
+  sound = table_of_numbers(row_count) + padding()
+  for wrong in 0..256 {
+    (table, lines) = repaired(patched(sound, at, [u8(wrong)])) catch :rows_do_not_fit { continue }
+    if table.row_count != row_count { continue }  // The set is then refused.
+
+    expect table.bytes == sound or lines.any(line => line.starts_with("unrepaired: "))
   }
 }
 
