@@ -54,14 +54,14 @@
 - Zeros at the end of a record are trimmed as padding, unless they could be an open ring's last point or a wiped polygon. They could be that if the shape has no points, and its record has room for a triangle.
 - One wrong number in the table's header (row count, header length or row length) is corrected if the fields then add up to a row, and the rows fill the file exactly. The values in the rows aren't checked.
 - If the rows are longer than the flag and the fields add up to, one note says by how much, before any lines about single rows. The table and the exit code stay as they are, and a table with no rows gets no note.
-- Anything may follow the table's end mark, unless a row is marked neither as live nor as deleted. Then only zeros may, or the set is refused.
-- A table whose end mark is inside a row has lost or gained bytes. It's reported as unrepaired, and copied.
+- Anything may follow the table's end mark, unless a row is marked neither as live nor as deleted. Then only zeros may, or more marks if one is inside the last row, or the set is refused.
+- A table whose end mark is inside a row, by README.md's rule, is reported as unrepaired, and copied. That comes before correcting a header length that's one too large.
 - A row that's marked as deleted stays, and so does its shape. It gets a note, which doesn't affect the exit code.
 - Files beside the set that README.md doesn't list are neither copied nor named in the report.
 - The other files' extensions may be in lower case or in capitals. The case of the geometry's comes first, and if there's both a plots.shp and a plots.SHP, each keeps to its own.
 - With `--hold`, a set whose table has an unrepaired fault is refused, even if no shape would be held. Any other reason to refuse it comes first.
 - The passed set and the held set each have their own box. A held shape that can't be read could be anywhere, so the held set then has the whole set's box.
-- Each of the two tables ends with whatever followed the delivered rows. If that has no end mark, and the table's own last row ends in a byte that would be taken for one, an end mark is put after that row, so that rules 11 and 12 hold.
+- Each of the two tables ends with whatever followed the delivered rows. If the table's own last row would be taken to have the end mark in it, a real one is put after that row, so that rules 11 and 12 hold. If the row's very last byte is 26, a 4 follows that mark.
 - In faults.csv, a crossing's x and y are each the nearest that a coordinate can be to the true value. For a shared stretch, the point is the westernmost that the named edge shares with that ring, or the southernmost if the edge runs north.
 - For `--replace`, an extension is all in lower case or all in capitals, and the rest of a name has to match exactly, as do `held` and faults.csv. The geometry's own name always counts, such as plots.Shp, since it's written under that name.
 - A link in the folder isn't an ordinary file, wherever it leads, and `--out` can't itself be a link.

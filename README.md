@@ -71,6 +71,10 @@ If any of the set's files is rewritten, replaced, added or removed while the set
 - A write that keeps the file's size, and comes within a tick of the disk's clock after the one before. That's a few milliseconds, or 2 seconds on FAT.
 - A change that the disk doesn't report in time, as on a network share, or from a program that has the file mapped into memory.
 
+A table that has lost bytes has shifted values, and its last row takes in the end mark (byte 26). A binary value can end in that byte too, so there's one rule: a table is reported as `unrepaired` if its last row ends in 26, or in 26 and zeros when no mark follows the row.
+- A sound table whose last value ends that way is reported too. To say that it's sound, put the bytes 26 and 4 straight after its rows. `--hold` does that when it makes such a row the last.
+- A shifted table is missed if it has no end mark, or if its last row has taken in other padding too. That means anything but marks and zeros, or zeros that have another mark after them.
+
 An editor puts a shape that has grown at the end of the geometry, so resending only some of the files can lose an edit. Two signs of that are refused:
 - `shape 2 has a later record than the one that the index leads to` means that the index is from before the edit. Ask for the geometry's own index. A later record whose header is damaged too may not be seen.
 - `the index lists an edit of shape 2 that the geometry doesn't have` means that the index is from after it. Ask for the newer geometry. If you trust the one that you have, take the index away and run the command again.
@@ -126,7 +130,7 @@ The runtime denies any write outside the folder that `--out` names, apart from t
 - Crossing, touching, direction and nesting, against a slow, exact model. It's given thousands of small rings, on a grid and at a survey's coordinates, rings of up to 400 corners, and every way of passing one spot twice on ten bearings. The program's arithmetic is exact too, with no tolerance.
 - Finding the records. Random sets of every kind, with empty shapes anywhere, come back sound when their lengths or numbers are wrong, with or without an index, unless NOTES.md says that they're refused.
 - That a set which was edited in place comes back with just its latest shapes. No row gets an older one if the geometry is cut short but has its own index, or if it's whole and has an index from any earlier day.
-- That a wiped polygon, or a table that has lost a part of its header or lost or gained a part of a row, isn't called sound. For the table, that takes an end mark.
+- That a wiped polygon, or a table that has lost a part of its header or lost or gained a part of a row, isn't called sound. For the table, that takes one or more end marks, as Limits says.
 - That a badly damaged set is refused only for a file that was damaged, and that otherwise no row gets another's polygon and no whole record is spoiled, unless it has moved by an odd number of bytes. This isn't so if one file has both lost and gained bytes: if a row was removed and another added, nothing shows it.
 - With `--hold`: that a check of either set finds nothing new, that the records are otherwise as without it, each table's header and ending, the copies of the other files, and that a faulty table is refused.
 - faults.csv. Its points are compared with the model's on a grid, and with exact fractions for thousands of almost parallel edges at a survey's coordinates.

@@ -10,6 +10,10 @@ const field_size_at = 16
 
 const end_of_fields: u8 = 0x0d
 const end_of_file: u8 = 0x1a
+
+// Ends a table whose last value really does end in the same byte as the end mark.
+const sure_end: List<u8> = [end_of_file, 0x04]
+
 const live: u8 = ' '
 const deleted: u8 = '*'
 
@@ -82,8 +86,11 @@ pub fn table_of_rows(whole: [u8], rows: [Size]) -> List<u8> {
     table.extend(whole[layout.row_at(row)..][..layout.row_size])
   }
 
-  // Without an end mark, the last byte of a value in what's now the last row could pass for one.
-  if ending.all(byte => byte == 0) and own.has_end_mark_in_rows(table) { table.push(end_of_file) }
+  // The end of a value in what's now the last row could pass for the end mark.
+  if ends_in_mark(table[layout.header_size..], ending) {
+    table.extend(if table.last() == end_of_file { sure_end[..] } else { sure_end[..1] })
+  }
+
   table.extend(ending)
   table
 }
@@ -135,10 +142,15 @@ fn Layout.has_sound_flags(self, bytes: [u8]) -> Bool {
   every row in 0..Int(@row_count) { [live, deleted].has(@flag(bytes, row)) }
 }
 
-// Bytes that are lost from the rows are made up by the end mark, and by any zeros after it.
 fn Layout.has_end_mark_in_rows(self, bytes: [u8]) -> Bool {
-  last = bytes.find_last_where(byte => byte != 0) else return false
-  bytes[last] == end_of_file and @header_size <= last < @row_at(@row_count)
+  end = @row_at(@row_count)
+  ends_in_mark(bytes[@header_size..end], bytes[end..])
+}
+
+// Bytes that are lost from the rows are made up by the end marks, and by any zeros after them.
+fn ends_in_mark(rows: [u8], tail: [u8]) -> Bool {
+  if rows.last() == end_of_file { return not tail.starts_with(sure_end) }
+  tail.all(byte => byte == 0) and rows.last_where(byte => byte != 0) == end_of_file
 }
 
 fn Layout.fits_exactly(self, bytes: [u8], fields: Fields) -> Bool {
@@ -167,5 +179,9 @@ fn true_layout(bytes: [u8], stated: Layout, fields: Fields) -> Layout? {
   tail = try stated.tail(bytes, fields)
   padding = tail.strip_prefix([end_of_file]) else tail
   if padding.all(byte => byte == 0) { return stated }
+
+  // Rows that have taken in some of the end marks are reported, however many are left.
+  is_padded = tail.all(byte => byte == 0 or byte == end_of_file)
+  if is_padded and stated.has_end_mark_in_rows(bytes) { return stated }
   if tail.first() == end_of_file and stated.has_sound_flags(bytes) { stated } else { none }
 }

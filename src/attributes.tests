@@ -159,13 +159,23 @@ test "a table of some rows has them byte for byte, with the whole one's header a
   expect repaired(bytes).1.all(line => line.starts_with("note: "))
 }
 
-test "a row that ends like an end mark gets a real one, if it becomes the last and there's none" {
-  row = each(" plot000\u{1a}", " plot\u{1a}\0\0\0")
-  (ending, added) = each(("", "\u{1a}"), ("\0\0", "\u{1a}"), ("\u{1a}", ""))
+test "a row that ends like an end mark gets a real one, if it becomes the last and needs it" {
+  ending = each("", "\0\0", "\u{1a}", "\u{1a}\u{1a}", "\u{1a} left over")
+  (row, added) = each(
+    (" plot000\u{1a}", "\u{1a}\u{4}"),
+    (" plot\u{1a}\0\0\0", if ending.starts_with("\u{1a}") { "" } else { "\u{1a}" }),
+  )
   whole = concat([table_of(2)[..65], row, " plot0002", ending])
   expect repaired(whole).1.is_empty()
 
   bytes = concat([table_of(1)[..65], row, added, ending])
   expect table_of_rows(whole, [0]) == bytes
   expect repaired(bytes) == (Table { bytes, row_count: 1 }, [])
+}
+
+test "a last value that ends like an end mark is reported, but not a 4-byte 26 before a real one" {
+  header = table_of(1)[..65]
+  expect repaired(concat([header, " plot000\u{1a}", "\u{1a}"])).1
+    == ["unrepaired: table: its end mark is inside a row, so its values may have shifted"]
+  expect repaired(concat([header, " plot", u32(26).le_bytes(), "\u{1a}"])).1.is_empty()
 }
