@@ -832,3 +832,29 @@ test "a whole table is sound, however many end marks it has" with scenarios {
     expect written("out/plots.dbf") == table
   })
 }
+
+fn triangle_at(x: Int) -> List<u8> { polygon([closed("{x},0 {x},8 {x + 8},0")]) }
+
+test "zeros that pad a geometry don't stand in for a record that it has lost" with scenarios {
+  pieces = numbered([empty_shape, triangle_at(0), triangle_at(10)])
+  with_delivery(sound(), () => {
+    write_file("in/plots.shp", geometry_of([pieces[0], pieces[2], List.filled(12, u8(0))]))
+    write_file("in/plots.shx", index_of(pieces, [0, 1, 2]))
+    write_file("in/plots.dbf", table_of(3))
+    expect_refusal("the geometry has 2 shapes, but the table has 3 rows")
+  })
+}
+
+test "another set's index doesn't turn a polygon's measures into a shape" with scenarios {
+  bare = polygon([closed("0,0 2,6 4,0")], 25)
+  measured = bare + List.filled(48, u8(0))
+  with_delivery(numbered([bare, empty_shape]), () => {
+    write_file("in/plots.shp", geometry_of(numbered([measured])))
+    expect_refusal("the geometry has 1 shape, but the table has 2 rows")
+
+    write_file("in/plots.dbf", table_of(1))
+    expect run_command("in/plots.shp --out new").exit_code == 0
+    expect written("new/plots.shp")[100..] == record(1, measured)
+    expect written("new/plots.shx")[100..] == index_of(numbered([measured]), [0])[100..]
+  })
+}
