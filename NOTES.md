@@ -22,6 +22,7 @@
 16. A folder is only replaced if all that it holds is this set's. That means ordinary files with the set's name and an extension that the program writes or copies, or .sbn, .sbx or .qix, and a folder `held` with only such files and faults.csv.
 17. A shape that's reported as wiped is reported again by the next run, and `--hold` never passes it.
 18. If any of the set's files changes while the set is being read, the run exits with 2 and writes nothing.
+19. No row gets a shape that wasn't delivered for it.
 
 ## Other rules
 - A ring is a hole if an odd number of its own shape's rings are around it. Different shapes aren't compared with each other.
@@ -49,6 +50,10 @@
   - It doesn't include bytes that only spell a row's number, with neither a right length nor a shape after it, as what an edit left behind can. So a later record that's damaged in both ways may be left out with them.
 - A set is refused if its index has one entry for each row, some entry starts exactly where the geometry ends, and every entry that starts before that leads to its own row's record, whatever length it gives. The lowest such shape is named, and any other reason to refuse the set comes first.
 - Any of the records' lengths and numbers may be wrong at once. But an empty shape with the wrong length is only found by the index, or by its own and its neighbors' numbers. Otherwise the set is refused, or that shape is reported as unreadable.
+- A record that only the index shows, with no right length, polygon's type or number in sequence, may be made up from padding or measures. It's believed only in the case below. Otherwise the index is rebuilt if the geometry's own lengths account for all of its bytes, and the set is refused if they don't.
+  - The index has one entry for each record, with its offset, and its true or stated length. The record reaches just to the next, or to the file's end.
+  - If it's an empty shape, it isn't among measures that are all 0, which the polygon before it counts in its length.
+  - If it isn't, as when a polygon was wiped, it's among no measures that are counted in that way, and the other records are numbered in order, from 1 or from a first one's 0. One that's numbered 0 is passed over.
 - A record that's shorter than its length says just has its length corrected, if what's left is a whole shape.
 - Bytes after a PolygonZ or PolygonM that are just as many as its measures would take are kept as its measures, whatever its length says. But if the index leaves them out too, their range has to be right, and they can't repeat a level shape's height or a PolygonM's last point, as what's left by an edit does. Otherwise they count as bytes outside any record.
 - Zeros at the end of a record are trimmed as padding, unless they could be an open ring's last point or a wiped polygon. They could be that if the shape has no points, and its record has room for a triangle.

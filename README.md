@@ -83,6 +83,8 @@ A newer index can't always be told from a damaged one. It's only refused for thi
 
 An edited set can be refused even with its own index, if what an edit left behind reads as a record with a number that no row has. That could be a shape that has lost its row, so the reason given is that there are more shapes than rows. It happened to about 1 in 9,000 edited sets that were drawn at random.
 
+Twelve zeros read as an empty shape, so a record that only the index shows isn't believed unless the index fits the whole geometry exactly. If it does, zeros can't be told from a record that was wiped. They're then taken for an empty shape if the index lists one there, and reported if it lists a polygon.
+
 Measures can be lost or brought back, and the exit code can still be 0, because only a record's length says whether it has them:
 - They're lost if the record was cut off just before them, or among measures that are all 0. What's left is a whole shape, so its length is corrected. Rarely, a record that has lost its middle passes for a polygon with no rings in the same way.
 - They're brought back if an edit took only the measures off a shape, and left their bytes in the file. They're kept even if the record's length and the index both leave them out.
@@ -132,6 +134,7 @@ The runtime denies any write outside the folder that `--out` names, apart from t
 - That a set which was edited in place comes back with just its latest shapes. No row gets an older one if the geometry is cut short but has its own index, or if it's whole and has an index from any earlier day.
 - That a wiped polygon, or a table that has lost a part of its header or lost or gained a part of a row, isn't called sound. For the table, that takes one or more end marks, as Limits says.
 - That a badly damaged set is refused only for a file that was damaged, and that otherwise no row gets another's polygon and no whole record is spoiled, unless it has moved by an odd number of bytes. This isn't so if one file has both lost and gained bytes: if a row was removed and another added, nothing shows it.
+- That zeros don't stand in for a lost record, and that another set's index doesn't turn a polygon's measures into shapes.
 - With `--hold`: that a check of either set finds nothing new, that the records are otherwise as without it, each table's header and ending, the copies of the other files, and that a faulty table is refused.
 - faults.csv. Its points are compared with the model's on a grid, and with exact fractions for thousands of almost parallel edges at a survey's coordinates.
 - The note on bytes that no field accounts for.

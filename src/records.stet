@@ -4,6 +4,8 @@ import ./assembly { index_entry_size, record_header_size }
 import ./header { header_size, stated_file_size, word_size }
 import ./shape { begins_as_polygon, empty_size, evident_measures, kind_of, possible_sizes }
 
+const least_record_size = record_header_size + empty_size
+
 // A record's offset in the .shp file and the size of its contents, both in bytes.
 pub data Place { offset: Size, size: Size }
 
@@ -63,6 +65,25 @@ pub fn find_records(geometry: [u8], index: [Place]) -> List<Record> {
   }
 
   if undisputed_records(geometry, index) is some(records) { return records }
+  found = search(geometry, index)
+  if not may_be_made_up(geometry, index, found) { return found }
+
+  // The index is overruled only if the records' own lengths account for every byte without it.
+  own = search(geometry, [])
+  has_right_lengths = own.all(record => record.stated_size == record.place.size)
+  if has_right_lengths and size_with_header(own) == geometry.size { own } else { found }
+}
+
+pub fn size_with_header(records: [Record]) -> Int {
+  header_size + records.sum(record => record_header_size + record.place.size)
+}
+
+fn search(geometry: [u8], index: [Place]) -> List<Record> {
+  claim every record in result {
+    record.end() <= geometry.size and record.number == geometry.load_be32(record.place.offset)
+  }
+
+  claim are_in_order(result)
 
   var finder = Finder {
     file: geometry[..geometry.size - geometry.size % word_size],
@@ -87,6 +108,66 @@ pub fn find_records(geometry: [u8], index: [Place]) -> List<Record> {
   }
 
   records
+}
+
+// Any twelve zeros read as an empty shape's record, so an entry that leads to padding or to
+// measures can make one up. Where only the index shows a record, all else has to fit.
+pub fn may_be_made_up(geometry: [u8], index: [Place], found: [Record]) -> Bool {
+  claim if every at, record in found { record.number == at + 1 } { not result }
+
+  unmarked = List.filled_by(found.size, at => is_unmarked(geometry, index, found, at))
+  if not unmarked.has(true) { return false }
+  if not describes(index, found) { return true }
+
+  // A wipe may have taken the number of a record that's otherwise whole.
+  first = if found[0].number == 0 and not unmarked[0] { 0 } else { 1 }
+  is_numbered = every at, record in found {
+    unmarked[at] or record.number == first + at or record.number == 0
+  }
+
+  for at, record in found {
+    if not unmarked[at] { continue }
+    if record.place.end() != (found.get(at + 1)?.place.offset else geometry.size) { return true }
+
+    measures = found.get(at - 1).map(before => before.lost_measures(geometry)) else []
+    is_doubtful = if record.place.size == empty_size {
+      // A polygon with no points has just a range, which real headers can match by chance.
+      measures.size >= 2 * least_record_size and measures.all(byte => byte == 0)
+    } else {
+      // An index fits shapes of one size even if they've all moved up, but their numbers don't.
+      not (measures.is_empty() and is_numbered)
+    }
+
+    if is_doubtful { return true }
+  }
+
+  false
+}
+
+// Each record has its own entry, with its true length or the one in its header.
+fn describes(index: [Place], found: [Record]) -> Bool {
+  index.size == found.size and every at, record in found {
+    index[at] == record.place or index[at] == Place { ..record.place, size: record.stated_size }
+  }
+}
+
+// Neither its length, its type nor its number shows that a record starts here.
+fn is_unmarked(geometry: [u8], index: [Place], found: [Record], at: Int) -> Bool {
+  record = found[at]
+  (record.stated_size != record.place.size or record.stated_size == 0)
+    and not begins_as_polygon(record.place.content(geometry))
+    and record.number != at + 1
+    and found.get(at - 1)?.number != record.number - 1
+    and index.get(record.number - 1)?.offset != record.place.offset
+}
+
+// Returns the bytes that the record's length and its counts both give it, but the search didn't.
+fn Record.lost_measures(self, geometry: [u8]) -> [u8] {
+  from geometry
+
+  rest = geometry[@place.offset + record_header_size..]
+  is_whole = possible_sizes(rest) is some(sizes) and sizes.has(@stated_size)
+  if is_whole and @stated_size > @place.size { rest[@place.size..@stated_size] } else { [] }
 }
 
 // A record that the index doesn't list can be missed, if it's cut off or comes after what an edit

@@ -6,7 +6,8 @@ import ./format { is_made_from, listed_shape }
 import ./header { Header, header_size, stated_file_size }
 import ./pairing { Doubt, pair_rows }
 import ./records {
-  Place, Record, are_in_order, find_records, is_undisputed, overlooked_records, read_index,
+  Place, Record, are_in_order, find_records, is_undisputed, may_be_made_up, overlooked_records,
+  read_index, size_with_header,
 }
 import ./report { Report }
 import ./shape { Kind, kind_of }
@@ -138,12 +139,18 @@ fn paired_records(
 
   in_file = find_records(geometry, entries)
   paired = pair_records(in_file, entries, row_count)
-  found_size = header_size + in_file.sum(record => record_header_size + record.place.size)
+  found_size = size_with_header(in_file)
   if doubt_of_count(geometry, entries, paired, found_size, stated_rows) is some(doubt) {
     fail doubt
   }
 
   if has_lost_edits(geometry, entries, paired) { fail Doubt.edits_are_lost }
+  if may_be_made_up(geometry, entries, in_file) {
+    shown = find_records(geometry, []).size
+    if shown != row_count { fail Doubt.counts_differ(shown, row_count) }
+    fail Doubt.count_is_a_guess
+  }
+
   if lowest_with_later_record(geometry, in_file, paired) is some(shape) {
     fail Doubt.has_later_record(shape)
   }
