@@ -6,7 +6,8 @@ import server/scenarios {
   run_command, write_file,
 }
 import ./samples {
-  empty_shape, floats, geometry_of, index_of, little, numbered, patched, polygon, record, table_of,
+  big, empty_shape, floats, geometry_of, index_of, little, numbered, patched, polygon, record,
+  table_of,
 }
 import ./sketches { closed, path, square }
 
@@ -856,5 +857,15 @@ test "another set's index doesn't turn a polygon's measures into a shape" with s
     expect run_command("in/plots.shp --out new").exit_code == 0
     expect written("new/plots.shp")[100..] == record(1, measured)
     expect written("new/plots.shx")[100..] == index_of(numbered([measured]), [0])[100..]
+  })
+}
+
+test "a refusal gives no count if some of the records couldn't be found" with scenarios {
+  shapes = [empty_shape, empty_shape, triangle_at(0)]
+  pieces = List.filled_by(3, at => big([at, shapes[at].size]) + shapes[at])
+  scenarios.run(main, autostart: false, () => {
+    write_file("in/plots.shp", geometry_of(pieces))
+    write_file("in/plots.dbf", table_of(3))
+    expect_refusal("the geometry is too damaged to be sure how many shapes it has")
   })
 }
