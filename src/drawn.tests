@@ -138,3 +138,8 @@ pub fn Drawn.has_another_rows_number(self) -> Bool {
   @numbers != positions
     and positions.any(at => @numbers[at] != at + 1 and positions.has(@numbers[at] - 1))
 }
+
+// An empty shape's record is then twelve zeros, just as padding is.
+pub fn Drawn.has_blank_header(self) -> Bool {
+  any at, content in @shapes { content == empty_shape and @numbers[at] == 0 and @lengths[at] == 0 }
+}

@@ -635,3 +635,38 @@ test "whatever another set's index lists among a polygon's measures, they stay i
     expect repair_set(own.geometry, other.index, own.table).files() == own.repaired().files()
   }
 }
+
+test "if a refusal counts a drawn set's shapes, it counts them right" (seed: u64) {
+  var rng = random.new(seed)
+  for _ in 0..20 {
+    sound = Drawn(edit rng)
+    var damaged = copy sound
+    damaged.damage_lengths(edit rng)
+    damaged.damage_numbers(edit rng)
+    table = table_of(max(sound.shapes.size + rng.between(-2, 2), 0))
+    indexes: [List<u8>?; 3] = [none, sound.index(), damaged.index()]
+    for index in indexes {
+      _ = repair_set(damaged.geometry(), index, table) catch Doubt(doubt) {
+        if doubt is :counts_differ(count, _) and count != sound.shapes.size {
+          expect damaged.has_blank_header()
+        }
+      }
+    }
+  }
+}
+
+test "a geometry that's sound, padded or cut short is still counted" {
+  sound = set_of(sound_shapes())
+  whole = sound.geometry
+  geometry = each(whole, whole + zeros(512), whole[..whole.size - each(2, 60, 124)].list())
+  index = each(none, some(sound.index))
+  expect repair_set(geometry, index, table_of(each(3, 5))) fails Doubt.counts_differ(4, _)
+}
+
+test "so is one that was edited, if its numbers or its index show that no record was missed" {
+  (row, has_index) = each((0, false), (0, true), (1, true))
+  var set = Edited(15, [roof(9, 12.0), roof(9, 12.0)])
+  set.rewrite(row, roof(4, 12.0))
+  index = if has_index { some(set.index()) } else { none }
+  expect repair_set(set.geometry(), index, table_of(3)) fails Doubt.counts_differ(2, 3)
+}
