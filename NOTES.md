@@ -40,6 +40,9 @@
   - A record has another row's number, and the index doesn't follow the file exactly. Numbers that all count from 0 don't count.
   - An index entry and a record's number agree that the record belongs somewhere else.
   - An entry leads to another row's record, in an index with one entry for each row, or the entries are out of order, in an index of any length. An entry is passed over if it leads nowhere, or to a record whose own entry leads there too.
+- A refusal gives the number of shapes only if it's sure, and otherwise says that the geometry is too damaged. It's sure in these cases:
+  - The index has entries that start within the geometry, and each of those leads to its own row's number.
+  - Each record has a right length, a polygon's type or an empty shape, and fewer than 12 bytes come before the first. Each shape is followed by nothing but zeros, unless every length is right, and either fewer than 12 bytes follow or the next record has the next number. Measures only count as a shape's if their range is right.
 - If the order isn't in doubt, records that are numbered out of order are renumbered. So they are if the index follows the file, or if no row has their numbers, such as 101, 103 and 102.
 - Equal counts can be chance, so the pairing is also in doubt in these cases:
   - The table's row count had to be corrected, and the index or a record's number speaks of more shapes. Or the table has lost rows, and the geometry has lost bytes.

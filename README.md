@@ -135,6 +135,7 @@ The runtime denies any write outside the folder that `--out` names, apart from t
 - That a wiped polygon, or a table that has lost a part of its header or lost or gained a part of a row, isn't called sound. For the table, that takes one or more end marks, as Limits says.
 - That a badly damaged set is refused only for a file that was damaged, and that otherwise no row gets another's polygon and no whole record is spoiled, unless it has moved by an odd number of bytes. This isn't so if one file has both lost and gained bytes: if a row was removed and another added, nothing shows it.
 - That zeros don't stand in for a lost record, and that another set's index doesn't turn a polygon's measures into shapes.
+- That a refusal which counts the shapes counts them right, whichever lengths and numbers are wrong. The exceptions are an empty shape that passes for padding or for what an edit left behind. An edited shape's old record counts as one more.
 - With `--hold`: that a check of either set finds nothing new, that the records are otherwise as without it, each table's header and ending, the copies of the other files, and that a faulty table is refused.
 - faults.csv. Its points are compared with the model's on a grid, and with exact fractions for thousands of almost parallel edges at a survey's coordinates.
 - The note on bytes that no field accounts for.

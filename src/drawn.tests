@@ -141,5 +141,17 @@ pub fn Drawn.has_another_rows_number(self) -> Bool {
 
 // An empty shape's record is then twelve zeros, just as padding is.
 pub fn Drawn.has_blank_header(self) -> Bool {
-  any at, content in @shapes { content == empty_shape and @numbers[at] == 0 and @lengths[at] == 0 }
+  any at, content in @shapes {
+    content == empty_shape and @numbers[at] == 0 and @lengths[at] == 0
+  }
+}
+
+// A record has a length that its counts allow, and the next number isn't on the next record, but on
+// a later one. What's between them then looks like the bytes that an edit leaves behind.
+pub fn Drawn.seems_edited(self) -> Bool {
+  any at, content in @shapes {
+    measures_size = 16 + 8 * Int(content.le32(40) else 0)
+    [0, measures_size].has((content.size - 2 * @lengths[at]).abs())
+      and @numbers[min(at + 2, @shapes.size)..].has(@numbers[at] + 1)
+  }
 }

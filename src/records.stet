@@ -170,6 +170,41 @@ fn Record.lost_measures(self, geometry: [u8]) -> [u8] {
   if is_whole and @stated_size > @place.size { rest[@place.size..@stated_size] } else { [] }
 }
 
+// Whether a record that was found may be none, or there's room for one that was missed. Zeros after
+// a record are padding, and if no length is wrong, what comes before the next number was left by an
+// edit.
+pub fn may_be_miscounted(geometry: [u8], found: [Record]) -> Bool {
+  if found.any(record => record.place.size < empty_size or record.is_leftover(geometry)) {
+    return true
+  }
+
+  start = found.first()?.place.offset else geometry.size
+  if start - header_size >= least_record_size { return true }
+
+  may_be_edited = found.all(record => record.stated_size == record.place.size)
+  any at, record in found {
+    next = found.get(at + 1)
+    rest = geometry[record.counted_end(geometry)..next?.place.offset else geometry.size]
+    is_left_over = may_be_edited
+      and record.is_counted(geometry)
+      and (rest.size < least_record_size or next?.number == record.number + 1)
+    not is_left_over and rest.any(byte => byte != 0)
+  }
+}
+
+// Where its shape ends, going by its counts, or else by its length. Empty shapes can fill just the
+// room of measures, so those have to be evident.
+fn Record.counted_end(self, geometry: [u8]) -> Int {
+  content = @place.content(geometry)
+  size = match possible_sizes(content) {
+    some([bare, _]) if evident_measures(content) is none => bare
+    some([_, with_measures]) => with_measures
+    none => min(@stated_size, @place.size)
+  }
+
+  Place { ..@place, size }.end()
+}
+
 // A record that the index doesn't list can be missed, if it's cut off or comes after what an edit
 // left behind. This tries every offset that's no sure part of a record that was found.
 pub fn overlooked_records(geometry: [u8], found: [Record]) -> List<Record> {

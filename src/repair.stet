@@ -6,8 +6,8 @@ import ./format { is_made_from, listed_shape }
 import ./header { Header, header_size, stated_file_size }
 import ./pairing { Doubt, pair_rows }
 import ./records {
-  Place, Record, are_in_order, find_records, is_undisputed, may_be_made_up, overlooked_records,
-  read_index, size_with_header,
+  Place, Record, are_in_order, find_records, is_undisputed, may_be_made_up, may_be_miscounted,
+  overlooked_records, read_index, size_with_header,
 }
 import ./report { Report }
 import ./shape { Kind, kind_of }
@@ -138,7 +138,10 @@ fn paired_records(
   }
 
   in_file = find_records(geometry, entries)
-  paired = pair_records(in_file, entries, row_count)
+  paired = pair_records(in_file, entries, row_count) catch Doubt.counts_differ(_, _) {
+    fail miscount(geometry, entries, in_file, row_count)
+  }
+
   found_size = size_with_header(in_file)
   if doubt_of_count(geometry, entries, paired, found_size, stated_rows) is some(doubt) {
     fail doubt
@@ -146,9 +149,7 @@ fn paired_records(
 
   if has_lost_edits(geometry, entries, paired) { fail Doubt.edits_are_lost }
   if may_be_made_up(geometry, entries, in_file) {
-    shown = find_records(geometry, []).size
-    if shown != row_count { fail Doubt.counts_differ(shown, row_count) }
-    fail Doubt.count_is_a_guess
+    fail miscount(geometry, entries, in_file, row_count)
   }
 
   if lowest_with_later_record(geometry, in_file, paired) is some(shape) {
@@ -253,6 +254,29 @@ fn pair_records(in_file: [Record], entries: [Place], row_count: Size) -> List<Re
   listed = entries.map(entry => position_at(entry.offset, in_file))
   positions = pair_rows(in_file.map(record => record.number), listed, row_count)
   positions.map(position => in_file[position])
+}
+
+// Why the records can't go one to a row. The sender may be asked for what a count says is missing,
+// so it's only given if no record can have been made up or missed.
+fn miscount(geometry: [u8], entries: [Place], in_file: [Record], row_count: Size) -> Doubt {
+  is_misled = may_be_made_up(geometry, entries, in_file)
+  shown = if is_misled { find_records(geometry, []) } else { copy in_file }
+
+  is_sure =
+    (is_own_index(geometry, entries) and not is_misled) or not may_be_miscounted(geometry, shown)
+  if is_sure and shown.size != row_count {
+    :counts_differ(shown.size, row_count)
+  } else {
+    :count_is_a_guess
+  }
+}
+
+// As far as the geometry goes, each entry leads to its row's number. Then any other bytes were left
+// by an edit or a cut.
+fn is_own_index(geometry: [u8], entries: [Place]) -> Bool {
+  entries.any(entry => entry.offset < geometry.size) and every row, entry in entries {
+    if geometry.be32(entry.offset) is some(number) { number == row + 1 } else { true }
+  }
 }
 
 // There are as many records as rows, but that can be chance: a record may have been lost along with

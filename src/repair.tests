@@ -648,7 +648,7 @@ test "if a refusal counts a drawn set's shapes, it counts them right" (seed: u64
     for index in indexes {
       _ = repair_set(damaged.geometry(), index, table) catch Doubt(doubt) {
         if doubt is :counts_differ(count, _) and count != sound.shapes.size {
-          expect damaged.has_blank_header()
+          expect damaged.has_blank_header() or damaged.seems_edited()
         }
       }
     }
