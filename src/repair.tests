@@ -136,6 +136,12 @@ test "without numbers or an index, bytes that aren't shapes put the count in dou
   expect repair_set(geometry_of(pieces), none, table_of(4)) fails Doubt.count_is_a_guess
 }
 
+test "records that count from 0 don't move up a row if the first is missed" {
+  shapes = [empty_shape, polygon([square(0, 9)]), polygon([square(1, 2)])]
+  pieces = List.filled_by(3, at => big([at, shapes[at].size]) + shapes[at])
+  expect repair_set(geometry_of(pieces), none, table_of(2)) fails Doubt.count_is_a_guess
+}
+
 test "a shape that has lost or gained bytes doesn't spoil the next" {
   shapes = [polygon([square(0, 9)]), polygon([square(1, 2)]), empty_shape]
   sound = set_of(shapes)
