@@ -46,7 +46,7 @@
 - If the order isn't in doubt, records that are numbered out of order are renumbered. So they are if the index follows the file, or if no row has their numbers, such as 101, 103 and 102.
 - Equal counts can be chance, so the pairing is also in doubt in these cases:
   - The table's row count had to be corrected, and the index or a record's number speaks of more shapes. Or the table has lost rows, and the geometry has lost bytes.
-  - The records aren't numbered in order, the index doesn't match them exactly, and some bytes of the geometry aren't accounted for by a shape's counts. If the table has lost rows, the numbers aren't enough, and the records' lengths have to be right too.
+  - The records aren't numbered in order or come after what reads as an empty shape numbered 0, the index doesn't match them exactly, and some bytes of the geometry aren't accounted for by a shape's counts. If the table has lost rows, the numbers aren't enough, and the records' lengths have to be right too.
 - If the geometry is cut short, and an index that's otherwise right leads a row into the lost part, the set is refused. The record that's left for that row is an older copy.
 - If a record that would be left out lies later in the file than the one that's kept for its number, the set is refused, even if the two are alike. The lowest such shape is named. Any other reason to refuse the set comes first, except the next rule's.
   - That includes a record among the bytes outside any other, if its length agrees with its counts or reaches just to the next record or the file's end, or if it's a polygon that's cut off in a part of the file that the header still counts.

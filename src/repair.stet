@@ -295,11 +295,19 @@ fn doubt_of_count(
 
   // The numbers can vouch for the count, or the index, or a file that's all shapes.
   is_numbered = [0, 1].any(first => every row, record in paired { record.number == first + row })
-  if is_numbered and not has_lost_rows { return none }
+  if is_numbered and not has_lost_rows and not skips_record_zero(geometry, paired) { return none }
   if paired.map(record => record.place) == entries { return none }
   is_all_shapes = found_size == geometry.size and paired.all(record => record.is_counted(geometry))
   has_right_lengths = paired.all(record => record.stated_size == record.place.size)
   if is_all_shapes and (has_right_lengths or not has_lost_rows) { none } else { :count_is_a_guess }
+}
+
+// If the file begins with an empty shape that's numbered 0 and was missed, the rest only seem to
+// count from 1. With no length either, it would be just zeros.
+fn skips_record_zero(geometry: [u8], paired: [Record]) -> Bool {
+  first = paired.first() else return false
+  skipped = geometry[header_size..first.place.offset]
+  skipped.be32(0) == 0 and skipped.be32(4) != 0 and skipped.le32(record_header_size) == 0
 }
 
 // An editor adds a shape that has grown at the end of the file. If that end is lost, the record

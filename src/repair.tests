@@ -677,18 +677,15 @@ test "so is one that was edited, if its numbers or its index show that no record
   expect repair_set(set.geometry(), index, table_of(3)) fails Doubt.counts_differ(2, 3)
 }
 
-test "whichever lengths are wrong, a table that lacks its last rows gets no other row's shape" (
-  seed: u64,
-) {
+test "whichever lengths are wrong, a table that lacks its last rows is refused" (seed: u64) {
   var rng = random.new(seed)
   for _ in 0..20 {
     var set = Drawn(edit rng)
     set.damage_lengths(edit rng)
     if rng.chance(0.5) { set.numbers = set.numbers.map(number => number - 1) }
-    if set.has_blank_header() { continue }
+    row_count = set.shapes.size - rng.between(1, 2)
+    if row_count < 1 or set.has_blank_header() { continue }
 
-    table = table_of(max(set.shapes.size - rng.between(1, 2), 0))
-    outcome = repair_set(set.geometry(), none, table) catch Doubt(_) { continue }
-    for row, content in outcome.shapes() { expect content.starts_with(set.shapes[row]) }
+    expect repair_set(set.geometry(), none, table_of(row_count)) fails Doubt(_)
   }
 }
