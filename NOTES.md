@@ -1,7 +1,9 @@
 # Notes
 
 ## Open questions
-- Should `--replace` ever replace a folder that holds the delivered files, as in `out/held/plots.shp --out out --replace`? By its names the folder may be replaced, but the delivery would be deleted, and in that example so would every shape that had passed. For now rule 7 wins, and the run exits with 2.
+- Rule 19 can't be kept where the damage leaves no sign, or where an earlier rule says how to read it. Should any of these be refused, though sets that can be repaired today would be too?
+  - Records that count from 0 have lost their first, and zeros of just its size follow the rest. That reads as a set whose last shape was wiped.
+  - Records of one size have changed places, and the index still follows the file. They're renumbered.
 
 ## Rules that must always hold
 1. Every shape stays paired with its own attribute row, including empty shapes. If the pairing is in doubt, nothing is written.
@@ -19,7 +21,7 @@
 13. After a run that replaces a folder, it holds just what that run would have written into a new one.
 14. A run that's refused, or can't write its set, leaves the folder as it was. If the disk fails just after the new set has taken its place, the set stays, and the run exits with 2. A run that replaced a folder then says so.
 15. Without `--replace`, nothing is ever replaced.
-16. A folder is only replaced if all that it holds is this set's. That means ordinary files with the set's name and an extension that the program writes or copies, or .sbn, .sbx or .qix, and a folder `held` with only such files and faults.csv.
+16. A folder is only replaced if all that it holds is this set's. That means ordinary files with the set's name and an extension that the program writes or copies, or .sbn, .sbx or .qix, and a folder `held` with only such files and faults.csv. One that holds the delivered files is never replaced.
 17. A shape that's reported as wiped is reported again by the next run, and `--hold` never passes it.
 18. If any of the set's files changes while the set is being read, the run exits with 2 and writes nothing.
 19. No row gets a shape that wasn't delivered for it.

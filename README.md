@@ -83,7 +83,7 @@ A newer index can't always be told from a damaged one. It's only refused for thi
 
 An edited set can be refused even with its own index, if what an edit left behind reads as a record with a number that no row has. That could be a shape that has lost its row, so the reason given is that there are more shapes than rows. It happened to about 1 in 9,000 edited sets that were drawn at random.
 
-Twelve zeros read as an empty shape, so a record that only the index shows isn't believed unless the index fits the whole geometry exactly. If it does, zeros can't be told from a record that was wiped. They're then taken for an empty shape if the index lists one there, and reported if it lists a polygon.
+Twelve zeros read as an empty shape, so a record that only the index shows isn't believed unless the index fits the whole geometry exactly. The set is refused instead, or the index is rebuilt if the geometry's own lengths account for every byte. If the index does fit, zeros can't be told from a record that was wiped. They're then taken for an empty shape if the index lists one there, and reported if it lists a polygon.
 
 Measures can be lost or brought back, and the exit code can still be 0, because only a record's length says whether it has them:
 - They're lost if the record was cut off just before them, or among measures that are all 0. What's left is a whole shape, so its length is corrected. Rarely, a record that has lost its middle passes for a polygon with no rings in the same way.
@@ -111,7 +111,7 @@ In any other set, the records have to be searched for. Those that are found lie 
 
 **Rings**
 - A shape is written with the rings of its record, in their order. Each has the same x, y, z and measures to the last bit, forwards or backwards.
-- The step that repairs a shape cuts nothing but zeros off its end, and never cuts a record with room for a triangle down to a shape without points. It copies and reports a shape that it can't read. Which shapes can be read is only tested.
+- The step that repairs a shape cuts nothing but zeros off its end, and never cuts a record with room for a triangle down to a shape without points. It copies and reports a shape that it can't read, and any that has wiped points by the rule under Limits. Which other shapes can be read is only tested.
 - If it can read a shape, and no spare bytes follow, that step turns just the rings that it finds running the wrong way for an outline or a hole. If it finds a faulty ring, it turns none. Finding crossings, directions and holes is only tested, and so is reporting them.
 
 **Holding back**
@@ -134,6 +134,7 @@ The runtime denies any write outside the folder that `--out` names, apart from t
 - That a set which was edited in place comes back with just its latest shapes. No row gets an older one if the geometry is cut short but has its own index, or if it's whole and has an index from any earlier day.
 - That a wiped polygon, or a table that has lost a part of its header or lost or gained a part of a row, isn't called sound. For the table, that takes one or more end marks, as Limits says.
 - That a badly damaged set is refused only for a file that was damaged, and that otherwise no row gets another's polygon and no whole record is spoiled, unless it has moved by an odd number of bytes. This isn't so if one file has both lost and gained bytes: if a row was removed and another added, nothing shows it.
+- That a shape with wiped points is held, is reported again by the next run, and makes no box grow.
 - That zeros don't stand in for a lost record, and that another set's index doesn't turn a polygon's measures into shapes.
 - That a refusal which counts the shapes counts them right, whichever lengths and numbers are wrong. The exceptions are an empty shape that passes for padding or for what an edit left behind. An edited shape's old record counts as one more.
 - With `--hold`: that a check of either set finds nothing new, that the records are otherwise as without it, each table's header and ending, the copies of the other files, and that a faulty table is refused.
