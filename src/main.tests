@@ -869,3 +869,93 @@ test "a refusal gives no count if some of the records couldn't be found" with sc
     expect_refusal("the geometry is too damaged to be sure how many shapes it has")
   })
 }
+
+fn small_triangle() -> List<u8> { polygon([closed("0,0 0,8 8,0")]) }
+
+test "an island and its lake are turned, whatever order the rings come in" with scenarios {
+  (island, land, lake) = (closed("4,4 4,12 12,4"), closed("0,0 0,32 32,0"), closed("2,2 24,2 2,24"))
+  delivered = polygon([island.reversed(), land, lake.reversed()])
+  shapes = [empty_shape, polygon([square(2, 6)]), delivered, empty_shape]
+  with_unversioned(shapes, 32.0, has_index: false, () => {
+    stdout = """
+      fixed: shape 3: ring 1 is an island in ring 3, but runs counterclockwise
+      fixed: shape 3: ring 3 is a hole in ring 2, but runs clockwise
+      fixed: geometry: its header has the wrong version
+      fixed: index: it's missing
+      4 fixed, 0 unrepaired
+
+      """
+    expect run_command("plots.shp --out out") == CommandResult { stdout }
+    right = shapes[..2] + [polygon([island, land, lake]), empty_shape]
+    expect written("out/plots.shp") == geometry_of(numbered(right), 32.0)
+  })
+}
+
+test "a check lists the table's faults, then the shapes', then the headers'" with scenarios {
+  with_unversioned([small_triangle(), empty_shape], 8.0, has_index: true, () => {
+    write_file("plots.shp", patched(written("plots.shp"), 104, big([112])))
+    write_file("plots.dbf", patched(table_of(2), 4, little([0])))
+    stdout = """
+      fixable: table: its row count is 2, but its header says 0
+      fixable: shape 1: it has 112 bytes, but its record says 224
+      fixable: geometry: its header has the wrong version
+      fixable: index: its header has the wrong version
+      4 fixable, 0 unrepaired
+
+      """
+    expect run_command("plots.shp") == CommandResult { exit_code: 1, stdout }
+  })
+}
+
+test "an index in another order than the geometry is refused" with scenarios {
+  pieces = numbered([small_triangle(), empty_shape])
+  with_delivery(pieces, () => {
+    write_file("in/plots.shx", index_of(pieces, [1, 0]))
+    expect_refusal("the index and the geometry put the shapes in different orders")
+  })
+}
+
+test "a set that has lost its first row and its last shape is refused" with scenarios {
+  pieces = numbered([small_triangle(), empty_shape, empty_shape])
+  with_delivery(pieces, () => {
+    write_file("in/plots.shp", geometry_of(pieces)[..232])
+    write_file("in/plots.shx", index_of(pieces, [0, 1, 2]))
+    write_file("in/plots.dbf", table_of(3)[..65] + table_of(3)[74..])
+    expect_refusal("rows and shapes have both been lost, and they may not have belonged together")
+  })
+}
+
+test "a geometry that's cut off before an edited shape's new record is refused" with scenarios {
+  pieces = numbered([empty_shape, empty_shape]) + [record(1, small_triangle())]
+  with_delivery(pieces, () => {
+    write_file("in/plots.shp", geometry_of(pieces)[..124])
+    write_file("in/plots.shx", index_of(pieces, [2, 1]))
+    expect_refusal("the geometry is cut short, and has only an older copy of an edited shape")
+  })
+}
+
+test "rings that share a stretch are held, and a passed row that ends like an end mark is sound"
+    with scenarios {
+  sharing = polygon([closed("0,0 0,8 8,0"), closed("2,6 6,2 8,8")])
+  with_unversioned([empty_shape, sharing], 8.0, has_index: true, () => {
+    write_file("plots.shp", patched(written("plots.shp"), 24, big([0])))
+    write_file("plots.dbf", patched(table_of(2), 73, [0x1a]))
+    fault = "ring 1 runs along ring 2 between (0, 8) and (8, 0)"
+    stdout = """
+      unrepaired: shape 2: {fault}
+      fixed: geometry: its header has the wrong file length
+      {version_fixes}
+      held: shape 2 is shape 1 of the held set
+      3 fixed, 1 unrepaired; 1 passed, 1 held
+
+      """
+    expect run_command("plots.shp --out out --hold") == CommandResult { exit_code: 1, stdout }
+    expect written("out/held/plots.shp") == geometry_of([record(1, sharing)], 8.0)
+    expect read_file("out/held/faults.csv") == "shape,held_shape,x,y,fault\n2,1,2,6,\"{fault}\"\n"
+    expect written("out/plots.dbf")[65..] == concat([" plot000", [26, 26, 4, 26]])
+
+    expect run_command("out/plots.shp") == CommandResult { stdout: "0 fixable, 0 unrepaired\n" }
+    message = "can't replace out: it holds the delivered files"
+    expect_no_change("out/plots.shp --out out --replace", 2, message)
+  })
+}
