@@ -4,7 +4,8 @@ import ./attributes { repair_table, stated_row_count }
 import ./extent { Reach }
 import ./format { is_made_from, listed_shape }
 import ./header { Header, header_size, stated_file_size }
-import ./pairing { Doubt, pair_rows }
+import ./pairing { Doubt }
+import ./pairing/order { decide_order }
 import ./records {
   Place, Record, are_in_order, find_records, is_undisputed, may_be_made_up, may_be_miscounted,
   overlooked_records, read_index, size_with_header,
@@ -31,9 +32,10 @@ pub fn repair_set(geometry: [u8], index: [u8]?, table: [u8]) -> Outcome {
 
   // Entry n leads to record number n, whose shape is made from the record paired with row n.
   claim if succeeds {
-    pair_records(
-      find_records(geometry, read_index(index else [])),
+    records_by_row(
+      geometry,
       read_index(index else []),
+      find_records(geometry, read_index(index else [])),
       result.table.load_le32(4),
     ) returns paired
       and every row, record in paired {
@@ -111,7 +113,7 @@ fn paired_records(
   edit found: Report,
 ) -> List<Record> {
   claim if succeeds {
-    result == pair_records(find_records(geometry, entries), entries, row_count)
+    result == records_by_row(geometry, entries, find_records(geometry, entries), row_count)
   }
 
   // If the three files agree with each other, the pairing is never in doubt.
@@ -138,9 +140,7 @@ fn paired_records(
   }
 
   in_file = find_records(geometry, entries)
-  paired = pair_records(in_file, entries, row_count) catch Doubt.counts_differ(_, _) {
-    fail miscount(geometry, entries, in_file, row_count)
-  }
+  paired = records_by_row(geometry, entries, in_file, row_count)
 
   found_size = size_with_header(in_file)
   if doubt_of_count(geometry, entries, paired, found_size, stated_rows) is some(doubt) {
@@ -197,8 +197,13 @@ spec fn lists_missing_edit(entries: [Place], paired: [Record], file_size: Int, r
     }
 }
 
-// Returns the record for each row.
-fn pair_records(in_file: [Record], entries: [Place], row_count: Size) -> List<Record> {
+// Puts the records that were found in the order of their rows, and fails if that order is in doubt.
+fn records_by_row(
+  geometry: [u8],
+  entries: [Place],
+  in_file: [Record],
+  row_count: Size,
+) -> List<Record> {
   proved require are_in_order(in_file)
 
   claim if succeeds {
@@ -252,8 +257,12 @@ fn pair_records(in_file: [Record], entries: [Place], row_count: Size) -> List<Re
   }
 
   listed = entries.map(entry => position_at(entry.offset, in_file))
-  positions = pair_rows(in_file.map(record => record.number), listed, row_count)
-  positions.map(position => in_file[position])
+  match decide_order(in_file.map(record => record.number), listed, row_count) {
+    :decided(positions) => positions.map(position => in_file[position])
+    :counts_differ => fail miscount(geometry, entries, in_file, row_count)
+    :numbers_disagree => fail Doubt.numbers_disagree
+    :index_disagrees => fail Doubt.index_disagrees
+  }
 }
 
 // Why the records can't go one to a row. The sender may be asked for what a count says is missing,
