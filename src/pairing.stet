@@ -1,5 +1,14 @@
-// Decides which record goes with each row of the table. Three things speak to that: the order of
-// the .shp file, the order of the index, and the records' own numbers.
+// Decides which record goes with each row of the table, or refuses the set.
+import ./pairing/counts { doubt_of_count, miscount }
+import ./pairing/edits {
+  has_lost_edits, is_surely_a_record, lists_missing_edit, lowest_with_later_record,
+  row_with_missing_edit,
+}
+import ./pairing/order { decide_order }
+import ./records {
+  Place, Record, are_in_order, find_records, is_undisputed, may_be_made_up, size_with_header,
+}
+import ./report { Report }
 
 // Why no pairing can be trusted.
 pub type Doubt =
@@ -27,4 +36,160 @@ pub fn Doubt.description(self) -> Text {
     :lacks_listed_edit(shape) =>
       "the index lists an edit of shape {shape} that the geometry doesn't have"
   }
+}
+
+// Returns the record for each row, and reports what else the file holds.
+pub fn paired_records(
+  geometry: [u8],
+  entries: [Place],
+  row_count: Size,
+  stated_rows: Size,
+  edit found: Report,
+) -> List<Record> {
+  claim if succeeds {
+    result == records_by_row(geometry, entries, find_records(geometry, entries), row_count)
+  }
+
+  // If the three files agree with each other, the pairing is never in doubt.
+  claim if is_undisputed(geometry, entries)
+      and entries.size == row_count
+      and stated_rows == row_count {
+    succeeds
+  }
+
+  // A record is only left out in favor of one that comes later in the file.
+  claim if succeeds {
+    every record in find_records(geometry, entries) {
+      if is_surely_a_record(record, geometry) and not result.has(record) {
+        any kept in result {
+          kept.number == record.number and kept.place.offset > record.place.offset
+        }
+      }
+    }
+  }
+
+  // An index that shows an edit which the geometry lacks is never rebuilt.
+  claim if succeeds {
+    every row in 0..entries.size { not lists_missing_edit(entries, result, geometry.size, row) }
+  }
+
+  in_file = find_records(geometry, entries)
+  paired = records_by_row(geometry, entries, in_file, row_count)
+
+  found_size = size_with_header(in_file)
+  if doubt_of_count(geometry, entries, paired, found_size, stated_rows) is some(doubt) {
+    fail doubt
+  }
+
+  if has_lost_edits(geometry, entries, paired) { fail Doubt.edits_are_lost }
+  if may_be_made_up(geometry, entries, in_file) {
+    fail miscount(geometry, entries, in_file, row_count)
+  }
+
+  if lowest_with_later_record(geometry, in_file, paired) is some(shape) {
+    fail Doubt.has_later_record(shape)
+  }
+
+  if row_with_missing_edit(entries, paired, geometry.size) is some(row) {
+    fail Doubt.lacks_listed_edit(row + 1)
+  }
+
+  if not paired.map(record => record.place.offset).is_sorted() {
+    found.add(:fixable, "geometry: its records aren't in the order of their numbers")
+  }
+
+  if in_file.size > paired.size {
+    copies = (in_file.size - paired.size).with_noun("record", "records")
+    found.add(:fixable, "geometry: it still holds {copies} that the index has replaced")
+  }
+
+  dead_bytes = geometry.size - found_size
+  if dead_bytes > 0 {
+    found.add(
+      :fixable,
+      "geometry: it has {dead_bytes.with_noun("byte", "bytes")} outside any record",
+    )
+  }
+
+  paired
+}
+
+// Puts the records that were found in the order of their rows, and fails if that order is in doubt.
+pub fn records_by_row(
+  geometry: [u8],
+  entries: [Place],
+  in_file: [Record],
+  row_count: Size,
+) -> List<Record> {
+  proved require are_in_order(in_file)
+
+  claim if succeeds {
+    result.size == row_count and every record in result { in_file.has(record) }
+  }
+
+  // No two rows get the same record.
+  claim if succeeds {
+    every row in 0..row_count {
+      every other in 0..row { result[row].place.offset != result[other].place.offset }
+    }
+  }
+
+  // Either every record keeps its place, or the index and the numbers agree on every row's record,
+  // and any that's left out has a row's number.
+  claim if succeeds and result != in_file {
+    entries.size == row_count
+      and every row, record in result {
+        record.place.offset == entries[row].offset and record.number == row + 1
+      }
+      and every record in in_file { 1 <= record.number <= row_count }
+  }
+
+  // Where the index and a record's number agree on its row, it goes to that row.
+  claim if succeeds {
+    every row, entry in entries {
+      every record in in_file {
+        if record.place.offset == entry.offset and record.number == row + 1 {
+          row < row_count and result[row] == record
+        }
+      }
+    }
+  }
+
+  // Two entries that lead to each other's records are followed, or the set is refused.
+  claim if succeeds {
+    every a in 0..min(entries.size, in_file.size) {
+      every b in 0..a {
+        if entries[a].offset == in_file[b].place.offset
+            and entries[b].offset == in_file[a].place.offset {
+          a < row_count and result[a] == in_file[b] and result[b] == in_file[a]
+        }
+      }
+    }
+  }
+
+  // If the index follows the file, so do the rows.
+  claim if in_file.size == entries.size
+      and every at, entry in entries { in_file[at].place.offset == entry.offset } {
+    if row_count == entries.size { succeeds and result == in_file } else { fails }
+  }
+
+  listed = entries.map(entry => position_at(entry.offset, in_file))
+  match decide_order(in_file.map(record => record.number), listed, row_count) {
+    :decided(positions) => positions.map(position => in_file[position])
+    :counts_differ => fail miscount(geometry, entries, in_file, row_count)
+    :numbers_disagree => fail Doubt.numbers_disagree
+    :index_disagrees => fail Doubt.index_disagrees
+  }
+}
+
+// Returns none if no record starts at this offset.
+fn position_at(offset: Size, in_file: [Record]) -> Size? {
+  proved require are_in_order(in_file)
+  claim if result is some(position) { position < in_file.size }
+  claim every position, record in in_file {
+    (result == position) == (record.place.offset == offset)
+  }
+
+  position = in_file.partition_point(record => record.place.offset < offset)
+  if in_file.get(position)?.place.offset == offset { position } else { none }
 }

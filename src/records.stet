@@ -1,10 +1,10 @@
 // Finds the records in a .shp file. Their numbers, their lengths and the index may each be wrong,
 // and editing in place leaves dead bytes between them, so no one of those is taken on trust.
 import ./assembly { index_entry_size, record_header_size }
-import ./header { header_size, stated_file_size, word_size }
+import ./header { header_size, word_size }
 import ./shape { begins_as_polygon, empty_size, evident_measures, kind_of, possible_sizes }
 
-const least_record_size = record_header_size + empty_size
+pub const least_record_size = record_header_size + empty_size
 
 // A record's offset in the .shp file and the size of its contents, both in bytes.
 pub data Place { offset: Size, size: Size }
@@ -31,7 +31,7 @@ pub fn read_index(index: [u8]) -> List<Place> {
   })
 }
 
-fn size_at(file: [u8], at: Int) -> Size { word_size * Int(file.load_be32(at)) }
+pub fn size_at(file: [u8], at: Int) -> Size { word_size * Int(file.load_be32(at)) }
 
 // `number` and `stated_size` are what the record's own header says.
 pub data Record { place: Place, number: Int, stated_size: Size }
@@ -170,31 +170,9 @@ fn Record.lost_measures(self, geometry: [u8]) -> [u8] {
   if is_whole and @stated_size > @place.size { rest[@place.size..@stated_size] } else { [] }
 }
 
-// Whether a record that was found may be none, or there's room for one that was missed. Zeros after
-// a record are padding, and if no length is wrong, what comes before the next number was left by an
-// edit.
-pub fn may_be_miscounted(geometry: [u8], found: [Record]) -> Bool {
-  if found.any(record => record.place.size < empty_size or record.is_leftover(geometry)) {
-    return true
-  }
-
-  start = found.first()?.place.offset else geometry.size
-  if start - header_size >= least_record_size { return true }
-
-  may_be_edited = found.all(record => record.stated_size == record.place.size)
-  any at, record in found {
-    next = found.get(at + 1)
-    rest = geometry[record.counted_end(geometry)..next?.place.offset else geometry.size]
-    is_left_over = may_be_edited
-      and record.is_counted(geometry)
-      and (rest.size < least_record_size or next?.number == record.number + 1)
-    not is_left_over and rest.any(byte => byte != 0)
-  }
-}
-
 // Where its shape ends, going by its counts, or else by its length. Empty shapes can fill just the
 // room of measures, so those have to be evident.
-fn Record.counted_end(self, geometry: [u8]) -> Int {
+pub fn Record.counted_end(self, geometry: [u8]) -> Int {
   content = @place.content(geometry)
   size = match possible_sizes(content) {
     some([bare, _]) if evident_measures(content) is none => bare
@@ -205,59 +183,14 @@ fn Record.counted_end(self, geometry: [u8]) -> Int {
   Place { ..@place, size }.end()
 }
 
-// A record that the index doesn't list can be missed, if it's cut off or comes after what an edit
-// left behind. This tries every offset that's no sure part of a record that was found.
-pub fn overlooked_records(geometry: [u8], found: [Record]) -> List<Record> {
-  // There's no room for one if the records have their right lengths and fill the file.
-  claim if every at, record in found {
-    record.stated_size == record.place.size
-      and record.end() == (found.get(at + 1)?.place.offset else geometry.size)
-  } {
-    result.is_empty()
-  }
-
-  var overlooked = List<Record>()
-  for at, record in found {
-    next = found.get(at + 1)?.place.offset else geometry.size
-    for offset in record.sure_end(geometry)..next by word_size {
-      has_number = geometry.be32(offset) is some(number) and 1 <= number <= found.size
-      if has_number and evident_record(geometry, offset, next) is some(other) {
-        overlooked.push(other)
-      }
-    }
-  }
-
-  overlooked
-}
-
 // If the record's length is wrong, what was taken for its measures may be something else.
-fn Record.sure_end(self, geometry: [u8]) -> Int {
+pub fn Record.sure_end(self, geometry: [u8]) -> Int {
   if @stated_size == @place.size { return @place.end() }
   without_measures = possible_sizes(@place.content(geometry))?.first() else 0
   Place { ..@place, size: without_measures }.end()
 }
 
-// Returns none unless a record starts here whose length agrees with its counts or reaches just to
-// `next`, or a polygon's record that's cut off in a part of the file that the header still counts.
-fn evident_record(geometry: [u8], offset: Size, next: Size) -> Record? {
-  rest = try geometry.slice(offset + record_header_size, geometry.size)
-  stated = Place { offset, size: size_at(geometry, offset + 4) }
-  record = Record {
-    place: Place { offset, size: min(stated.size, rest.size) },
-    number: geometry.load_be32(offset),
-    stated_size: stated.size,
-  }
-
-  is_evident = if stated.size <= rest.size {
-    record.is_counted(geometry) or (stated.size >= empty_size and stated.end() == next)
-  } else {
-    begins_as_polygon(rest) and stated.end() <= stated_file_size(geometry)
-  }
-
-  if is_evident { record } else { none }
-}
-
-spec fn Record.end(self) -> Int { @place.offset + 8 + @place.size }
+pub spec fn Record.end(self) -> Int { @place.offset + 8 + @place.size }
 
 pub spec fn are_in_order(records: [Record]) -> Bool {
   every later in 0..records.size {
