@@ -1,5 +1,6 @@
-// Decides which record goes with each row of the table, or refuses the set.
-import ./pairing/counts { doubt_of_count, miscount }
+// Decides which record goes with each row of the table, or refuses the set. Every such refusal is
+// made in this file. The modules in pairing/ only answer its questions.
+import ./pairing/counts { have_both_shrunk, is_count_vouched_for, sure_count }
 import ./pairing/edits {
   has_lost_edits, is_surely_a_record, lists_missing_edit, lowest_with_later_record,
   row_with_missing_edit,
@@ -8,7 +9,6 @@ import ./pairing/order { decide_order }
 import ./records {
   Place, Record, are_in_order, find_records, is_undisputed, may_be_made_up, size_with_header,
 }
-import ./report { Report }
 
 // Why no pairing can be trusted.
 pub type Doubt =
@@ -38,16 +38,21 @@ pub fn Doubt.description(self) -> Text {
   }
 }
 
-// Returns the record for each row, and reports what else the file holds.
-pub fn paired_records(
+pub data Pairing {
+  records: List<Record>,  // one for each row
+  replaced_count: Int,    // how many other records the file holds, which are older copies
+  dead_bytes: Int,        // how many of its bytes are outside any record
+}
+
+// `stated_rows` is the count in the table's header, before that was corrected to `row_count`.
+pub fn pair_with_rows(
   geometry: [u8],
   entries: [Place],
   row_count: Size,
   stated_rows: Size,
-  edit found: Report,
-) -> List<Record> {
+) -> Pairing {
   claim if succeeds {
-    result == records_by_row(geometry, entries, find_records(geometry, entries), row_count)
+    result.records == records_by_row(geometry, entries, find_records(geometry, entries), row_count)
   }
 
   // If the three files agree with each other, the pairing is never in doubt.
@@ -60,8 +65,8 @@ pub fn paired_records(
   // A record is only left out in favor of one that comes later in the file.
   claim if succeeds {
     every record in find_records(geometry, entries) {
-      if is_surely_a_record(record, geometry) and not result.has(record) {
-        any kept in result {
+      if is_surely_a_record(record, geometry) and not result.records.has(record) {
+        any kept in result.records {
           kept.number == record.number and kept.place.offset > record.place.offset
         }
       }
@@ -70,15 +75,23 @@ pub fn paired_records(
 
   // An index that shows an edit which the geometry lacks is never rebuilt.
   claim if succeeds {
-    every row in 0..entries.size { not lists_missing_edit(entries, result, geometry.size, row) }
+    every row in 0..entries.size {
+      not lists_missing_edit(entries, result.records, geometry.size, row)
+    }
   }
 
   in_file = find_records(geometry, entries)
-  paired = records_by_row(geometry, entries, in_file, row_count)
-
   found_size = size_with_header(in_file)
-  if doubt_of_count(geometry, entries, paired, found_size, stated_rows) is some(doubt) {
-    fail doubt
+
+  // The order of these refusals is a rule, which NOTES.md gives. Several often apply, and the user
+  // goes by the first to know what to ask the sender for.
+  paired = records_by_row(geometry, entries, in_file, row_count)
+  if have_both_shrunk(geometry, entries, paired, found_size, stated_rows) {
+    fail Doubt.both_have_shrunk
+  }
+
+  if not is_count_vouched_for(geometry, entries, paired, found_size, stated_rows) {
+    fail Doubt.count_is_a_guess
   }
 
   if has_lost_edits(geometry, entries, paired) { fail Doubt.edits_are_lost }
@@ -94,24 +107,11 @@ pub fn paired_records(
     fail Doubt.lacks_listed_edit(row + 1)
   }
 
-  if not paired.map(record => record.place.offset).is_sorted() {
-    found.add(:fixable, "geometry: its records aren't in the order of their numbers")
+  Pairing {
+    replaced_count: in_file.size - paired.size,
+    dead_bytes: geometry.size - found_size,
+    records: paired,
   }
-
-  if in_file.size > paired.size {
-    copies = (in_file.size - paired.size).with_noun("record", "records")
-    found.add(:fixable, "geometry: it still holds {copies} that the index has replaced")
-  }
-
-  dead_bytes = geometry.size - found_size
-  if dead_bytes > 0 {
-    found.add(
-      :fixable,
-      "geometry: it has {dead_bytes.with_noun("byte", "bytes")} outside any record",
-    )
-  }
-
-  paired
 }
 
 // Puts the records that were found in the order of their rows, and fails if that order is in doubt.
@@ -180,6 +180,13 @@ pub fn records_by_row(
     :numbers_disagree => fail Doubt.numbers_disagree
     :index_disagrees => fail Doubt.index_disagrees
   }
+}
+
+// Why the records can't go one to a row. The sender may be asked for what a count says is missing,
+// so only a sure one is given.
+fn miscount(geometry: [u8], entries: [Place], in_file: [Record], row_count: Size) -> Doubt {
+  count = sure_count(geometry, entries, in_file) else return :count_is_a_guess
+  if count == row_count { :count_is_a_guess } else { :counts_differ(count, row_count) }
 }
 
 // Returns none if no record starts at this offset.

@@ -36,6 +36,8 @@ pub fn size_at(file: [u8], at: Int) -> Size { word_size * Int(file.load_be32(at)
 // `number` and `stated_size` are what the record's own header says.
 pub data Record { place: Place, number: Int, stated_size: Size }
 
+pub fn Record.has_right_length(self) -> Bool { @stated_size == @place.size }
+
 // Whether the record is just as long as its shape's counts call for.
 pub fn Record.is_counted(self, geometry: [u8]) -> Bool {
   possible_sizes(@place.content(geometry)) is some(sizes) and sizes.has(@place.size)

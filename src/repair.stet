@@ -4,7 +4,7 @@ import ./attributes { repair_table, stated_row_count }
 import ./extent { Reach }
 import ./format { is_made_from, listed_shape }
 import ./header { Header, header_size }
-import ./pairing { paired_records, records_by_row }
+import ./pairing { Pairing, pair_with_rows, records_by_row }
 import ./records { Place, Record, find_records, is_undisputed, read_index }
 import ./report { Report }
 import ./shape { Kind, kind_of }
@@ -51,7 +51,9 @@ pub fn repair_set(geometry: [u8], index: [u8]?, table: [u8]) -> Outcome {
   stated = Header.read(geometry)
   rows = repair_table(table, edit found)
   entries = read_index(index else [])
-  paired = paired_records(geometry, entries, rows.row_count, stated_row_count(table), edit found)
+  pairing = pair_with_rows(geometry, entries, rows.row_count, stated_row_count(table))
+  report_layout(pairing, edit found)
+  paired = pairing.records
 
   kind =
     true_kind(stated.kind, paired.filter_map(record => kind_of(record.place.content(geometry))))
@@ -105,12 +107,29 @@ pub fn true_kind(stated: Kind, kinds: [Kind]) -> Kind {
   if kinds.is_empty() or kinds.has(stated) { stated } else { kinds[0] }
 }
 
+// Reports what keeps the geometry from being just its rows' records, one after another.
+fn report_layout(pairing: Pairing, edit found: Report) {
+  if not pairing.records.map(record => record.place.offset).is_sorted() {
+    found.add(:fixable, "geometry: its records aren't in the order of their numbers")
+  }
+
+  if pairing.replaced_count > 0 {
+    copies = pairing.replaced_count.with_noun("record", "records")
+    found.add(:fixable, "geometry: it still holds {copies} that the index has replaced")
+  }
+
+  if pairing.dead_bytes > 0 {
+    bytes = pairing.dead_bytes.with_noun("byte", "bytes")
+    found.add(:fixable, "geometry: it has {bytes} outside any record")
+  }
+}
+
 fn report_record_header(record: Record, number: Int, edit found: Report) {
   if record.number != number {
     found.add(:fixable, "shape {number}: its record is numbered {record.number}")
   }
 
-  if record.stated_size != record.place.size {
+  if not record.has_right_length() {
     found.add(
       :fixable,
       "shape {number}: it has {record.place.size} bytes, but its record says {record.stated_size}",

@@ -1,23 +1,16 @@
 // Whether the number of records that were found can be trusted.
 import ../assembly { record_header_size }
 import ../header { header_size, stated_file_size }
-import ../pairing { Doubt }
 import ../records { Place, Record, find_records, least_record_size, may_be_made_up }
 import ../shape { empty_size }
 
-// Why the records can't go one to a row. The sender may be asked for what a count says is missing,
-// so it's only given if no record can have been made up or missed.
-pub fn miscount(geometry: [u8], entries: [Place], in_file: [Record], row_count: Size) -> Doubt {
+// Returns how many records the file has, unless one can have been made up or missed.
+pub fn sure_count(geometry: [u8], entries: [Place], in_file: [Record]) -> Size? {
   is_misled = may_be_made_up(geometry, entries, in_file)
-  shown = if is_misled { find_records(geometry, []) } else { copy in_file }
+  if is_own_index(geometry, entries) and not is_misled { return in_file.size }
 
-  is_sure =
-    (is_own_index(geometry, entries) and not is_misled) or not may_be_miscounted(geometry, shown)
-  if is_sure and shown.size != row_count {
-    :counts_differ(shown.size, row_count)
-  } else {
-    :count_is_a_guess
-  }
+  shown = if is_misled { find_records(geometry, []) } else { copy in_file }
+  if may_be_miscounted(geometry, shown) { none } else { shown.size }
 }
 
 // As far as the geometry goes, each entry leads to its row's number. Then any other bytes were left
@@ -39,7 +32,7 @@ fn may_be_miscounted(geometry: [u8], found: [Record]) -> Bool {
   start = found.first()?.place.offset else geometry.size
   if start - header_size >= least_record_size { return true }
 
-  may_be_edited = found.all(record => record.stated_size == record.place.size)
+  may_be_edited = found.all(record => record.has_right_length())
   any at, record in found {
     next = found.get(at + 1)
     rest = geometry[record.counted_end(geometry)..next?.place.offset else geometry.size]
@@ -50,33 +43,47 @@ fn may_be_miscounted(geometry: [u8], found: [Record]) -> Bool {
   }
 }
 
-// There are as many records as rows, but that can be chance: a record may have been lost along with
-// some other row, or along with bytes that were taken for a record.
-pub fn doubt_of_count(
+// There are as many records as rows, but a record may have been lost along with some other row.
+// `found_size` is the part of the geometry that its header and all of its records take up.
+pub fn have_both_shrunk(
   geometry: [u8],
   entries: [Place],
   paired: [Record],
   found_size: Int,
   stated_rows: Size,
-) -> Doubt? {
-  has_lost_rows = stated_rows > paired.size
+) -> Bool {
   speaks_of_more = entries.size > paired.size or paired.any(record => record.number > paired.size)
-  if stated_rows != paired.size and speaks_of_more { return :both_have_shrunk }
-  if has_lost_rows and stated_file_size(geometry) > found_size { return :both_have_shrunk }
-
-  // The numbers can vouch for the count, or the index, or a file that's all shapes.
-  is_numbered = [0, 1].any(first => every row, record in paired { record.number == first + row })
-  if is_numbered and not has_lost_rows and not skips_record_zero(geometry, paired) { return none }
-  if paired.map(record => record.place) == entries { return none }
-  is_all_shapes = found_size == geometry.size and paired.all(record => record.is_counted(geometry))
-  has_right_lengths = paired.all(record => record.stated_size == record.place.size)
-  if is_all_shapes and (has_right_lengths or not has_lost_rows) { none } else { :count_is_a_guess }
+  has_lost_bytes = stated_file_size(geometry) > found_size
+  (stated_rows != paired.size and speaks_of_more) or (stated_rows > paired.size and has_lost_bytes)
 }
 
-// If the file begins with an empty shape that's numbered 0 and was missed, the rest only seem to
-// count from 1. With no length either, it would be just zeros.
-fn skips_record_zero(geometry: [u8], paired: [Record]) -> Bool {
-  first = paired.first() else return false
-  skipped = geometry[header_size..first.place.offset]
-  skipped.be32(0) == 0 and skipped.be32(4) != 0 and skipped.le32(record_header_size) == 0
+// Equal counts are also chance if one record was missed, and other bytes were taken for one. Any of
+// three things rules that out: the numbers, the index, or a file that's all shapes. If the table
+// has lost rows, the numbers aren't enough, and the shapes need their right lengths too.
+pub fn is_count_vouched_for(
+  geometry: [u8],
+  entries: [Place],
+  paired: [Record],
+  found_size: Int,
+  stated_rows: Size,
+) -> Bool {
+  has_lost_rows = stated_rows > paired.size
+  if not has_lost_rows and are_numbered_from_the_start(geometry, paired) { return true }
+  if paired.map(record => record.place) == entries { return true }
+
+  is_all_shapes = found_size == geometry.size and paired.all(record => record.is_counted(geometry))
+  is_all_shapes and (not has_lost_rows or paired.all(record => record.has_right_length()))
+}
+
+// Writers count from 1 or from 0. A gap in the numbers shows any record that was missed, except one
+// numbered 0, so the bytes before the first have to be looked at too.
+fn are_numbered_from_the_start(geometry: [u8], paired: [Record]) -> Bool {
+  first = paired.first() else return true
+  [0, 1].any(start => every row, record in paired { record.number == start + row })
+    and not begins_as_empty_record_zero(geometry[header_size..first.place.offset])
+}
+
+// Its length may be wrong. But if that's 0 too, it's just zeros, as padding is.
+fn begins_as_empty_record_zero(bytes: [u8]) -> Bool {
+  bytes.be32(0) == 0 and bytes.be32(4) != 0 and bytes.le32(record_header_size) == 0
 }
