@@ -47,8 +47,11 @@ pub fn Header.read(file: [u8]) -> Header {
   Header { kind, extent: stated }
 }
 
+// Reads a length or an offset, and returns it in bytes.
+pub fn size_at(file: [u8], at: Int) -> Size { word_size * Int(file.load_be32(at)) }
+
 // The size in bytes that a file's header gives it.
-pub fn stated_file_size(file: [u8]) -> Int { word_size * Int(file.load_be32(Field.length.start)) }
+pub fn stated_file_size(file: [u8]) -> Int { size_at(file, Field.length.start) }
 
 fn in_both_orders(file: [u8], field: Field) -> [u32; 2] {
   [file.load_be32(field.start), file.load_le32(field.start)]

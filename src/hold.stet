@@ -4,7 +4,7 @@ import ./attributes { table_of_rows }
 import ./extent { Reach }
 import ./format { is_made_from, listed_shape, row_in }
 import ./header { Header }
-import ./records { read_index }
+import ./index { read_index }
 import ./repair { Outcome, true_kind }
 import ./report { Report }
 import ./shape { Kind, decode, kind_of }

@@ -5,10 +5,9 @@ import ./pairing/edits {
   has_lost_edits, is_surely_a_record, lists_missing_edit, lowest_with_later_record,
   row_with_missing_edit,
 }
+import ./pairing/inventory { find_records, is_undisputed, may_be_made_up }
 import ./pairing/order { decide_order }
-import ./records {
-  Place, Record, are_in_order, find_records, is_undisputed, may_be_made_up, size_with_header,
-}
+import ./records { Place, Record, are_in_order, size_with_header }
 
 // Why no pairing can be trusted.
 pub type Doubt =

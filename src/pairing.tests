@@ -1,4 +1,4 @@
-import ./records { read_index }
+import ./index { read_index }
 import ./samples { empty_shape, geometry_of, index_of, numbered, polygon, record }
 import ./sketches { square }
 

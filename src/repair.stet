@@ -4,8 +4,10 @@ import ./attributes { repair_table, stated_row_count }
 import ./extent { Reach }
 import ./format { is_made_from, listed_shape }
 import ./header { Header, header_size }
+import ./index { read_index }
 import ./pairing { Pairing, pair_with_rows, records_by_row }
-import ./records { Place, Record, find_records, is_undisputed, read_index }
+import ./pairing/inventory { find_records, is_undisputed }
+import ./records { Place, Record }
 import ./report { Report }
 import ./shape { Kind, kind_of }
 import ./shape_repair { repair_shape }

@@ -1,8 +1,9 @@
 // Whether the number of records that were found can be trusted.
 import ../assembly { record_header_size }
 import ../header { header_size, stated_file_size }
-import ../records { Place, Record, find_records, least_record_size, may_be_made_up }
+import ../records { Place, Record, least_record_size }
 import ../shape { empty_size }
+import ./inventory { find_records, may_be_made_up }
 
 // Returns how many records the file has, unless one can have been made up or missed.
 pub fn sure_count(geometry: [u8], entries: [Place], in_file: [Record]) -> Size? {

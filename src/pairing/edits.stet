@@ -1,8 +1,8 @@
 // The signs that a row would get an older copy of an edited shape. An editor puts a shape that has
 // grown at the end of the geometry, points the index at it, and leaves the old record behind.
 import ../assembly { record_header_size }
-import ../header { stated_file_size, word_size }
-import ../records { Place, Record, size_at }
+import ../header { size_at, stated_file_size, word_size }
+import ../records { Place, Record }
 import ../shape { begins_as_polygon, empty_size }
 
 // An editor adds a shape that has grown at the end of the file. If that end is lost, the record

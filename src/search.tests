@@ -1,3 +1,5 @@
+import ./index { read_index }
+import ./pairing/inventory { find_records }
 import ./samples {
   big, empty_shape, floats, geometry_of, index_of, little, numbered, patched, polygon, record,
 }
