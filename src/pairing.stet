@@ -5,7 +5,7 @@ import ./pairing/edits {
   has_lost_edits, is_surely_a_record, lists_missing_edit, lowest_with_later_record,
   row_with_missing_edit,
 }
-import ./pairing/inventory { find_records, is_undisputed, may_be_made_up }
+import ./pairing/inventory { Inventory, find_records, is_undisputed }
 import ./pairing/order { decide_order }
 import ./records { Place, Record, are_in_order, size_with_header }
 
@@ -63,7 +63,7 @@ pub fn pair_with_rows(
 
   // A record is only left out in favor of one that comes later in the file.
   claim if succeeds {
-    every record in find_records(geometry, entries) {
+    every record in find_records(geometry, entries).records {
       if is_surely_a_record(record, geometry) and not result.records.has(record) {
         any kept in result.records {
           kept.number == record.number and kept.place.offset > record.place.offset
@@ -79,12 +79,12 @@ pub fn pair_with_rows(
     }
   }
 
-  in_file = find_records(geometry, entries)
-  found_size = size_with_header(in_file)
+  inventory = find_records(geometry, entries)
+  found_size = size_with_header(inventory.records)
 
   // The order of these refusals is a rule, which NOTES.md gives. Several often apply, and the user
   // goes by the first to know what to ask the sender for.
-  paired = records_by_row(geometry, entries, in_file, row_count)
+  paired = records_by_row(geometry, entries, inventory, row_count)
   if have_both_shrunk(geometry, entries, paired, found_size, stated_rows) {
     fail Doubt.both_have_shrunk
   }
@@ -94,11 +94,9 @@ pub fn pair_with_rows(
   }
 
   if has_lost_edits(geometry, entries, paired) { fail Doubt.edits_are_lost }
-  if may_be_made_up(geometry, entries, in_file) {
-    fail miscount(geometry, entries, in_file, row_count)
-  }
+  if inventory.may_be_made_up { fail miscount(geometry, entries, inventory, row_count) }
 
-  if lowest_with_later_record(geometry, in_file, paired) is some(shape) {
+  if lowest_with_later_record(geometry, inventory.records, paired) is some(shape) {
     fail Doubt.has_later_record(shape)
   }
 
@@ -107,7 +105,7 @@ pub fn pair_with_rows(
   }
 
   Pairing {
-    replaced_count: in_file.size - paired.size,
+    replaced_count: inventory.records.size - paired.size,
     dead_bytes: geometry.size - found_size,
     records: paired,
   }
@@ -117,13 +115,13 @@ pub fn pair_with_rows(
 pub fn records_by_row(
   geometry: [u8],
   entries: [Place],
-  in_file: [Record],
+  inventory: Inventory,
   row_count: Size,
 ) -> List<Record> {
-  proved require are_in_order(in_file)
+  proved require are_in_order(inventory.records)
 
   claim if succeeds {
-    result.size == row_count and every record in result { in_file.has(record) }
+    result.size == row_count and every record in result { inventory.records.has(record) }
   }
 
   // No two rows get the same record.
@@ -135,18 +133,18 @@ pub fn records_by_row(
 
   // Either every record keeps its place, or the index and the numbers agree on every row's record,
   // and any that's left out has a row's number.
-  claim if succeeds and result != in_file {
+  claim if succeeds and result != inventory.records {
     entries.size == row_count
       and every row, record in result {
         record.place.offset == entries[row].offset and record.number == row + 1
       }
-      and every record in in_file { 1 <= record.number <= row_count }
+      and every record in inventory.records { 1 <= record.number <= row_count }
   }
 
   // Where the index and a record's number agree on its row, it goes to that row.
   claim if succeeds {
     every row, entry in entries {
-      every record in in_file {
+      every record in inventory.records {
         if record.place.offset == entry.offset and record.number == row + 1 {
           row < row_count and result[row] == record
         }
@@ -156,26 +154,27 @@ pub fn records_by_row(
 
   // Two entries that lead to each other's records are followed, or the set is refused.
   claim if succeeds {
-    every a in 0..min(entries.size, in_file.size) {
+    every a in 0..min(entries.size, inventory.records.size) {
       every b in 0..a {
-        if entries[a].offset == in_file[b].place.offset
-            and entries[b].offset == in_file[a].place.offset {
-          a < row_count and result[a] == in_file[b] and result[b] == in_file[a]
+        if entries[a].offset == inventory.records[b].place.offset
+            and entries[b].offset == inventory.records[a].place.offset {
+          a < row_count and result[a] == inventory.records[b] and result[b] == inventory.records[a]
         }
       }
     }
   }
 
   // If the index follows the file, so do the rows.
-  claim if in_file.size == entries.size
-      and every at, entry in entries { in_file[at].place.offset == entry.offset } {
-    if row_count == entries.size { succeeds and result == in_file } else { fails }
+  claim if inventory.records.size == entries.size
+      and every at, entry in entries { inventory.records[at].place.offset == entry.offset } {
+    if row_count == entries.size { succeeds and result == inventory.records } else { fails }
   }
 
+  in_file = inventory.records
   listed = entries.map(entry => position_at(entry.offset, in_file))
   match decide_order(in_file.map(record => record.number), listed, row_count) {
     :decided(positions) => positions.map(position => in_file[position])
-    :counts_differ => fail miscount(geometry, entries, in_file, row_count)
+    :counts_differ => fail miscount(geometry, entries, inventory, row_count)
     :numbers_disagree => fail Doubt.numbers_disagree
     :index_disagrees => fail Doubt.index_disagrees
   }
@@ -183,8 +182,8 @@ pub fn records_by_row(
 
 // Why the records can't go one to a row. The sender may be asked for what a count says is missing,
 // so only a sure one is given.
-fn miscount(geometry: [u8], entries: [Place], in_file: [Record], row_count: Size) -> Doubt {
-  count = sure_count(geometry, entries, in_file) else return :count_is_a_guess
+fn miscount(geometry: [u8], entries: [Place], inventory: Inventory, row_count: Size) -> Doubt {
+  count = sure_count(geometry, entries, inventory) else return :count_is_a_guess
   if count == row_count { :count_is_a_guess } else { :counts_differ(count, row_count) }
 }
 

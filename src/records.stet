@@ -34,6 +34,12 @@ pub fn Record.is_leftover(self, geometry: [u8]) -> Bool {
     and not begins_as_polygon(@place.content(geometry))
 }
 
+// Where the record after the one at this position starts, or else where the file ends.
+pub fn next_offset(records: [Record], at: Int, file_size: Size) -> Size {
+  records.get(at + 1)?.place.offset else file_size
+}
+
+// How many bytes a file of just these records would have.
 pub fn size_with_header(records: [Record]) -> Int {
   header_size + records.sum(record => record_header_size + record.place.size)
 }

@@ -7,7 +7,7 @@ import ./sketches { closed, square }
 
 fn contents_found(pieces: [List<u8>], index: [u8] = []) -> List<List<u8>> {
   geometry = geometry_of(pieces)
-  find_records(geometry, read_index(index)).map(found => copy found.place.content(geometry))
+  find_records(geometry, read_index(index)).records.map(found => copy found.place.content(geometry))
 }
 
 fn mixed_shapes() -> List<List<u8>> {

@@ -3,14 +3,14 @@ import ../assembly { record_header_size }
 import ../header { header_size, stated_file_size }
 import ../records { Place, Record, least_record_size }
 import ../shape { empty_size }
-import ./inventory { find_records, may_be_made_up }
+import ./inventory { Inventory, find_records }
 
 // Returns how many records the file has, unless one can have been made up or missed.
-pub fn sure_count(geometry: [u8], entries: [Place], in_file: [Record]) -> Size? {
-  is_misled = may_be_made_up(geometry, entries, in_file)
-  if is_own_index(geometry, entries) and not is_misled { return in_file.size }
+pub fn sure_count(geometry: [u8], entries: [Place], found: Inventory) -> Size? {
+  if not found.may_be_made_up and is_own_index(geometry, entries) { return found.records.size }
 
-  shown = if is_misled { find_records(geometry, []) } else { copy in_file }
+  // If the index may have misled the search, the count has to be sure without it.
+  shown = if found.may_be_made_up { find_records(geometry, []).records } else { copy found.records }
   if may_be_miscounted(geometry, shown) { none } else { shown.size }
 }
 

@@ -2,7 +2,7 @@
 // grown at the end of the geometry, points the index at it, and leaves the old record behind.
 import ../assembly { record_header_size }
 import ../header { size_at, stated_file_size, word_size }
-import ../records { Place, Record }
+import ../records { Place, Record, next_offset }
 import ../shape { begins_as_polygon, empty_size }
 
 // An editor adds a shape that has grown at the end of the file. If that end is lost, the record
@@ -83,7 +83,7 @@ fn overlooked_records(geometry: [u8], found: [Record]) -> List<Record> {
 
   var overlooked = List<Record>()
   for at, record in found {
-    next = found.get(at + 1)?.place.offset else geometry.size
+    next = next_offset(found, at, geometry.size)
     for offset in record.sure_end(geometry)..next by word_size {
       has_number = geometry.be32(offset) is some(number) and 1 <= number <= found.size
       if has_number and evident_record(geometry, offset, next) is some(other) {

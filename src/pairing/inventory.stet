@@ -1,33 +1,51 @@
 // Settles which records the geometry holds, and whether the search can have made one up.
 import ../assembly { record_header_size }
 import ../header { header_size, size_at }
-import ../records { Place, Record, are_in_order, least_record_size, size_with_header }
+import ../records { Place, Record, are_in_order, least_record_size, next_offset, size_with_header }
 import ../search { search }
 import ../shape { begins_as_polygon, empty_size, possible_sizes }
 
-// Returns every record in the file's order, including any that the index leaves out.
-pub fn find_records(geometry: [u8], index: [Place]) -> List<Record> {
+pub data Inventory {
+  records: List<Record>,  // in the file's order, including any that the index leaves out
+  may_be_made_up: Bool,   // whether the index may have led the search to one that isn't there
+}
+
+pub fn find_records(geometry: [u8], index: [Place]) -> Inventory {
   // The records lie in the file, have the numbers that it gives them, and don't overlap.
-  claim every record in result {
+  claim every record in result.records {
     record.end() <= geometry.size and record.number == geometry.load_be32(record.place.offset)
   }
 
-  claim are_in_order(result)
+  claim are_in_order(result.records)
 
   claim if is_undisputed(geometry, index) {
-    result.size == index.size
-      and every at, record in result { record.place == index[at] and record.number == at + 1 }
-      and every record in result { record.stated_size == record.place.size }
+    result.records.size == index.size
+      and every at, record in result.records {
+        record.place == index[at] and record.number == at + 1
+      }
+      and every record in result.records { record.stated_size == record.place.size }
+      and not result.may_be_made_up
   }
 
-  if undisputed_records(geometry, index) is some(records) { return records }
-  found = search(geometry, index)
-  if not may_be_made_up(geometry, index, found) { return found }
+  if undisputed_records(geometry, index) is some(records) {
+    return Inventory { records, may_be_made_up: false }
+  }
+
+  found = judged(geometry, index, search(geometry, index))
+  if not found.may_be_made_up { return found }
 
   // The index is overruled only if the records' own lengths account for every byte without it.
   own = search(geometry, [])
-  has_right_lengths = own.all(record => record.stated_size == record.place.size)
-  if has_right_lengths and size_with_header(own) == geometry.size { own } else { found }
+  has_right_lengths = own.all(record => record.has_right_length())
+  if has_right_lengths and size_with_header(own) == geometry.size {
+    judged(geometry, index, own)
+  } else {
+    found
+  }
+}
+
+fn judged(geometry: [u8], index: [Place], take records: List<Record>) -> Inventory {
+  Inventory { may_be_made_up: has_doubtful_record(geometry, index, records), records }
 }
 
 // The index's records fill the file one after another, and each has its number and its length.
@@ -79,36 +97,27 @@ fn undisputed_records(geometry: [u8], index: [Place]) -> List<Record>? {
 
 // Any twelve zeros read as an empty shape's record, so an entry that leads to padding or to
 // measures can make one up. Where only the index shows a record, all else has to fit.
-pub fn may_be_made_up(geometry: [u8], index: [Place], found: [Record]) -> Bool {
+fn has_doubtful_record(geometry: [u8], index: [Place], found: [Record]) -> Bool {
   claim if every at, record in found { record.number == at + 1 } { not result }
 
   unmarked = List.filled_by(found.size, at => is_unmarked(geometry, index, found, at))
   if not unmarked.has(true) { return false }
   if not describes(index, found) { return true }
 
-  // A wipe may have taken the number of a record that's otherwise whole.
-  first = if found[0].number == 0 and not unmarked[0] { 0 } else { 1 }
-  is_numbered = every at, record in found {
-    unmarked[at] or record.number == first + at or record.number == 0
+  is_numbered = are_the_rest_numbered(found, unmarked)
+  any at in 0..found.size {
+    unmarked[at] and not fits_its_place(geometry, found, at, is_numbered)
   }
+}
 
-  for at, record in found {
-    if not unmarked[at] { continue }
-    if record.place.end() != (found.get(at + 1)?.place.offset else geometry.size) { return true }
-
-    measures = found.get(at - 1).map(before => lost_measures(before, geometry)) else []
-    is_doubtful = if record.place.size == empty_size {
-      // A polygon with no points has just a range, which real headers can match by chance.
-      measures.size >= 2 * least_record_size and measures.all(byte => byte == 0)
-    } else {
-      // An index fits shapes of one size even if they've all moved up, but their numbers don't.
-      not (measures.is_empty() and is_numbered)
-    }
-
-    if is_doubtful { return true }
-  }
-
-  false
+// Neither its length, its type nor its number shows that a record starts here.
+fn is_unmarked(geometry: [u8], index: [Place], found: [Record], at: Int) -> Bool {
+  record = found[at]
+  (not record.has_right_length() or record.stated_size == 0)
+    and not begins_as_polygon(record.place.content(geometry))
+    and record.number != at + 1
+    and found.get(at - 1)?.number != record.number - 1
+    and index.get(record.number - 1)?.offset != record.place.offset
 }
 
 // Each record has its own entry, with its true length or the one in its header.
@@ -118,14 +127,32 @@ fn describes(index: [Place], found: [Record]) -> Bool {
   }
 }
 
-// Neither its length, its type nor its number shows that a record starts here.
-fn is_unmarked(geometry: [u8], index: [Place], found: [Record], at: Int) -> Bool {
-  record = found[at]
-  (record.stated_size != record.place.size or record.stated_size == 0)
-    and not begins_as_polygon(record.place.content(geometry))
-    and record.number != at + 1
-    and found.get(at - 1)?.number != record.number - 1
-    and index.get(record.number - 1)?.offset != record.place.offset
+// Whether the marked records count up from 1, or from a first one's 0. A wipe may have taken the
+// number of a record that's otherwise whole, so any other 0 is passed over.
+fn are_the_rest_numbered(found: [Record], unmarked: [Bool]) -> Bool {
+  first = if found[0].number == 0 and not unmarked[0] { 0 } else { 1 }
+  every at, record in found {
+    unmarked[at] or record.number == first + at or record.number == 0
+  }
+}
+
+// Whether the unmarked record at this position fills its gap, and has no better explanation.
+fn fits_its_place(geometry: [u8], found: [Record], at: Int, is_numbered: Bool) -> Bool {
+  place = found[at].place
+  if place.end() != next_offset(found, at, geometry.size) { return false }
+
+  measures = found.get(at - 1).map(before => lost_measures(before, geometry)) else []
+  if place.size == empty_size { return not could_pass_for_empty_shapes(measures) }
+
+  // This would be a wiped polygon. An index fits shapes of one size even if they've all moved up,
+  // but their numbers don't.
+  measures.is_empty() and is_numbered
+}
+
+// A polygon with no points has just a range, which real headers can match by chance. So it takes
+// more than that, and the least that has a measure in it is as long as two empty shapes.
+fn could_pass_for_empty_shapes(measures: [u8]) -> Bool {
+  measures.size >= 2 * least_record_size and measures.all(byte => byte == 0)
 }
 
 // Returns the bytes that the record's length and its counts both give it, but the search didn't.
