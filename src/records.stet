@@ -29,10 +29,36 @@ pub fn Record.is_counted(self, geometry: [u8]) -> Bool {
 // Whether nothing but its number makes it look like a record. The coordinates that an edit leaves
 // behind can spell the next number by chance.
 pub fn Record.is_leftover(self, geometry: [u8]) -> Bool {
-  @stated_size != @place.size
+  not @has_right_length()
     and not @is_counted(geometry)
     and not begins_as_polygon(@place.content(geometry))
 }
+
+// `place.end()` is where the search ended a record, but it may have taken in what wasn't the
+// record's: it gives a damaged shape all the bytes up to the next, and keeps any that are the size
+// of measures. So each check of the search draws the end back, by not trusting the thing that it's
+// checking.
+
+// For a file that's cut short. What's left of a lost record may have been taken for this one's
+// measures, which its counts would allow. Its own length was written before the cut.
+pub fn Record.end_by_length(self) -> Int { @end_after(min(@stated_size, @place.size)) }
+
+// For counting the records. Empty shapes can fill just the room of measures, and a wrong length can
+// take them in, so the length only decides if there are no counts, and measures have to be evident.
+pub fn Record.end_by_counts(self, geometry: [u8]) -> Int {
+  content = @place.content(geometry)
+  [bare, with_measures] = possible_sizes(content) else return @end_by_length()
+  @end_after(if evident_measures(content) is none { bare } else { with_measures })
+}
+
+// For finding an edit's later record, which would come after this one's own bytes. A right length
+// rules out that one is inside. With any other, only the shape without its measures is certain.
+pub fn Record.certain_end(self, geometry: [u8]) -> Int {
+  if @has_right_length() { return @place.end() }
+  @end_after(possible_sizes(@place.content(geometry))?.first() else 0)
+}
+
+fn Record.end_after(self, size: Size) -> Int { Place { ..@place, size }.end() }
 
 // Where the record after the one at this position starts, or else where the file ends.
 pub fn next_offset(records: [Record], at: Int, file_size: Size) -> Size {
@@ -42,26 +68,6 @@ pub fn next_offset(records: [Record], at: Int, file_size: Size) -> Size {
 // How many bytes a file of just these records would have.
 pub fn size_with_header(records: [Record]) -> Int {
   header_size + records.sum(record => record_header_size + record.place.size)
-}
-
-// Where its shape ends, going by its counts, or else by its length. Empty shapes can fill just the
-// room of measures, so those have to be evident.
-pub fn Record.counted_end(self, geometry: [u8]) -> Int {
-  content = @place.content(geometry)
-  size = match possible_sizes(content) {
-    some([bare, _]) if evident_measures(content) is none => bare
-    some([_, with_measures]) => with_measures
-    none => min(@stated_size, @place.size)
-  }
-
-  Place { ..@place, size }.end()
-}
-
-// If the record's length is wrong, what was taken for its measures may be something else.
-pub fn Record.sure_end(self, geometry: [u8]) -> Int {
-  if @stated_size == @place.size { return @place.end() }
-  without_measures = possible_sizes(@place.content(geometry))?.first() else 0
-  Place { ..@place, size: without_measures }.end()
 }
 
 pub spec fn Record.end(self) -> Int { @place.offset + 8 + @place.size }

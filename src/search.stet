@@ -52,23 +52,31 @@ fn Start.end(self, size: Int) -> Int { @offset + record_header_size + size }
 fn Start.counts_give(self, size: Int) -> Bool { @counted_sizes is some(sizes) and sizes.has(size) }
 fn Start.is_whole(self) -> Bool { @counts_give(@stated_size) }
 
-// `space` is all that comes before the next record. If no size agrees with the counts, the record
-// gets all of it, so that nothing of a damaged shape is lost.
+// `space` is all that comes before the next record. A size is only believed if the shape's counts
+// give it. They allow two at most, so the order here decides whether the shape has measures.
 fn Start.true_size(self, space: [u8]) -> Int {
   claim result <= space.size
 
+  // Filling the space comes first, since it leaves no bytes unexplained, and a wrong length would
+  // lose the measures.
   room = space.size
+  if @counts_give(room) and not @is_followed_by_leftovers(space) { return room }
 
-  // The header and the index may agree on a length that leaves out the measures.
-  is_undisputed =
-    @listed_size == @stated_size and (@stated_size == room or evident_measures(space) is none)
-  candidates = [
-    if is_undisputed { @stated_size } else { room },
-    room,
-    @stated_size,
-    @listed_size else room,
-  ]
-  candidates.first_where(size => size <= room and @counts_give(size)) else room
+  // Then comes the record's own length, since the index may be from another day.
+  if @stated_size <= room and @counts_give(@stated_size) { return @stated_size }
+  if @listed_size is some(listed) and listed <= room and @counts_give(listed) { return listed }
+
+  // The shape is damaged. It gets all the space, so that nothing of it is lost.
+  room
+}
+
+// What an edit leaves behind a shape can be just the size of its measures. Such bytes are
+// leftovers if the header and the index both leave them out, and they aren't evidently measures.
+fn Start.is_followed_by_leftovers(self, space: [u8]) -> Bool {
+  @listed_size == @stated_size
+    and @stated_size < space.size
+    and @counts_give(@stated_size)
+    and evident_measures(space) is none
 }
 
 // What one record suggests about the next: its number, and where it might start.

@@ -36,7 +36,7 @@ fn may_be_miscounted(geometry: [u8], found: [Record]) -> Bool {
   may_be_edited = found.all(record => record.has_right_length())
   any at, record in found {
     next = found.get(at + 1)
-    rest = geometry[record.counted_end(geometry)..next?.place.offset else geometry.size]
+    rest = geometry[record.end_by_counts(geometry)..next?.place.offset else geometry.size]
     is_left_over = may_be_edited
       and record.is_counted(geometry)
       and (rest.size < least_record_size or next?.number == record.number + 1)

@@ -5,9 +5,9 @@ import ../header { size_at, stated_file_size, word_size }
 import ../records { Place, Record, next_offset }
 import ../shape { begins_as_polygon, empty_size }
 
-// An editor adds a shape that has grown at the end of the file. If that end is lost, the record
-// that it replaced is still there to be found. The index shows that by leading into the part that
-// the header still counts, and by being right about all that comes before the cut.
+// If the end of the file is lost, the records that were replaced there are still to be found. The
+// index shows that by leading into the part that the header still counts, and by being right about
+// all that comes before the cut.
 pub fn has_lost_edits(geometry: [u8], entries: [Place], paired: [Record]) -> Bool {
   claim if result {
     any row, record in paired { entries.get(row) != record.place }
@@ -16,14 +16,12 @@ pub fn has_lost_edits(geometry: [u8], entries: [Place], paired: [Record]) -> Boo
   if entries.size != paired.size { return false }
   last = paired.last() else return false
 
-  // What's left of the lost records may have been taken for the last one's measures.
-  last_end = Place { ..last.place, size: min(last.place.size, last.stated_size) }.end()
   var leads_past_cut = false
   for row, record in paired {
     entry = entries[row]
     if entry.offset == record.place.offset {
       if entry.size != record.place.size and record != last { return false }
-    } else if entry.offset >= last_end
+    } else if entry.offset >= last.end_by_length()
         and geometry.size < entry.end() <= stated_file_size(geometry) {
       leads_past_cut = true
     } else {
@@ -71,7 +69,7 @@ pub spec fn is_surely_a_record(record: Record, geometry: [u8]) -> Bool {
 }
 
 // A record that the index doesn't list can be missed, if it's cut off or comes after what an edit
-// left behind. This tries every offset that's no sure part of a record that was found.
+// left behind. This tries every offset that's no certain part of a record that was found.
 fn overlooked_records(geometry: [u8], found: [Record]) -> List<Record> {
   // There's no room for one if the records have their right lengths and fill the file.
   claim if every at, record in found {
@@ -84,7 +82,7 @@ fn overlooked_records(geometry: [u8], found: [Record]) -> List<Record> {
   var overlooked = List<Record>()
   for at, record in found {
     next = next_offset(found, at, geometry.size)
-    for offset in record.sure_end(geometry)..next by word_size {
+    for offset in record.certain_end(geometry)..next by word_size {
       has_number = geometry.be32(offset) is some(number) and 1 <= number <= found.size
       if has_number and evident_record(geometry, offset, next) is some(other) {
         overlooked.push(other)
