@@ -6,9 +6,12 @@ import ./header { Header, header_size, word_size }
 pub const record_header_size = 8
 pub const index_entry_size = 8
 
-pub data Assembled { geometry: List<u8>, index: List<u8> }
+// The bytes of a set's three files.
+pub data Shapefile { geometry: List<u8>, index: List<u8>, table: List<u8> }
 
-pub fn assemble(heading: Header, shapes: [List<u8>]) -> Assembled {
+pub fn assemble(heading: Header, shapes: [List<u8>], take table: List<u8>) -> Shapefile {
+  claim result.table == old table
+
   // Entry n of the index leads to record number n, which holds shape n, and there are no others.
   claim result.index.size == 100 + 8 * shapes.size
   claim every at in 0..shapes.size { leads_to(result.index, result.geometry, at, shapes[at]) }
@@ -35,7 +38,7 @@ pub fn assemble(heading: Header, shapes: [List<u8>]) -> Assembled {
     geometry.extend(content)
   }
 
-  Assembled { geometry, index }
+  Shapefile { geometry, index, table }
 }
 
 fn in_words(size: Size) -> u32 {

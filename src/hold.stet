@@ -1,5 +1,5 @@
 // Divides a repaired set in two: the shapes that can be loaded, and those that are held back.
-import ./assembly { assemble, leads_to }
+import ./assembly { Shapefile, assemble, leads_to }
 import ./attributes { table_of_rows }
 import ./extent { Reach }
 import ./format { is_made_from, listed_shape, row_in }
@@ -11,7 +11,7 @@ import ./shape { Kind, decode, kind_of }
 import ./shape_repair { repair_shape }
 
 // `rows` are the positions that its shapes had in the whole set.
-pub data Part { rows: List<Size>, geometry: List<u8>, index: List<u8>, table: List<u8> }
+pub data Part { rows: List<Size>, set: Shapefile }
 pub data Division { passed: Part, held: Part, report: Report }
 
 pub table Indivisible | description: Str {
@@ -21,7 +21,7 @@ pub table Indivisible | description: Str {
 pub fn divide(take whole: Outcome) -> Division {
   // A shape is held if it has a fault, and otherwise it passes. None is in both sets.
   claim if succeeds {
-    every row in 0..(old whole.index.size - 100) / 8 {
+    every row in 0..(old whole.set.index.size - 100) / 8 {
       result.held.rows.has(row)
           == (old whole.report.shape_faults).any(fault => fault.shape == row + 1)
         and result.passed.rows.has(row) != result.held.rows.has(row)
@@ -30,7 +30,7 @@ pub fn divide(take whole: Outcome) -> Division {
 
   // Each set has its shapes once each, in the delivered order and with their own rows.
   claim if succeeds {
-    is_part_of(result.passed, old whole) and is_part_of(result.held, old whole)
+    is_part_of(result.passed, old whole.set) and is_part_of(result.held, old whole.set)
   }
 
   claim if succeeds {
@@ -47,7 +47,7 @@ pub fn divide(take whole: Outcome) -> Division {
     fail Indivisible.faulty_table
   }
 
-  var is_held = List.filled(read_index(whole.index).size, false)
+  var is_held = List.filled(read_index(whole.set.index).size, false)
   for at, fault in whole.report.shape_faults {
     invariant every row, held in is_held {
       held == whole.report.shape_faults[..at].any(done => done.shape == row + 1)
@@ -59,8 +59,8 @@ pub fn divide(take whole: Outcome) -> Division {
   rows = List.filled_by(is_held.size, row => Size(row))
   prove every row in 0..is_held.size { rows[row] == row and rows.has(row) }
   var later = Report {}
-  passed = part_of(whole, rows.filter(row => not is_held[row]), edit later)
-  held = part_of(whole, rows.filter(row => is_held[row]), edit later)
+  passed = part_of(whole.set, rows.filter(row => not is_held[row]), edit later)
+  held = part_of(whole.set, rows.filter(row => is_held[row]), edit later)
   prove every row in 0..is_held.size {
     held.rows.has(row) == is_held[row] and passed.rows.has(row) != is_held[row]
   }
@@ -77,19 +77,19 @@ spec fn is_rising(rows: [Size]) -> Bool {
 
 // Entry n leads to record number n. That and row n come from one position in the whole set, and the
 // part has no other entries or rows.
-pub spec fn is_part_of(part: Part, whole: Outcome) -> Bool {
-  part.index.size == 100 + 8 * part.rows.size
-    and part.table.le32(4) is some(count)
+pub spec fn is_part_of(part: Part, whole: Shapefile) -> Bool {
+  part.set.index.size == 100 + 8 * part.rows.size
+    and part.set.table.le32(4) is some(count)
     and count == part.rows.size
     and every at, row in part.rows {
-      written = listed_shape(part.index, part.geometry, at)
-      leads_to(part.index, part.geometry, at, written)
+      written = listed_shape(part.set.index, part.set.geometry, at)
+      leads_to(part.set.index, part.set.geometry, at, written)
         and is_made_from(written, listed_shape(whole.index, whole.geometry, row))
-        and row_in(part.table, at) == row_in(whole.table, row)
+        and row_in(part.set.table, at) == row_in(whole.table, row)
     }
 }
 
-fn part_of(whole: Outcome, take rows: List<Size>, edit report: Report) -> Part {
+fn part_of(whole: Shapefile, take rows: List<Size>, edit report: Report) -> Part {
   claim if succeeds { result.rows == old rows and is_part_of(result, whole) }
 
   stated = Header.read(whole.geometry)
@@ -111,9 +111,9 @@ fn part_of(whole: Outcome, take rows: List<Size>, edit report: Report) -> Part {
     reach = reach.union(reach_of(content, kind) else stated.extent.reach())
   }
 
-  files = assemble(Header { kind, extent: stated.extent.fitted_to(reach) }, shapes)
-  table = table_of_rows(whole.table, rows)
-  Part { rows, geometry: files.geometry, index: files.index, table }
+  heading = Header { kind, extent: stated.extent.fitted_to(reach) }
+  set = assemble(heading, shapes, table_of_rows(whole.table, rows))
+  Part { rows, set }
 }
 
 // Returns none if the shape can't be read. It has been repaired, so what follows it isn't padding.

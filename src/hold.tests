@@ -3,7 +3,8 @@ import ./drawn { Drawn, arch }
 import ./plane { Point }
 import ./repair { repair_set }
 import ./samples {
-  empty_shape, floats, geometry_of, index_of, little, numbered, patched, polygon, table_of,
+  empty_shape, floats, geometry_of, index_of, little, numbered, patched, polygon, shapes_in,
+  table_of,
 }
 import ./sketches { closed, path, random_ring, square }
 
@@ -12,36 +13,34 @@ fn repaired(shapes: [List<u8>]) -> Outcome {
 }
 
 fn crossed() -> List<u8> { polygon([closed("20,20 26,23 26,20 20,23")]) }
-fn Part.checked(self) -> List<Text> { repair_set(@geometry, @index, @table).report.lines() }
 
-// Reads the shapes as any other program would, by the index.
-fn shapes_in(geometry: [u8], index: [u8]) -> List<List<u8>> {
-  index[100..].chunks(8)
-    .map(entry => copy geometry[2 * entry.load_be32(0) + 8..][..2 * entry.load_be32(4)])
+fn Part.checked(self) -> List<Text> {
+  repair_set(@set.geometry, @set.index, @set.table).report.lines()
 }
 
 test "each set has its own shapes, rows and box, and empty shapes pass" {
   division = divide(repaired([polygon([square(1, 4).reversed()]), crossed(), empty_shape]))
   Division { passed, held, .. } = division
-  expect shapes_in(passed.geometry, passed.index) == [polygon([square(1, 4)]), empty_shape]
-  expect passed.table[65..] == " plot0001 plot0003\u{1a}".bytes
-  expect passed.geometry[36..68] == floats([1.0, 1.0, 4.0, 4.0])
-  expect shapes_in(held.geometry, held.index) == [crossed()]
-  expect held.table[65..] == " plot0002\u{1a}".bytes
-  expect held.geometry[36..68] == floats([20.0, 20.0, 26.0, 23.0])
+  expect shapes_in(passed.set) == [polygon([square(1, 4)]), empty_shape]
+  expect passed.set.table[65..] == " plot0001 plot0003\u{1a}".bytes
+  expect passed.set.geometry[36..68] == floats([1.0, 1.0, 4.0, 4.0])
+  expect shapes_in(held.set) == [crossed()]
+  expect held.set.table[65..] == " plot0002\u{1a}".bytes
+  expect held.set.geometry[36..68] == floats([20.0, 20.0, 26.0, 23.0])
 }
 
 test "a shape that can't be read takes the old box with it, and the passed set's shrinks" {
   spoiled = each(crossed()[..100].list(), crossed() + [9, 9])
   Division { passed, held, .. } = divide(repaired([spoiled, polygon([square(1, 4)])]))
-  expect passed.geometry[36..68] == floats([1.0, 1.0, 4.0, 4.0])
-  expect held.geometry[36..68] == floats([0.0, 0.0, 50.0, 50.0])
+  expect passed.set.geometry[36..68] == floats([1.0, 1.0, 4.0, 4.0])
+  expect held.set.geometry[36..68] == floats([0.0, 0.0, 50.0, 50.0])
 }
 
 test "the passed set may have no shapes" {
   passed = divide(repaired([crossed()])).passed
   bare = geometry_of([], reach: 0.0)
-  expect passed == Part { rows: [], geometry: bare, index: bare, table: table_of(0) }
+  expect passed
+    == Part { rows: [], set: Shapefile { geometry: bare, index: bare, table: table_of(0) } }
 }
 
 test "a table with a fault isn't divided, even if no shape would be held" {
@@ -96,11 +95,11 @@ fn faults_of(whole: Outcome, row: Int) -> List<Text> {
 }
 
 fn expect_part_of(whole: Outcome, rows: [Int], part: Part) {
-  shapes = shapes_in(whole.geometry, whole.index)
-  expect shapes_in(part.geometry, part.index) == rows.map(row => shapes[row])
-  expect part.table.load_le32(4) == rows.size
-  expect part.table[65..][..9 * rows.size]
-    == rows.flat_map(row => whole.table[65 + 9 * row..][..9].list())
+  shapes = shapes_in(whole.set)
+  expect shapes_in(part.set) == rows.map(row => shapes[row])
+  expect part.set.table.load_le32(4) == rows.size
+  expect part.set.table[65..][..9 * rows.size]
+    == rows.flat_map(row => whole.set.table[65 + 9 * row..][..9].list())
 
   faults = List.filled_by(rows.size, at => {
     faults_of(whole, rows[at]).map(fault => "unrepaired: shape {at + 1}: {fault}")
@@ -116,14 +115,11 @@ test "each drawn shape is in one set with its row, and checks find just the repo
   for _ in 0..20 {
     whole = drawn_outcome(edit rng)
     Division { passed, held, report } = divide(whole)
-    rows = List.filled_by(whole.table.load_le32(4), row => row)
+    rows = List.filled_by(whole.set.table.load_le32(4), row => row)
     expect_part_of(whole, rows.filter(row => faults_of(whole, row).is_empty()), passed)
     expect_part_of(whole, rows.filter(row => not faults_of(whole, row).is_empty()), held)
     expect report == whole.report
-    if held.rows.is_empty() {
-      expect [passed.geometry, passed.index, passed.table]
-        == [whole.geometry, whole.index, whole.table]
-    }
+    if held.rows.is_empty() { expect passed.set == whole.set }
   }
 }
 
@@ -140,8 +136,8 @@ test "if it's held alone, the held set has its type, and leaves nothing to fix" 
   whole = repaired([polygon([square(1, 4)]), foreign])
   Division { passed, held, report } = divide(whole)
   expect_part_of(whole, [0], passed)
-  expect held.geometry.load_le32(32) == code
-  expect shapes_in(held.geometry, held.index) == [right]
+  expect held.set.geometry.load_le32(32) == code
+  expect shapes_in(held.set) == [right]
   expect held.checked().is_empty()
 
   fix: Text = "fixable: shape 2: ring 1 is an outline, but runs counterclockwise"
@@ -174,7 +170,7 @@ test "wherever a wipe takes two of a ring's points, the shape is held, and no bo
     code = [5, 15, 25][rng.below(3)]
     shapes = [polygon(rings, code, code != 5 and rng.chance(0.5)), polygon(rings[..1], code)]
     sound = repaired(shapes)
-    sound_box = sound.geometry[36..68]
+    sound_box = sound.set.geometry[36..68]
 
     ring = rng.below(rings.size)
     points_at = 44 + 4 * rings.size
@@ -184,14 +180,14 @@ test "wherever a wipe takes two of a ring's points, the shape is held, and no bo
     end = min(pair_at + 32 + rng.below(100), shapes[0].size)
     wiped = patched(shapes[0], first, List.filled(end - first, u8(0)))
 
-    whole = repair_set(patched(sound.geometry, 108, wiped), sound.index, sound.table)
+    whole = repair_set(patched(sound.set.geometry, 108, wiped), sound.set.index, sound.set.table)
     expect whole.report.lines()
       == ["unrepaired: shape 1: some of its points seem to have been wiped"]
-    expect shapes_in(whole.geometry, whole.index) == [wiped, shapes[1]]
+    expect shapes_in(whole.set) == [wiped, shapes[1]]
 
     Division { passed, held, .. } = divide(whole)
     expect_part_of(whole, [1], passed)
     expect_part_of(whole, [0], held)
-    expect whole.geometry[36..68] == sound_box and held.geometry[36..68] == sound_box
+    expect whole.set.geometry[36..68] == sound_box and held.set.geometry[36..68] == sound_box
   }
 }

@@ -3,12 +3,13 @@ import cli
 import error
 import io
 import system
+import ./assembly { Shapefile }
 import ./attributes { Unreadable }
 import ./delivery {
   Delivery, File, Irreplaceable, NotDurable, read_companions, read_delivery, write_folder,
 }
 import ./header { Foreign }
-import ./hold { Division, Indivisible, Part, divide }
+import ./hold { Division, Indivisible, divide }
 import ./pairing { Doubt }
 import ./repair { repair_set }
 
@@ -51,10 +52,10 @@ fn run(shp: system.Setting, out: Path?, replace: Bool) -> Exit {
       and last repair_set returned repaired
       and files.last_items(3) is [geometry, index, table]
       and geometry.name == given.geometry.name
-      and geometry.bytes == repaired.geometry
-      and index.bytes == repaired.index
+      and geometry.bytes == repaired.set.geometry
+      and index.bytes == repaired.set.index
       and table.name == given.table.name
-      and table.bytes == repaired.table
+      and table.bytes == repaired.set.table
   }
 
   // A set is called sound exactly when every fault that was found has been fixed and written.
@@ -68,11 +69,9 @@ fn run(shp: system.Setting, out: Path?, replace: Bool) -> Exit {
   delivered = read_delivery(shp)
   outcome = repair_set(delivered.geometry.bytes, delivered.index?.bytes, delivered.table.bytes)
   if out is some(folder) {
-    var set = read_companions(shp, delivered)
-    set.push(File { name: delivered.geometry.name, bytes: take outcome.geometry })
-    set.push(File { name: delivered.index_name(), bytes: take outcome.index })
-    set.push(File { name: delivered.table.name, bytes: take outcome.table })
-    write_folder(folder, set, shp, replace)
+    var files = List<File>()
+    add_set(edit files, "", take outcome.set, delivered, read_companions(shp, delivered))
+    write_folder(folder, files, shp, replace)
   }
 
   is_written = out is not none
@@ -92,8 +91,8 @@ fn run_holding(shp: system.Setting, folder: Path, replace: Bool) -> Exit {
   claim before write_folder(_, files, _, _) {
     last read_delivery returned given
       and last divide returned division
-      and has_set(files, "", division.passed, given)
-      and (division.held.rows.is_empty() or has_set(files, "held/", division.held, given))
+      and has_set(files, "", division.passed.set, given)
+      and (division.held.rows.is_empty() or has_set(files, "held/", division.held.set, given))
   }
 
   // A set is called sound exactly when no fault was left unrepaired.
@@ -114,11 +113,17 @@ fn run_holding(shp: system.Setting, folder: Path, replace: Bool) -> Exit {
   if leaves_faults { :faults_left } else { :sound }
 }
 
-spec fn has_set(files: [File], prefix: Str, set: Part, delivered: Delivery) -> Bool {
+spec fn has_set(files: [File], prefix: Str, set: Shapefile, delivered: Delivery) -> Bool {
   any at in 0..files.size { is_set_at(files, at, prefix, set, delivered) }
 }
 
-spec fn is_set_at(files: [File], at: Int, prefix: Str, set: Part, delivered: Delivery) -> Bool {
+spec fn is_set_at(
+  files: [File],
+  at: Int,
+  prefix: Str,
+  set: Shapefile,
+  delivered: Delivery,
+) -> Bool {
   0 <= at
     and at + 3 <= files.size
     and files[at].name.bytes == prefix.bytes + delivered.geometry.name.bytes
@@ -129,24 +134,24 @@ spec fn is_set_at(files: [File], at: Int, prefix: Str, set: Part, delivered: Del
 }
 
 fn files_of(take division: Division, delivered: Delivery, companions: [File]) -> List<File> {
-  claim has_set(result, "", old division.passed, delivered)
+  claim has_set(result, "", old division.passed.set, delivered)
   claim (old division.held.rows).is_empty()
-    or has_set(result, "held/", old division.held, delivered)
+    or has_set(result, "held/", old division.held.set, delivered)
 
   var files = List<File>()
   if not division.held.rows.is_empty() {
     files.push(File { name: "held/faults.csv", bytes: division.faults_csv().into_bytes() })
-    add_set(edit files, "held/", take division.held, delivered, companions)
+    add_set(edit files, "held/", take division.held.set, delivered, companions)
   }
 
-  add_set(edit files, "", take division.passed, delivered, companions)
+  add_set(edit files, "", take division.passed.set, delivered, companions)
   files
 }
 
 fn add_set(
   edit files: List<File>,
   prefix: Str,
-  take set: Part,
+  take set: Shapefile,
   delivered: Delivery,
   companions: [File],
 ) {

@@ -1,5 +1,5 @@
 // Checks a shapefile's three files against each other, and makes a consistent set from them.
-import ./assembly { assemble, index_entry_size, leads_to, states_its_size }
+import ./assembly { Shapefile, assemble, index_entry_size, leads_to, states_its_size }
 import ./attributes { repair_table, stated_row_count }
 import ./extent { Reach }
 import ./format { is_made_from, listed_shape }
@@ -12,20 +12,23 @@ import ./report { Report }
 import ./shape { Kind, kind_of }
 import ./shape_repair { repair_shape }
 
-pub data Outcome { geometry: List<u8>, index: List<u8>, table: List<u8>, report: Report }
+pub data Outcome { set: Shapefile, report: Report }
 
 pub fn repair_set(geometry: [u8], index: [u8]?, table: [u8]) -> Outcome {
   // The new index has an entry for each row that the new table counts.
-  claim if succeeds { result.index.size == 100 + 8 * result.table.load_le32(4) }
+  claim if succeeds {
+    result.set.index.size == 100 + 8 * result.set.table.load_le32(4)
+  }
 
   // Each new header has its own file's length.
   claim if succeeds {
-    states_its_size(result.geometry) and states_its_size(result.index)
+    states_its_size(result.set.geometry) and states_its_size(result.set.index)
   }
 
   // The rows are the delivered ones, in their order.
   claim if succeeds {
-    result.table.size == table.size and every at in 12..table.size { result.table[at] == table[at] }
+    result.set.table.size == table.size
+      and every at in 12..table.size { result.set.table[at] == table[at] }
   }
 
   // Entry n leads to record number n, whose shape is made from the record paired with row n.
@@ -34,19 +37,20 @@ pub fn repair_set(geometry: [u8], index: [u8]?, table: [u8]) -> Outcome {
       geometry,
       read_index(index else []),
       find_records(geometry, read_index(index else [])),
-      result.table.load_le32(4),
+      result.set.table.load_le32(4),
     ) returns paired
       and every row, record in paired {
-        has_shape_from(result, row, geometry[record.place.offset + 8..][..record.place.size])
+        has_shape_from(result.set, row, geometry[record.place.offset + 8..][..record.place.size])
       }
   }
 
   // If the delivered index, numbers and lengths agree, every row keeps the shape that a map showed
   // for it, whatever is in the shapes.
   claim if succeeds and index is some(bytes) and is_undisputed(geometry, read_index(bytes)) {
-    result.table.load_le32(4) == read_index(bytes).size and every row in 0..read_index(bytes).size {
-      has_shape_from(result, row, listed_shape(bytes, geometry, row))
-    }
+    result.set.table.load_le32(4) == read_index(bytes).size
+      and every row in 0..read_index(bytes).size {
+        has_shape_from(result.set, row, listed_shape(bytes, geometry, row))
+      }
   }
 
   var found = Report {}
@@ -91,17 +95,15 @@ pub fn repair_set(geometry: [u8], index: [u8]?, table: [u8]) -> Outcome {
     )
   }
 
-  files = assemble(heading, shapes)
-  prove every row in 0..shapes.size {
-    listed_shape(files.index, files.geometry, row) == shapes[row]
-  }
+  set = assemble(heading, shapes, rows.bytes)
+  prove every row in 0..shapes.size { listed_shape(set.index, set.geometry, row) == shapes[row] }
 
-  Outcome { geometry: files.geometry, index: files.index, table: rows.bytes, report: found }
+  Outcome { set, report: found }
 }
 
-spec fn has_shape_from(outcome: Outcome, row: Int, delivered: [u8]) -> Bool {
-  written = listed_shape(outcome.index, outcome.geometry, row)
-  leads_to(outcome.index, outcome.geometry, row, written) and is_made_from(written, delivered)
+spec fn has_shape_from(set: Shapefile, row: Int, delivered: [u8]) -> Bool {
+  written = listed_shape(set.index, set.geometry, row)
+  leads_to(set.index, set.geometry, row, written) and is_made_from(written, delivered)
 }
 
 // The header is overruled only if none of the polygons agrees with it.

@@ -7,7 +7,7 @@ import ./pairing { Doubt }
 import ./plane { Point }
 import ./samples {
   big, empty_shape, floats, geometry_of, index_of, little, numbered, patched, polygon, record,
-  table_of,
+  shapes_in, table_of,
 }
 import ./sketches { square }
 
@@ -20,34 +20,34 @@ fn sound_shapes() -> List<List<u8>> {
   ]
 }
 
-fn set_of(shapes: [List<u8>]) -> Outcome {
+fn set_of(shapes: [List<u8>]) -> Shapefile {
   pieces = numbered(shapes)
-  Outcome {
+  Shapefile {
     geometry: geometry_of(pieces),
     index: index_of(pieces, List.filled_by(shapes.size, at => at)),
     table: table_of(shapes.size),
-    report: Report {},
   }
 }
 
-fn Outcome.repaired(self) -> Outcome { repair_set(@geometry, @index, @table) }
-fn Outcome.files(self) -> List<List<u8>> { [@geometry, @index, @table] }
+fn repaired(set: Shapefile) -> Outcome { repair_set(set.geometry, set.index, set.table) }
 
 // Expects the sound set back, and returns the report.
 fn restore(geometry: [u8], index: [u8]?) -> List<Text> {
   outcome = repair_set(geometry, index, table_of(4))
-  expect outcome.files() == set_of(sound_shapes()).files()
+  expect outcome.set == set_of(sound_shapes())
   outcome.report.lines()
 }
 
 test "a sound set comes out as it went in, and so does one with no shapes" {
-  expect set_of(sound_shapes()).repaired() == set_of(sound_shapes())
+  sound = set_of(sound_shapes())
+  expect repaired(sound) == Outcome { set: sound, report: Report {} }
   bare = geometry_of([], reach: 0.0)
-  expect repair_set(bare, bare, table_of(0)).files() == [bare, bare, table_of(0)]
+  expect repair_set(bare, bare, table_of(0)).set
+    == Shapefile { geometry: bare, index: bare, table: table_of(0) }
 }
 
 test "a missing, short or wrong index is rebuilt" {
-  Outcome { geometry, index, .. } = set_of(sound_shapes())
+  Shapefile { geometry, index, .. } = set_of(sound_shapes())
   expect restore(geometry, none) == ["fixable: index: it's missing"]
   expect restore(geometry, index[..7]) == ["fixable: index: it's cut off in its header"]
   expect restore(geometry, patched(index, 108, big([50])))
@@ -90,15 +90,15 @@ test "a file that was edited in place is put back in the order of its rows" {
 }
 
 test "empty shapes don't stretch the file's box to the origin" {
-  outcome = set_of([empty_shape, polygon([]), polygon([square(6, 9)])]).repaired()
-  expect Header.read(outcome.geometry).extent.x.low == 6.0
+  outcome = repaired(set_of([empty_shape, polygon([]), polygon([square(6, 9)])]))
+  expect Header.read(outcome.set.geometry).extent.x.low == 6.0
 }
 
 test "a shape that can't be read keeps its row, and the file's box doesn't shrink" {
   var shapes = sound_shapes()
   shapes[3] = patched(shapes[3], 0, little([3]))
-  outcome = set_of(shapes).repaired()
-  expect outcome.files() == set_of(shapes).files()
+  outcome = repaired(set_of(shapes))
+  expect outcome.set == set_of(shapes)
   expect outcome.report.lines()
     == ["unrepaired: shape 4: it isn't the same kind of shape as the file's"]
 }
@@ -126,7 +126,7 @@ test "a lost row isn't made up for by a lost shape" {
 test "a table's wrong count is corrected if nothing else speaks of more shapes" {
   sound = set_of(sound_shapes())
   table = patched(sound.table, 4, little([each(0, 3, 5)]))
-  expect repair_set(sound.geometry, each(none, some(sound.index)), table).files() == sound.files()
+  expect repair_set(sound.geometry, each(none, some(sound.index)), table).set == sound
 }
 
 test "without numbers or an index, bytes that aren't shapes put the count in doubt" {
@@ -146,31 +146,25 @@ test "a shape that has lost or gained bytes doesn't spoil the next" {
   shapes = [polygon([square(0, 9)]), polygon([square(1, 2)]), empty_shape]
   sound = set_of(shapes)
   geometry = sound.geometry[..200] + sound.geometry[each(184, 198, 202, 216)..]
-  expect repair_set(geometry, sound.index, sound.table).shapes()[1..] == shapes[1..]
+  expect shapes_in(repair_set(geometry, sound.index, sound.table).set)[1..] == shapes[1..]
 }
 
 test "nor does one whose counts are lost, even without an index" {
   sound = set_of([polygon([]), empty_shape])
   geometry = sound.geometry[..148] + sound.geometry[152..]
-  expect repair_set(geometry, none, sound.table).shapes()[1] == empty_shape
+  expect shapes_in(repair_set(geometry, none, sound.table).set)[1] == empty_shape
 }
 
 test "a damaged shape that seems to hold a record stays one shape" {
   inner = record(2, empty_shape)
   shapes = [polygon([square(0, 9)]) + inner, empty_shape]
-  expect set_of(shapes).repaired().shapes() == shapes
+  expect shapes_in(repaired(set_of(shapes)).set) == shapes
 }
 
-// Reads the shapes as any other program would, by the index.
-fn Outcome.shapes(self) -> List<List<u8>> {
-  @index[100..].chunks(8)
-    .map(entry => copy @geometry[2 * entry.load_be32(0) + 8..][..2 * entry.load_be32(4)])
-}
-
-fn expect_honest_and_settled(damaged: Outcome, outcome: Outcome) {
-  expect (outcome.report.count(:fixable) == 0) == (outcome.files() == damaged.files())
-  again = outcome.repaired()
-  expect again.files() == outcome.files()
+fn expect_honest_and_settled(damaged: Shapefile, outcome: Outcome) {
+  expect (outcome.report.count(:fixable) == 0) == (outcome.set == damaged)
+  again = repaired(outcome.set)
+  expect again.set == outcome.set
   expect again.report.findings
     == outcome.report.findings.filter(each => each.verdict is not :fixable)
 }
@@ -189,10 +183,10 @@ test "whichever byte of the geometry or the index is damaged, the other shapes k
       damaged.index[at - sound.geometry.size] = value
     }
 
-    outcome = damaged.repaired()
+    outcome = repaired(damaged)
     expect_honest_and_settled(damaged, outcome)
-    for row, content in Outcome { ..sound, geometry: damaged.geometry }.shapes() {
-      if content == sound.shapes()[row] { expect outcome.shapes()[row] == content }
+    for row, content in shapes_in(Shapefile { ..sound, geometry: damaged.geometry }) {
+      if content == shapes_in(sound)[row] { expect shapes_in(outcome.set)[row] == content }
     }
   }
 }
@@ -214,7 +208,7 @@ fn expect_sound_set_back(sound: Drawn, damaged: Drawn, index_is: Index) {
   }
 
   outcome = repair_set(damaged.geometry(), index, table)
-  expect outcome.files() == [sound.geometry(), sound.index(), table]
+  expect outcome.set == Shapefile { geometry: sound.geometry(), index: sound.index(), table }
   expect outcome.report.count(:unrepaired) == 0
   expect outcome.report.findings.is_empty() == (damaged == sound and index is not none)
 }
@@ -253,7 +247,7 @@ test "so does one with both wrong, unless nothing shows that an empty shape is t
       continue
     }
 
-    for row, content in outcome.shapes() {
+    for row, content in shapes_in(outcome.set) {
       expect content == sound.shapes[row]
         or (sound.shapes[row] == empty_shape and outcome.report.count(:unrepaired) > 0)
     }
@@ -287,10 +281,10 @@ fn Harm.apply(self, edit file: List<Traced>, at: Int) {
 }
 
 // Checks the outcome after each harm.
-fn expect_refused_or_paired(sound: Outcome, harms: [(Target, u16, Harm)]) {
+fn expect_refused_or_paired(sound: Shapefile, harms: [(Target, u16, Harm)]) {
   end_mark = sound.table.size - 1
   var files = [
-    traced(sound.geometry[..100], numbered(sound.shapes())),
+    traced(sound.geometry[..100], numbered(shapes_in(sound))),
     traced(sound.index[..100], sound.index[100..].chunks(8).map(entry => copy entry)),
     traced(sound.table[..65], sound.table[65..end_mark].chunks(9).map(row => copy row), [0x1a]),
   ]
@@ -304,8 +298,8 @@ fn expect_refused_or_paired(sound: Outcome, harms: [(Target, u16, Harm)]) {
     if files[Int(target)].size < size { has_shrunk[Int(target)] = true }
 
     (geometry, index, table) = (values_of(files[0]), values_of(files[1]), values_of(files[2]))
-    damaged = Outcome { geometry, index, table, report: Report {} }
-    outcome = damaged.repaired() catch refusal {
+    damaged = Shapefile { geometry, index, table }
+    outcome = repaired(damaged) catch refusal {
       expect match refusal {
         Foreign(_) => geometry.first_items(100) != sound.geometry[..100]
         Unreadable(_) => table != sound.table
@@ -346,10 +340,10 @@ fn is_same_shape(content: [u8], sound: [u8]) -> Bool {
 }
 
 // No row has another's polygon, and a row whose record is still whole has just that.
-fn expect_own_shapes(sound: Outcome, geometry: [Traced], table: [Traced], outcome: Outcome) {
-  shapes = sound.shapes()
-  (rows_at, row_size) = (Int(outcome.table.load_le16(8)), Int(outcome.table.load_le16(10)))
-  for row, content in outcome.shapes() {
+fn expect_own_shapes(sound: Shapefile, geometry: [Traced], table: [Traced], outcome: Outcome) {
+  shapes = shapes_in(sound)
+  (rows_at, row_size) = (Int(outcome.set.table.load_le16(8)), Int(outcome.set.table.load_le16(10)))
+  for row, content in shapes_in(outcome.set) {
     owners = table[rows_at + row * row_size..][..row_size].filter_map(byte => byte.row)
 
     is_whole = owners.all(owner => holds_record(geometry, owner, shapes[owner]))
@@ -371,7 +365,7 @@ test "the same goes for a drawn set, with damage anywhere in it" (seed: u64) {
   for _ in 0..20 {
     drawn = Drawn(edit rng)
     table = table_of(drawn.shapes.size)
-    sound = Outcome { geometry: drawn.geometry(), index: drawn.index(), table, report: Report {} }
+    sound = Shapefile { geometry: drawn.geometry(), index: drawn.index(), table }
     harms = List.filled_by(4, _ => {
       amount = u8(rng.below(if rng.chance(0.5) { 13 } else { 256 }))
       kinds: [Harm; 5] = [
@@ -398,13 +392,13 @@ test "the heights that an edit leaves behind a level shape don't become its meas
   height = each(0.0, 12.0)
   var set = Edited(15, [roof(5, height), roof(4, height)])
   set.rewrite(0, roof(3, height))
-  expect set.repaired().shapes() == set.shapes
+  expect shapes_in(set.repaired().set) == set.shapes
 }
 
 test "nor do they hide the next record, if its header reads as one more measure" {
   var set = Edited(15, [roof(6, 12.0), roof(15, 12.0)])
   set.rewrite(0, roof(4, 12.0))
-  expect set.repaired().shapes() == set.shapes
+  expect shapes_in(set.repaired().set) == set.shapes
 }
 
 test "the points that edits leave behind a PolygonM don't become its measures" {
@@ -412,7 +406,7 @@ test "the points that edits leave behind a PolygonM don't become its measures" {
   var set = Edited(25, [polygon([arch(start, 6)], 25), empty_shape])
   for corner_count in [4, 3] { set.rewrite(0, polygon([arch(start, corner_count)], 25)) }
 
-  expect set.repaired().shapes() == set.shapes
+  expect shapes_in(set.repaired().set) == set.shapes
 }
 
 test "a drawn set that's been edited in place comes back with just its latest shapes" (seed: u64) {
@@ -420,7 +414,7 @@ test "a drawn set that's been edited in place comes back with just its latest sh
   for _ in 0..20 {
     set = Edited.drawn(edit rng)
     outcome = set.repaired()
-    expect outcome.shapes() == set.shapes
+    expect shapes_in(outcome.set) == set.shapes
     expect outcome.report.count(:unrepaired) == 0
   }
 }
@@ -442,7 +436,7 @@ test "offsets and lengths that all count bytes aren't taken for a cut" {
     index = patched(index, at, big([offset, size]))
   }
 
-  expect repair_set(geometry, index, sound.table).files() == sound.files()
+  expect repair_set(geometry, index, sound.table).set == sound
 }
 
 test "wherever an edited set is cut off, it's refused, or no row gets an older shape" (seed: u64) {
@@ -453,7 +447,7 @@ test "wherever an edited set is cut off, it's refused, or no row gets an older s
     near_records = set.offsets.map(offset => 100 + offset + rng.between(-4, 12))
     for size in near_records + List.filled_by(5, _ => 100 + rng.below(set.body.size)) {
       outcome = repair_set(geometry[..max(size, 100)], index, table) catch Doubt(_) { continue }
-      for row, content in outcome.shapes() { expect set.shapes[row].starts_with(content) }
+      for row, content in shapes_in(outcome.set) { expect set.shapes[row].starts_with(content) }
     }
   }
 }
@@ -472,7 +466,7 @@ test "with an index from any earlier day, no row gets an older shape" (seed: u64
       expect day.offsets == latest.offsets
 
       // What an edit left behind may be taken for measures, if the index still counts it.
-      for row, content in outcome.shapes() { expect content.starts_with(latest.shapes[row]) }
+      for row, content in shapes_in(outcome.set) { expect content.starts_with(latest.shapes[row]) }
     }
   }
 }
@@ -510,7 +504,7 @@ test "a record that's kept is no later copy, though it's cut off and has another
   content = polygon([square(0, 9)])
   cut = geometry_of([record(1, empty_shape), record(1, content)])[..200]
   index = index_of(numbered([empty_shape, content[..80]]), [0, 1])
-  expect repair_set(cut, index, table_of(2)).shapes() == [empty_shape, content[..80]]
+  expect shapes_in(repair_set(cut, index, table_of(2)).set) == [empty_shape, content[..80]]
 }
 
 test "a leftover coordinate that spells a row's number isn't a later record" {
@@ -519,7 +513,7 @@ test "a leftover coordinate that spells a row's number isn't a later record" {
   var set = Edited(5, List.filled(32, polygon([arch(start, 3)])))
   for corner_count in [5, each(3, 4)] { set.rewrite(30, polygon([arch(start, corner_count)])) }
 
-  expect set.repaired().shapes() == set.shapes
+  expect shapes_in(set.repaired().set) == set.shapes
 }
 
 test "an edited set is refused if what's left behind reads as a record with no row's number" {
@@ -560,7 +554,7 @@ fn index_with(offsets: [Int]) -> List<u8> {
 }
 
 test "the lowest entry that starts where the geometry ends is named, whatever lies beyond" {
-  Outcome { geometry, table, .. } = set_of(sound_shapes())
+  Shapefile { geometry, table, .. } = set_of(sound_shapes())
   index = index_with([each(50, 300), 240, 166, each(172, 240, 300)])
   expect repair_set(geometry, index, table) fails Doubt.lacks_listed_edit(2)
 }
@@ -601,7 +595,7 @@ test "whichever record is lost, and wherever zeros are gained, no row gets anoth
 
     sound = set_of(shapes)
     outcome = repair_set(geometry_of(pieces), sound.index, sound.table) catch Doubt(_) { continue }
-    for row, content in outcome.shapes() {
+    for row, content in shapes_in(outcome.set) {
       is_reported = outcome.report.shape_faults.any(fault => fault.shape == row + 1)
       expect content == shapes[row] or (is_reported and content.starts_with(zeros(4)))
     }
@@ -638,7 +632,7 @@ test "whatever another set's index lists among a polygon's measures, they stay i
 
     (own, other) = (set_of(shapes), set_of(before + [bare] + listed + after))
     expect repair_set(own.geometry, other.index, other.table) fails Doubt(_)
-    expect repair_set(own.geometry, other.index, own.table).files() == own.repaired().files()
+    expect repair_set(own.geometry, other.index, own.table).set == repaired(own).set
   }
 }
 

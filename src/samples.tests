@@ -1,4 +1,5 @@
 // Builds the bytes of test files from the published format, with none of the program's own writers.
+import ./assembly { Shapefile }
 import ./plane { Point }
 
 pub const empty_shape: List<u8> = [0, 0, 0, 0]
@@ -66,4 +67,10 @@ pub fn index_of(pieces: [List<u8>], positions: [Int], reach: F64 = 9.0) -> List<
     pieces[at].size / 2 - 4,
   ]))
   with_header(entries, reach)
+}
+
+// Reads the shapes as any other program would, by the index.
+pub fn shapes_in(set: Shapefile) -> List<List<u8>> {
+  set.index[100..].chunks(8)
+    .map(entry => copy set.geometry[2 * entry.load_be32(0) + 8..][..2 * entry.load_be32(4)])
 }
