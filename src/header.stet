@@ -1,6 +1,6 @@
 // The 100 bytes that begin both the .shp and the .shx. The file code and the file length are
 // big-endian, and all that follows them is little-endian.
-import ./extent { Extent, box_at, put_box, put_span, span_at }
+import ./extent { Extent, Reach, box_at, put_box, put_span, span_at }
 import ./report { Report }
 import ./shape { Kind }
 
@@ -55,6 +55,26 @@ pub fn stated_file_size(file: [u8]) -> Int { size_at(file, Field.length.start) }
 
 fn in_both_orders(file: [u8], field: Field) -> [u32; 2] {
   [file.load_be32(field.start), file.load_le32(field.start)]
+}
+
+// A new set's header, while it's being worked out from the old one and the shapes.
+pub type Draft { pub readonly kind: Kind, old_extent: Extent, reach: Reach }
+
+// `kinds` are those of the new set's polygons. The old header is overruled only if none of them
+// agrees with it.
+pub fn Draft.new(stated: Header, kinds: [Kind]) -> Draft {
+  kind = if kinds.is_empty() or kinds.has(stated.kind) { stated.kind } else { kinds[0] }
+  Draft { kind, old_extent: stated.extent, reach: Reach {} }
+}
+
+// Makes room for a shape. One that can't be read has no reach, and could be anywhere in the old
+// box.
+pub fn Draft.cover(edit self, reach: Reach?) {
+  @reach = @reach.union(reach else @old_extent.reach())
+}
+
+pub fn Draft.header(self) -> Header {
+  Header { kind: @kind, extent: @old_extent.fitted_to(@reach) }
 }
 
 pub fn Header.encoded(self, file_size: Int) -> List<u8> {

@@ -1,14 +1,13 @@
 // Divides a repaired set in two: the shapes that can be loaded, and those that are held back.
 import ./assembly { Shapefile, assemble, leads_to }
 import ./attributes { table_of_rows }
-import ./extent { Reach }
 import ./format { is_made_from, listed_shape, row_in }
-import ./header { Header }
+import ./header { Draft, Header }
 import ./index { read_index }
-import ./repair { Outcome, true_kind }
+import ./repair { Outcome }
 import ./report { Report }
-import ./shape { Kind, decode, kind_of }
-import ./shape_repair { repair_shape }
+import ./shape { kind_of }
+import ./shape_repair { reach_of_repaired, repair_shape }
 
 // `rows` are the positions that its shapes had in the whole set.
 pub data Part { rows: List<Size>, set: Shapefile }
@@ -95,32 +94,20 @@ fn part_of(whole: Shapefile, take rows: List<Size>, edit report: Report) -> Part
   stated = Header.read(whole.geometry)
   places = read_index(whole.index)
   var shapes = rows.map(row => copy places[row].content(whole.geometry))
+  var draft = Draft(stated, shapes.filter_map(content => kind_of(content)))
 
   // If just polygons of another kind are held, a check will overrule the header and read them. It
   // mustn't find anything to fix.
-  kind = true_kind(stated.kind, shapes.filter_map(content => kind_of(content)))
-  if kind != stated.kind {
+  if draft.kind != stated.kind {
     for at, row in rows {
-      shapes[at] = repair_shape(shapes[at], kind, row + 1, edit report).content
+      shapes[at] = repair_shape(shapes[at], draft.kind, row + 1, edit report).content
     }
   }
 
-  // A shape that can't be read could be anywhere in the whole set's box.
-  var reach = Reach {}
-  for content in shapes {
-    reach = reach.union(reach_of(content, kind) else stated.extent.reach())
-  }
+  for content in shapes { draft.cover(reach_of_repaired(content, draft.kind)) }
 
-  heading = Header { kind, extent: stated.extent.fitted_to(reach) }
-  set = assemble(heading, shapes, table_of_rows(whole.table, rows))
+  set = assemble(draft.header(), shapes, table_of_rows(whole.table, rows))
   Part { rows, set }
-}
-
-// Returns none if the shape can't be read. It has been repaired, so what follows it isn't padding.
-fn reach_of(content: [u8], kind: Kind) -> Reach? {
-  found = decode(content, kind) catch _ { return none }
-  if found.size() != content.size { return none }
-  if found is :polygon(polygon) { polygon.reach() } else { Reach {} }
 }
 
 // The report's lines once both sets have been written, with its summary.

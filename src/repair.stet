@@ -1,15 +1,14 @@
 // Checks a shapefile's three files against each other, and makes a consistent set from them.
 import ./assembly { Shapefile, assemble, index_entry_size, leads_to, states_its_size }
 import ./attributes { repair_table, stated_row_count }
-import ./extent { Reach }
 import ./format { is_made_from, listed_shape }
-import ./header { Header, header_size }
+import ./header { Draft, Header, header_size }
 import ./index { read_index }
 import ./pairing { Pairing, pair_with_rows, records_by_row }
 import ./pairing/inventory { find_records, is_undisputed }
 import ./records { Place, Record }
 import ./report { Report }
-import ./shape { Kind, kind_of }
+import ./shape { kind_of }
 import ./shape_repair { repair_shape }
 
 pub data Outcome { set: Shapefile, report: Report }
@@ -61,9 +60,8 @@ pub fn repair_set(geometry: [u8], index: [u8]?, table: [u8]) -> Outcome {
   report_layout(pairing, edit found)
   paired = pairing.records
 
-  kind =
-    true_kind(stated.kind, paired.filter_map(record => kind_of(record.place.content(geometry))))
-  var shapes = List<List<u8>>(), reach = Reach {}
+  var draft = Draft(stated, paired.filter_map(record => kind_of(record.place.content(geometry))))
+  var shapes = List<List<u8>>()
   for row, record in paired {
     invariant shapes.size == row
 
@@ -76,14 +74,12 @@ pub fn repair_set(geometry: [u8], index: [u8]?, table: [u8]) -> Outcome {
     }
 
     report_record_header(record, row + 1, edit found)
-    repaired = repair_shape(record.place.content(geometry), kind, row + 1, edit found)
-
-    // A shape that can't be read could be anywhere in the old box.
-    reach = reach.union(repaired.reach else stated.extent.reach())
+    repaired = repair_shape(record.place.content(geometry), draft.kind, row + 1, edit found)
+    draft.cover(repaired.reach)
     shapes.push(repaired.content)
   }
 
-  heading = Header { kind, extent: stated.extent.fitted_to(reach) }
+  heading = draft.header()
   heading.report_differences(geometry, "geometry", edit found)
   if index is some(bytes) and bytes.size >= header_size {
     heading.report_differences(bytes, "index", edit found)
@@ -104,11 +100,6 @@ pub fn repair_set(geometry: [u8], index: [u8]?, table: [u8]) -> Outcome {
 spec fn has_shape_from(set: Shapefile, row: Int, delivered: [u8]) -> Bool {
   written = listed_shape(set.index, set.geometry, row)
   leads_to(set.index, set.geometry, row, written) and is_made_from(written, delivered)
-}
-
-// The header is overruled only if none of the polygons agrees with it.
-pub fn true_kind(stated: Kind, kinds: [Kind]) -> Kind {
-  if kinds.is_empty() or kinds.has(stated) { stated } else { kinds[0] }
 }
 
 // Reports what keeps the geometry from being just its rows' records, one after another.

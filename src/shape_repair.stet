@@ -83,6 +83,15 @@ pub fn repair_shape(content: [u8], kind: Kind, number: Int, edit report: Report)
   Repaired { content: written, reach }
 }
 
+// Returns the reach that `repair_shape` gave these contents, without the cost of nesting their
+// rings again. Padding has been cut off by now, so any bytes after the shape mean that it wasn't
+// read.
+pub fn reach_of_repaired(content: [u8], kind: Kind) -> Reach? {
+  found = decode(content, kind) catch _ { return none }
+  if found.size() != content.size { return none }
+  if found is :polygon(polygon) { polygon.reach() } else { Reach {} }
+}
+
 spec fn is_turned(found: Nesting, ring: Int) -> Bool {
   found is :nested(placements)
     and placements.get(ring) is some(placement)
