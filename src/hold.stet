@@ -110,16 +110,11 @@ fn part_of(whole: Shapefile, take rows: List<Size>, edit report: Report) -> Part
   Part { rows, set }
 }
 
-// The report's lines once both sets have been written, with its summary.
-pub fn Division.lines(self) -> List<Text> {
-  var lines = @report.lines(is_written: true)
-  for at, row in @held.rows {
-    lines.push("held: shape {row + 1} is shape {at + 1} of the held set")
-  }
-
-  counts = "{@passed.rows.size} passed, {@held.rows.size} held"
-  lines.push("{@report.summary(is_written: true)}; {counts}")
-  lines
+// Says where each held shape has gone.
+pub fn Division.held_lines(self) -> List<Text> {
+  List.filled_by(@held.rows.size, at => {
+    "held: shape {@held.rows[at] + 1} is shape {at + 1} of the held set"
+  })
 }
 
 // No description has a double quote in it, so none needs escaping.
