@@ -5,4 +5,4 @@ limits src/main.stet
   // The .shx and the .dbf lie beside the file that the user names, and no narrower line covers them.
   may read anything
   may edit $--out
-  only src/delivery may use files
+  only src/disk/ may use files

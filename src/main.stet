@@ -4,7 +4,9 @@ import error
 import io
 import system
 import ./attributes { Unreadable }
-import ./delivery { Irreplaceable, NotDurable, read_companions, read_delivery, write_folder }
+import ./disk/delivery { read_companions, read_delivery }
+import ./disk/folder { NotDurable, write_folder }
+import ./disk/replacing { Irreplaceable }
 import ./header { Foreign }
 import ./hold { Indivisible, divide }
 import ./output { Output, ends_with_set, files_of, has_both_sets }

@@ -1,6 +1,7 @@
 // What a run has to show for its work: the lines that it prints, and the files that it writes.
 import ./assembly { Shapefile }
-import ./delivery { Delivery, File }
+import ./disk/delivery { Delivery, File }
+import ./disk/names { faults_file, held_prefix }
 import ./hold { Division }
 import ./repair { Outcome }
 import ./report { Report }
@@ -37,8 +38,8 @@ pub fn files_of(take output: Output, delivered: Delivery, companions: [File]) ->
     :whole(outcome) => add_set(edit files, "", take outcome.set, delivered, companions)
     :divided(division) => {
       if not division.held.rows.is_empty() {
-        files.push(File { name: "held/faults.csv", bytes: division.faults_csv().into_bytes() })
-        add_set(edit files, "held/", take division.held.set, delivered, companions)
+        files.push(File { name: faults_file, bytes: division.faults_csv().into_bytes() })
+        add_set(edit files, held_prefix, take division.held.set, delivered, companions)
       }
 
       add_set(edit files, "", take division.passed.set, delivered, companions)
