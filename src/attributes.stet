@@ -42,20 +42,20 @@ pub fn repair_table(bytes: [u8], edit report: Report) -> Table {
   report_change("row length", stated.row_size, layout.row_size, edit report)
   if layout.row_count > 0 and layout.row_size > fields.row_size {
     spare = Int(layout.row_size - fields.row_size).with_noun("byte", "bytes")
-    report.add(:note, "table: each row has {spare} that no field accounts for")
+    report.add(:note("table: each row has {spare} that no field accounts for"))
   }
 
   for row in 0..Int(layout.row_count) {
     flag = layout.flag(bytes, row)
     if flag == deleted {
-      report.add(:note, "table: row {row + 1} is marked as deleted, and stays with its shape")
+      report.add(:note("table: row {row + 1} is marked as deleted, and stays with its shape"))
     } else if flag != live {
-      report.add(:unrepaired, "table: row {row + 1} is marked neither as live nor as deleted")
+      report.add(:table_fault("table: row {row + 1} is marked neither as live nor as deleted"))
     }
   }
 
   if layout.has_end_mark_in_rows(bytes) {
-    report.add(:unrepaired, "table: its end mark is inside a row, so its values may have shifted")
+    report.add(:table_fault("table: its end mark is inside a row, so its values may have shifted"))
   }
 
   var repaired = copy bytes
@@ -97,7 +97,7 @@ pub fn table_of_rows(whole: [u8], rows: [Size]) -> List<u8> {
 
 fn report_change(name: Str, stated: Int, actual: Int, edit report: Report) {
   if stated != actual {
-    report.add(:fixable, "table: its {name} is {actual}, but its header says {stated}")
+    report.add(:fixable("table: its {name} is {actual}, but its header says {stated}"))
   }
 }
 

@@ -95,7 +95,7 @@ pub fn Header.report_differences(self, file: [u8], subject: Str, edit report: Re
   right = @encoded(file.size)
   for field in Field.all {
     if file[field.start..field.end] != right[field.start..field.end] {
-      report.add(:fixable, "{subject}: its header has the wrong {field.title}")
+      report.add(:fixable("{subject}: its header has the wrong {field.title}"))
     }
   }
 }

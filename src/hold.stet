@@ -5,7 +5,7 @@ import ./format { is_made_from, listed_shape, row_in }
 import ./header { Draft, Header }
 import ./index { read_index }
 import ./repair { Outcome }
-import ./report { Report }
+import ./report { Finding, Report }
 import ./shape { kind_of }
 import ./shape_repair { reach_of_repaired, repair_shape }
 
@@ -22,7 +22,7 @@ pub fn divide(take whole: Outcome) -> Division {
   claim if succeeds {
     every row in 0..(old whole.set.index.size - 100) / 8 {
       result.held.rows.has(row)
-          == (old whole.report.shape_faults).any(fault => fault.shape == row + 1)
+          == (old whole.report.findings).any(finding => is_fault_of(finding, row))
         and result.passed.rows.has(row) != result.held.rows.has(row)
     }
   }
@@ -41,18 +41,15 @@ pub fn divide(take whole: Outcome) -> Division {
     result.report.count(:unrepaired) == (old whole.report).count(:unrepaired)
   }
 
-  // A fault that isn't a shape's is the table's.
-  if whole.report.count(:unrepaired) > whole.report.shape_faults.size {
-    fail Indivisible.faulty_table
-  }
+  if whole.report.has_table_fault() { fail Indivisible.faulty_table }
 
   var is_held = List.filled(read_index(whole.set.index).size, false)
-  for at, fault in whole.report.shape_faults {
+  for at, finding in whole.report.findings {
     invariant every row, held in is_held {
-      held == whole.report.shape_faults[..at].any(done => done.shape == row + 1)
+      held == whole.report.findings[..at].any(done => is_fault_of(done, row))
     }
 
-    is_held[fault.shape - 1] = true
+    if finding is :shape_fault(fault) { is_held[fault.shape - 1] = true }
   }
 
   rows = List.filled_by(is_held.size, row => Size(row))
@@ -64,8 +61,12 @@ pub fn divide(take whole: Outcome) -> Division {
     held.rows.has(row) == is_held[row] and passed.rows.has(row) != is_held[row]
   }
 
-  whole.report.findings += later.findings.filter(finding => finding.verdict is :fixable)
+  whole.report.findings += later.findings.filter(finding => finding is :fixable(_))
   Division { passed, held, report: take whole.report }
+}
+
+spec fn is_fault_of(finding: Finding, row: Int) -> Bool {
+  finding is :shape_fault(fault) and fault.shape == row + 1
 }
 
 spec fn is_rising(rows: [Size]) -> Bool {
@@ -120,7 +121,8 @@ pub fn Division.held_lines(self) -> List<Text> {
 // No description has a double quote in it, so none needs escaping.
 pub fn Division.faults_csv(self) -> Text {
   var csv = "shape,held_shape,x,y,fault\n"
-  for fault in @report.shape_faults {
+  for finding in @report.findings {
+    :shape_fault(fault) = finding else continue
     held_shape = @held.rows.partition_point(row => row < fault.shape)
     place = if fault.site.point() is some(point) { "{point.x},{point.y}" } else { "," }
     csv.add("{fault.shape},{held_shape},{place},\"{fault.description}\"\n")

@@ -73,7 +73,7 @@ fn run(shp: system.Setting, out: Path?, hold: Bool, replace: Bool) -> Exit {
   claim if succeeds {
     last repair_set returned repaired
       and (result == :sound) == every finding in repaired.report.findings {
-        finding.verdict == :note or (finding.verdict == :fixable and out is not none)
+        finding is :note(_) or (finding is :fixable(_) and out is not none)
       }
   }
 

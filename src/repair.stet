@@ -86,8 +86,9 @@ pub fn repair_set(geometry: [u8], index: [u8]?, table: [u8]) -> Outcome {
     report_entries(entries, bytes.size, paired, edit found)
   } else {
     found.add(
-      :fixable,
-      if index is none { "index: it's missing" } else { "index: it's cut off in its header" },
+      :fixable(
+        if index is none { "index: it's missing" } else { "index: it's cut off in its header" }
+      )
     )
   }
 
@@ -105,29 +106,30 @@ spec fn has_shape_from(set: Shapefile, row: Int, delivered: [u8]) -> Bool {
 // Reports what keeps the geometry from being just its rows' records, one after another.
 fn report_layout(pairing: Pairing, edit found: Report) {
   if not pairing.records.map(record => record.place.offset).is_sorted() {
-    found.add(:fixable, "geometry: its records aren't in the order of their numbers")
+    found.add(:fixable("geometry: its records aren't in the order of their numbers"))
   }
 
   if pairing.replaced_count > 0 {
     copies = pairing.replaced_count.with_noun("record", "records")
-    found.add(:fixable, "geometry: it still holds {copies} that the index has replaced")
+    found.add(:fixable("geometry: it still holds {copies} that the index has replaced"))
   }
 
   if pairing.dead_bytes > 0 {
     bytes = pairing.dead_bytes.with_noun("byte", "bytes")
-    found.add(:fixable, "geometry: it has {bytes} outside any record")
+    found.add(:fixable("geometry: it has {bytes} outside any record"))
   }
 }
 
 fn report_record_header(record: Record, number: Int, edit found: Report) {
   if record.number != number {
-    found.add(:fixable, "shape {number}: its record is numbered {record.number}")
+    found.add(:fixable("shape {number}: its record is numbered {record.number}"))
   }
 
   if not record.has_right_length() {
     found.add(
-      :fixable,
-      "shape {number}: it has {record.place.size} bytes, but its record says {record.stated_size}",
+      :fixable(
+        "shape {number}: it has {record.place.size} bytes, but its record says {record.stated_size}"
+      )
     )
   }
 }
@@ -135,14 +137,14 @@ fn report_record_header(record: Record, number: Int, edit found: Report) {
 fn report_entries(entries: [Place], index_size: Size, paired: [Record], edit found: Report) {
   right_size = header_size + index_entry_size * paired.size
   if index_size != right_size {
-    found.add(:fixable, "index: it has {index_size} bytes, but its shapes call for {right_size}")
+    found.add(:fixable("index: it has {index_size} bytes, but its shapes call for {right_size}"))
   }
 
   for row, record in paired {
     entry = entries.get(row) else break
     if entry != record.place {
       field = if entry.offset != record.place.offset { "offset" } else { "length" }
-      found.add(:fixable, "index: it has the wrong {field} for shape {row + 1}")
+      found.add(:fixable("index: it has the wrong {field} for shape {row + 1}"))
     }
   }
 }

@@ -166,7 +166,7 @@ fn expect_honest_and_settled(damaged: Shapefile, outcome: Outcome) {
   again = repaired(outcome.set)
   expect again.set == outcome.set
   expect again.report.findings
-    == outcome.report.findings.filter(each => each.verdict is not :fixable)
+    == outcome.report.findings.filter(each => each.verdict() is not :fixable)
 }
 
 test "whichever byte of the geometry or the index is damaged, the other shapes keep their rows" {
@@ -596,7 +596,8 @@ test "whichever record is lost, and wherever zeros are gained, no row gets anoth
     sound = set_of(shapes)
     outcome = repair_set(geometry_of(pieces), sound.index, sound.table) catch Doubt(_) { continue }
     for row, content in shapes_in(outcome.set) {
-      is_reported = outcome.report.shape_faults.any(fault => fault.shape == row + 1)
+      is_reported =
+        outcome.report.findings.any(each => each is :shape_fault(fault) and fault.shape == row + 1)
       expect content == shapes[row] or (is_reported and content.starts_with(zeros(4)))
     }
   }

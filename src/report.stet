@@ -2,10 +2,6 @@
 import ./plane { Point }
 import ./ring { Conflict }
 
-// A note is something to know that isn't a fault.
-pub type Verdict = fixable | unrepaired | note
-pub data Finding { verdict: Verdict, text: Text }
-
 // Where a fault is on the map. A conflict's point is slow to work out, so that waits until it's
 // asked for.
 pub type Site = nowhere | at(Point) | conflict(Conflict)
@@ -21,20 +17,42 @@ pub fn Site.point(self) -> Point? {
 // What couldn't be repaired in the shape with this number.
 pub data ShapeFault { shape: Int, description: Text, site: Site = :nowhere }
 
-// Each of `shape_faults` is among the findings too, in the same order.
-pub data Report { findings: List<Finding> = [], shape_faults: List<ShapeFault> = [] }
+pub type Finding =
+  | fixable(Text)
+  | table_fault(Text)             // what couldn't be repaired in the table
+  | shape_fault(Box<ShapeFault>)  // in a box, since it's much larger than the others
+  | note(Text)                    // something to know that isn't a fault
 
-pub fn Report.add(edit self, verdict: Verdict, take text: Text) {
-  @findings.push(Finding { verdict, text })
+pub type Verdict = fixable | unrepaired | note
+
+pub fn Finding.verdict(self) -> Verdict {
+  match self {
+    :fixable(_) => :fixable
+    :table_fault(_) | :shape_fault(_) => :unrepaired
+    :note(_) => :note
+  }
 }
+
+fn Finding.line(self, is_written: Bool) -> Text {
+  word = @verdict().word(is_written)
+  match self {
+    :fixable(text) | :table_fault(text) | :note(text) => "{word}: {text}"
+    :shape_fault(fault) => "{word}: shape {fault.shape}: {fault.description}"
+  }
+}
+
+pub data Report { findings: List<Finding> = [] }
+
+pub fn Report.add(edit self, take finding: Finding) { @findings.push(finding) }
 
 pub fn Report.add_shape_fault(edit self, take fault: ShapeFault) {
-  @add(:unrepaired, "shape {fault.shape}: {fault.description}")
-  @shape_faults.push(fault)
+  @add(:shape_fault(Box.of(fault)))
 }
 
+pub fn Report.has_table_fault(self) -> Bool { @findings.any(each => each is :table_fault(_)) }
+
 pub fn Report.count(self, verdict: Verdict) -> Int {
-  @findings.count(each => each.verdict == verdict)
+  @findings.count(each => each.verdict() == verdict)
 }
 
 // Nothing is called fixed until the new set has been written.
@@ -43,7 +61,7 @@ fn Verdict.word(self, is_written: Bool) -> Str {
 }
 
 pub fn Report.lines(self, is_written: Bool = false) -> List<Text> {
-  @findings.map(each => "{each.verdict.word(is_written)}: {each.text}")
+  @findings.map(each => each.line(is_written))
 }
 
 pub fn Report.summary(self, is_written: Bool) -> Text {

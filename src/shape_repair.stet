@@ -33,7 +33,7 @@ pub fn repair_shape(content: [u8], kind: Kind, number: Int, edit report: Report)
 
   // A shape that isn't repaired is copied, and reported.
   claim if result.reach is none {
-    result.content == content and report.findings.last()?.verdict == :unrepaired
+    result.content == content and report.findings.last() is some(:shape_fault(_))
   }
 
   // Any other is written with just the rings turned whose direction doesn't suit their depth.
@@ -58,7 +58,7 @@ pub fn repair_shape(content: [u8], kind: Kind, number: Int, edit report: Report)
       return left_as_it_is(content, number, reason, edit report)
     }
 
-    report.add(:fixable, "shape {number}: its length includes {surplus.size} bytes of padding")
+    report.add(:fixable("shape {number}: its length includes {surplus.size} bytes of padding"))
   }
 
   spec delivered = found
@@ -69,7 +69,7 @@ pub fn repair_shape(content: [u8], kind: Kind, number: Int, edit report: Report)
     reach = polygon.reach()
     fitted = polygon.extent.fitted_to(reach)
     if fitted != polygon.extent {
-      report.add(:fixable, "shape {number}: its bounding box doesn't match its points")
+      report.add(:fixable("shape {number}: its bounding box doesn't match its points"))
       polygon.extent = fitted
     }
   }
@@ -159,7 +159,7 @@ fn report_rings(found: Nesting, rings: [List<Vertex>], number: Int, edit report:
   match found {
     :nested(placements) => for at, placement in placements {
       if placement.is_backwards() {
-        report.add(:fixable, "shape {number}: ring {at + 1} {describe_backwards(placement)}")
+        report.add(:fixable("shape {number}: ring {at + 1} {describe_backwards(placement)}"))
       }
     }
     :faulty(faults) => for fault in faults {

@@ -125,9 +125,11 @@ test "a shape that can't be read is kept byte for byte" {
 fn sites(content: [u8]) -> List<Point?> {
   var found = Report {}
   _ = repair_shape(content, :polygon, 7, edit found)
-  expect found.shape_faults.map(fault => "unrepaired: shape {fault.shape}: {fault.description}")
+  faults =
+    found.findings.filter_map(each => if each is :shape_fault(fault) { some(fault) } else { none })
+  expect faults.map(fault => "unrepaired: shape {fault.shape}: {fault.description}")
     == found.lines()
-  found.shape_faults.map(fault => fault.site.point())
+  faults.map(fault => fault.site.point())
 }
 
 test "each fault is kept with its place on the map, if it has one" {
