@@ -34,6 +34,9 @@ pub fn repair_table(bytes: [u8], edit report: Report) -> Table {
     every at in 12..bytes.size { result.bytes[at] == bytes[at] }
   }
 
+  // The new header has the count that the rows are paired by.
+  claim if succeeds { result.bytes.size >= 12 and result.bytes.load_le32(4) == result.row_count }
+
   fields = read_fields(bytes) else fail Unreadable.no_header
   stated = Layout.read(bytes)
   layout = true_layout(bytes, stated, fields) else fail Unreadable.rows_do_not_fit
