@@ -35,7 +35,9 @@ pub fn repair_table(bytes: [u8], edit report: Report) -> Table {
   }
 
   // The new header has the count that the rows are paired by.
-  claim if succeeds { result.bytes.size >= 12 and result.bytes.load_le32(4) == result.row_count }
+  claim if succeeds {
+    result.bytes.size >= 12 and result.bytes.load_le32(4) == result.row_count
+  }
 
   fields = read_fields(bytes) else fail Unreadable.no_header
   stated = Layout.read(bytes)

@@ -20,14 +20,17 @@ fn pairs_that_meet(these: [Bounds], those: [Bounds]) -> List<(Int, Int)> {
   pairs
 }
 
-test "finds the pairs within a tree, once each" (corners: Corners) {
+test "the overlapping pairs within a tree are found, once each" (corners: Corners) {
   boxes = boxes_of(corners)
   var found = List<(Int, Int)>()
   Tree(boxes).each_pair((i, j) => found.push((min(i, j), max(i, j))))
   expect found.sorted() == pairs_that_meet(boxes, boxes).filter(((i, j)) => i < j)
 }
 
-test "finds the pairs between two lists, by a join or by searches" (a: Corners, b: Corners) {
+test "the overlapping pairs between two lists are found, by a join or by searches" (
+  a: Corners,
+  b: Corners,
+) {
   (these, those) = (boxes_of(a), boxes_of(b))
   tree = Tree(these)
   var joined = List<(Int, Int)>(), searched = List<(Int, Int)>()

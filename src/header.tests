@@ -13,7 +13,7 @@ test "a number in the wrong byte order is reported" {
   expect found.lines() == ["fixable: geometry: its header has the wrong {field.title}"]
 }
 
-test "other files are refused" {
+test "a file that isn't a shapefile of polygons is refused" {
   file = geometry_of([])
   expect Header.read(file[..99]) fails :not_a_shapefile
   expect Header.read(patched(file, 0, big([9995]))) fails :not_a_shapefile

@@ -12,39 +12,39 @@ fn repaired(shapes: [List<u8>]) -> Outcome {
   repair_set(geometry_of(numbered(shapes), reach: 50.0), none, table_of(shapes.size))
 }
 
-fn crossed() -> List<u8> { polygon([closed("20,20 26,23 26,20 20,23")]) }
+fn far_bow_tie() -> List<u8> { polygon([closed("20,20 26,23 26,20 20,23")]) }
 
 fn Part.checked(self) -> List<Text> {
   repair_set(@set.geometry, @set.index, @set.table).report.lines()
 }
 
 test "each set has its own shapes, rows and box, and empty shapes pass" {
-  division = divide(repaired([polygon([square(1, 4).reversed()]), crossed(), empty_shape]))
+  division = divide(repaired([polygon([square(1, 4).reversed()]), far_bow_tie(), empty_shape]))
   Division { passed, held, .. } = division
   expect shapes_in(passed.set) == [polygon([square(1, 4)]), empty_shape]
   expect passed.set.table[65..] == " plot0001 plot0003\u{1a}".bytes
   expect passed.set.geometry[36..68] == floats([1.0, 1.0, 4.0, 4.0])
-  expect shapes_in(held.set) == [crossed()]
+  expect shapes_in(held.set) == [far_bow_tie()]
   expect held.set.table[65..] == " plot0002\u{1a}".bytes
   expect held.set.geometry[36..68] == floats([20.0, 20.0, 26.0, 23.0])
 }
 
 test "a shape that can't be read takes the old box with it, and the passed set's shrinks" {
-  spoiled = each(crossed()[..100].list(), crossed() + [9, 9])
+  spoiled = each(far_bow_tie()[..100].list(), far_bow_tie() + [9, 9])
   Division { passed, held, .. } = divide(repaired([spoiled, polygon([square(1, 4)])]))
   expect passed.set.geometry[36..68] == floats([1.0, 1.0, 4.0, 4.0])
   expect held.set.geometry[36..68] == floats([0.0, 0.0, 50.0, 50.0])
 }
 
 test "the passed set may have no shapes" {
-  passed = divide(repaired([crossed()])).passed
+  passed = divide(repaired([far_bow_tie()])).passed
   bare = geometry_of([], reach: 0.0)
   expect passed
     == Part { rows: [], set: Shapefile { geometry: bare, index: bare, table: table_of(0) } }
 }
 
 test "a table with a fault isn't divided, even if no shape would be held" {
-  geometry = geometry_of(numbered([each(empty_shape, crossed()), empty_shape]))
+  geometry = geometry_of(numbered([each(empty_shape, far_bow_tie()), empty_shape]))
   table = each(patched(table_of(2), 74, "?"), table_of(2)[..80] + table_of(2)[81..])
   expect divide(repair_set(geometry, none, table)) fails :faulty_table
 }
@@ -125,11 +125,11 @@ test "each drawn shape is in one set with its row, and checks find just the repo
 
 test "a polygon of another type keeps its fault if one of the file's type is held with it" {
   foreign = polygon([square(1, 4).reversed()], each(15, 25))
-  whole = repaired([polygon([square(1, 4)]), foreign, crossed()])
+  whole = repaired([polygon([square(1, 4)]), foreign, far_bow_tie()])
   expect_part_of(whole, [1, 2], divide(whole).held)
 }
 
-test "if it's held alone, the held set has its type, and leaves nothing to fix" {
+test "a polygon of another type that's held alone gives the held set its type, with nothing to fix" {
   (code, is_backwards) = (each(15, 25), each(false, true))
   right = polygon([square(1, 4)], code, has_measures: true)
   foreign = if is_backwards { polygon([square(1, 4).reversed()], code, true) } else { right }

@@ -15,21 +15,45 @@ fn sound() -> List<List<u8>> {
   numbered([empty_shape, polygon([square(0, 9), square(2, 4).reversed()])])
 }
 
-fn backwards() -> List<List<u8>> {
+fn clockwise_hole() -> List<List<u8>> {
   numbered([empty_shape, polygon([square(0, 9), square(2, 4)])])
 }
 
-fn crossed() -> List<List<u8>> {
+fn crossing_rings() -> List<List<u8>> {
   numbered([empty_shape, polygon([square(0, 5), square(4, 9)])])
 }
 
-fn with_delivery(pieces: [List<u8>], scene: fn()) {
+fn backwards_triangle() -> List<u8> { polygon([closed("0,0 4,0 0,4")]) }
+fn triangle_at(x: Int) -> List<u8> { polygon([closed("{x},0 {x},8 {x + 8},0")]) }
+fn bow_tie() -> List<u8> { polygon([closed("0,0 6,3 6,0 0,3")]) }
+
+// Runs the scene with a set in in/, which has an entry and a row for each of these records. Its box
+// is a square from the origin to `reach`.
+fn with_delivery(pieces: [List<u8>], reach: F64 = 9.0, scene: fn()) {
   scenarios.run(main, autostart: false, () => {
-    write_file("in/plots.shp", geometry_of(pieces))
-    write_file("in/plots.shx", index_of(pieces, [0, 1]))
-    write_file("in/plots.dbf", table_of(2))
+    write_file("in/plots.shp", geometry_of(pieces, reach))
+    write_file("in/plots.shx", index_of(pieces, List.filled_by(pieces.size, at => at), reach))
+    write_file("in/plots.dbf", table_of(pieces.size))
     scene()
   })
+}
+
+// Gives both headers a fault, so that a test sees where their lines come in the report.
+fn clear_versions() {
+  for path in ["in/plots.shp", "in/plots.shx"] {
+    write_file(path, patched(bytes_at(path), 28, little([0])))
+  }
+}
+
+const version_fixes = """
+  fixed: geometry: its header has the wrong version
+  fixed: index: its header has the wrong version
+  """
+
+fn bytes_at(path: Str) -> List<u8> { read_file_bytes(path) else panic("there's no such file") }
+
+fn remove_file(path: Str) {
+  main_host().edit_disk(disk => { _ = disk.files.swap_remove(path) })
 }
 
 test "a check of a sound set exits with 0" with scenarios {
@@ -39,7 +63,7 @@ test "a check of a sound set exits with 0" with scenarios {
 }
 
 test "a check that finds a fault exits with 1" with scenarios {
-  with_delivery(backwards(), () => {
+  with_delivery(clockwise_hole(), () => {
     stdout = """
       fixable: shape 2: ring 2 is a hole in ring 1, but runs clockwise
       1 fixable, 0 unrepaired
@@ -50,7 +74,7 @@ test "a check that finds a fault exits with 1" with scenarios {
 }
 
 test "crossing rings are reported" with scenarios {
-  with_delivery(crossed(), () => {
+  with_delivery(crossing_rings(), () => {
     stdout = """
       unrepaired: shape 2: ring 1 crosses ring 2 between (0, 5) and (5, 5)
       0 fixable, 1 unrepaired
@@ -108,7 +132,8 @@ test "an edited geometry is refused with the index from before, and repaired wit
 
 test "a later record counts even if it's alike, and the lowest shape is named" with scenarios {
   pieces = [1, 2, 2, 1].map(number => record(number, empty_shape))
-  with_delivery(pieces, () => {
+  with_delivery(pieces[..2], () => {
+    write_file("in/plots.shp", geometry_of(pieces))
     expect_refusal("shape 1 has a later record than the one that the index leads to")
   })
 }
@@ -139,7 +164,7 @@ test "a field that has become narrower gets a note, and the table stays as it is
 
 test "a repair writes a sound set with its companions, and leaves the delivery alone"
     with scenarios {
-  with_delivery(backwards(), () => {
+  with_delivery(clockwise_hole(), () => {
     for extension in ["prj", "CPG", "shp.xml", "sbn"] {
       write_file("in/plots.{extension}", extension)
     }
@@ -158,14 +183,14 @@ test "a repair writes a sound set with its companions, and leaves the delivery a
     }
 
     expect read_file("new/plots.sbn") is none
-    expect read_file_bytes("in/plots.shp") == geometry_of(backwards())
+    expect read_file_bytes("in/plots.shp") == geometry_of(clockwise_hole())
   })
 }
 
 test "a set with crossing rings is still written, and exits with 1" with scenarios {
-  with_delivery(crossed(), () => {
+  with_delivery(crossing_rings(), () => {
     expect run_command("in/plots.shp --out new").exit_code == 1
-    expect read_file_bytes("new/plots.shp") == geometry_of(crossed())
+    expect read_file_bytes("new/plots.shp") == geometry_of(crossing_rings())
   })
 }
 
@@ -210,15 +235,15 @@ test "a set takes a file in the other case only if it lacks its own and has no n
 }
 
 test "the delivery can't be overwritten" with scenarios {
-  with_delivery(backwards(), () => {
+  with_delivery(clockwise_hole(), () => {
     stderr = "shprepair: can't write the repaired set: in: it already exists\n"
     expect run_command("in/plots.shp --out in") == CommandResult { exit_code: 2, stderr }
-    expect read_file_bytes("in/plots.shp") == geometry_of(backwards())
+    expect read_file_bytes("in/plots.shp") == geometry_of(clockwise_hole())
   })
 }
 
 test "whatever fails, the new set is whole or isn't there" with scenarios {
-  with_delivery(backwards(), () => check_all_or_nothing("in/plots.shp --out new", reads: [
+  with_delivery(clockwise_hole(), () => check_all_or_nothing("in/plots.shp --out new", reads: [
     "in/plots.shp", "new/plots.shp",
   ]))
 }
@@ -227,37 +252,23 @@ test "two runs on one folder act as if one ran after the other" (is_second_a_che
     with scenarios {
   first = "in/plots.shp --out new"
   second = if is_second_a_check { "new/plots.shp" } else { first }
-  with_delivery(backwards(), () => check_concurrent(first, second))
+  with_delivery(clockwise_hole(), () => check_concurrent(first, second))
 }
-
-// As in the ticket's cases, the headers have 0 for the version.
-fn with_unversioned(shapes: [List<u8>], reach: F64, has_index: Bool, scene: fn()) {
-  pieces = numbered(shapes)
-  index = index_of(pieces, List.filled_by(shapes.size, at => at), reach)
-  scenarios.run(main, autostart: false, () => {
-    write_file("plots.shp", patched(geometry_of(pieces, reach), 28, little([0])))
-    if has_index { write_file("plots.shx", patched(index, 28, little([0]))) }
-    write_file("plots.dbf", table_of(shapes.size))
-    scene()
-  })
-}
-
-fn backwards_triangle() -> List<u8> { polygon([closed("0,0 4,0 0,4")]) }
-
-fn written(path: Str) -> List<u8> { read_file_bytes(path) else panic("it wasn't written") }
 
 test "faulty shapes are held with their rows, and a check of either set finds nothing new"
     with scenarios {
   shapes = [
     backwards_triangle(),
     empty_shape,
-    polygon([closed("0,0 6,3 6,0 0,3")]),
+    bow_tie(),
     polygon([closed("8,0 8,4 12,0")]),
     polygon([path("20,20 20,24 24,24 24,20")]),
   ]
-  with_unversioned(shapes, 24.0, has_index: false, () => {
-    write_file("plots.dbf", patched(table_of(5), 92, "*"))
-    for extension in ["prj", "dbt"] { write_file("plots.{extension}", extension) }
+  with_delivery(numbered(shapes), reach: 24.0, () => {
+    clear_versions()
+    remove_file("in/plots.shx")
+    write_file("in/plots.dbf", patched(table_of(5), 92, "*"))
+    for extension in ["prj", "dbt"] { write_file("in/plots.{extension}", extension) }
 
     var stdout = """
       note: table: row 4 is marked as deleted, and stays with its shape
@@ -271,12 +282,12 @@ test "faulty shapes are held with their rows, and a check of either set finds no
       3 fixed, 2 unrepaired; 3 passed, 2 held
 
       """
-    expect run_command("plots.shp --out new --hold") == CommandResult { exit_code: 1, stdout }
-    expect written("new/plots.dbf")
+    expect run_command("in/plots.shp --out new --hold") == CommandResult { exit_code: 1, stdout }
+    expect bytes_at("new/plots.dbf")
       == concat([table_of(3)[..65], " plot0001 plot0002*plot0004\u{1a}"])
-    expect written("new/held/plots.dbf") == concat([table_of(2)[..65], " plot0003 plot0005\u{1a}"])
-    expect written("new/plots.shp")[36..68] == floats([0.0, 0.0, 12.0, 4.0])
-    expect written("new/held/plots.shp") == geometry_of(numbered([shapes[2], shapes[4]]), 24.0)
+    expect bytes_at("new/held/plots.dbf") == concat([table_of(2)[..65], " plot0003 plot0005\u{1a}"])
+    expect bytes_at("new/plots.shp")[36..68] == floats([0.0, 0.0, 12.0, 4.0])
+    expect bytes_at("new/held/plots.shp") == geometry_of(numbered([shapes[2], shapes[4]]), 24.0)
     for extension in ["prj", "dbt"] {
       expect read_file("new/plots.{extension}") == extension
       expect read_file("new/held/plots.{extension}") == extension
@@ -310,21 +321,21 @@ test "if every shape is held, the passed set is still written, and each fault ha
     with scenarios {
   point = little([1]) + floats([2.0, 2.0])
   shapes = [point, polygon([closed("0,0 4,4 4,0 0,8"), closed("20,20 20,24")])]
-  with_unversioned(shapes, 24.0, has_index: true, () => {
-    write_file("plots.shp", patched(written("plots.shp"), 24, little([0])))
+  with_delivery(numbered(shapes), reach: 24.0, () => {
+    clear_versions()
+    write_file("in/plots.shp", patched(bytes_at("in/plots.shp"), 24, little([0])))
     stdout = """
       unrepaired: shape 1: it isn't the same kind of shape as the file's
       unrepaired: shape 2: ring 1 crosses itself between (0, 0) and (4, 4)
       unrepaired: shape 2: ring 2 has too few points to enclose anything
       fixed: geometry: its header has the wrong file length
-      fixed: geometry: its header has the wrong version
-      fixed: index: its header has the wrong version
+      {version_fixes}
       held: shape 1 is shape 1 of the held set
       held: shape 2 is shape 2 of the held set
       3 fixed, 3 unrepaired; 0 passed, 2 held
 
       """
-    expect run_command("plots.shp --out new --hold") == CommandResult { exit_code: 1, stdout }
+    expect run_command("in/plots.shp --out new --hold") == CommandResult { exit_code: 1, stdout }
     expect read_file("new/held/faults.csv") == """
       shape,held_shape,x,y,fault
       1,1,,,"it isn't the same kind of shape as the file's"
@@ -337,19 +348,19 @@ test "if every shape is held, the passed set is still written, and each fault ha
 }
 
 test "if nothing is held, the files are just as without --hold" with scenarios {
-  with_unversioned([backwards_triangle(), empty_shape], 4.0, has_index: true, () => {
-    write_file("plots.prj", "prj")
+  with_delivery(numbered([backwards_triangle(), empty_shape]), reach: 4.0, () => {
+    clear_versions()
+    write_file("in/plots.prj", "prj")
     stdout = """
       fixed: shape 1: ring 1 is an outline, but runs counterclockwise
-      fixed: geometry: its header has the wrong version
-      fixed: index: its header has the wrong version
+      {version_fixes}
       3 fixed, 0 unrepaired; 2 passed, 0 held
 
       """
-    expect run_command("plots.shp --out new --hold") == CommandResult { stdout }
-    expect run_command("plots.shp --out plain").exit_code == 0
+    expect run_command("in/plots.shp --out new --hold") == CommandResult { stdout }
+    expect run_command("in/plots.shp --out plain").exit_code == 0
     for extension in ["shp", "shx", "dbf", "prj"] {
-      expect written("new/plots.{extension}") == written("plain/plots.{extension}")
+      expect bytes_at("new/plots.{extension}") == bytes_at("plain/plots.{extension}")
       expect read_file_bytes("new/held/plots.{extension}") is none
     }
 
@@ -362,10 +373,11 @@ test "--hold refuses a table with a fault, unless the set is refused already" wi
     (2, "the table has faults, so its rows can't be divided safely"),
     (3, "the geometry has 2 shapes, but the table has 3 rows"),
   )
-  with_unversioned([backwards_triangle(), empty_shape], 4.0, has_index: true, () => {
-    write_file("plots.dbf", patched(table_of(row_count), 74, "x"))
-    stderr = "shprepair: can't repair plots.shp: {reason}\n"
-    expect run_command("plots.shp --out new --hold") == CommandResult { exit_code: 3, stderr }
+  with_delivery(numbered([backwards_triangle(), empty_shape]), reach: 4.0, () => {
+    clear_versions()
+    write_file("in/plots.dbf", patched(table_of(row_count), 74, "x"))
+    stderr = "shprepair: can't repair in/plots.shp: {reason}\n"
+    expect run_command("in/plots.shp --out new --hold") == CommandResult { exit_code: 3, stderr }
     expect read_file_bytes("new/plots.shp") is none
   })
 }
@@ -379,13 +391,16 @@ test "--hold without --out is a wrong command line" with scenarios {
 }
 
 test "whatever fails, the two sets appear together or not at all" with scenarios {
-  with_delivery(crossed(), () => check_all_or_nothing("in/plots.shp --out new --hold", reads: [
-    "new/plots.shp", "new/held/plots.shp",
-  ]))
+  with_delivery(
+    crossing_rings(),
+    () => check_all_or_nothing("in/plots.shp --out new --hold", reads: [
+      "new/plots.shp", "new/held/plots.shp",
+    ]),
+  )
 }
 
 test "a run that holds shapes and one that doesn't never mix their files" with scenarios {
-  with_delivery(crossed(), () => {
+  with_delivery(crossing_rings(), () => {
     check_concurrent("in/plots.shp --out new --hold", "in/plots.shp --out new")
   })
 }
@@ -413,17 +428,17 @@ fn contents(folder: Str) -> Map<Text, List<u8>?> {
 fn names_in(folder: Str) -> Text { contents(folder).keys().sorted().join(" ") }
 
 test "--replace leaves nothing of the old set" with scenarios {
-  with_unversioned([backwards_triangle(), empty_shape], 4.0, has_index: true, () => {
+  with_delivery(numbered([backwards_triangle(), empty_shape]), reach: 4.0, () => {
+    clear_versions()
     write_old("plots.shp plots.shx plots.dbf plots.prj plots.QIX plots.shp.xml")
     write_old("held/plots.shp held/plots.shx held/plots.dbf held/faults.csv")
     stdout = """
       fixed: shape 1: ring 1 is an outline, but runs counterclockwise
-      fixed: geometry: its header has the wrong version
-      fixed: index: its header has the wrong version
+      {version_fixes}
       3 fixed, 0 unrepaired
 
       """
-    expect run_command("plots.shp --out out --replace") == CommandResult { stdout }
+    expect run_command("in/plots.shp --out out --replace") == CommandResult { stdout }
     expect names_in("out") == "plots.dbf plots.shp plots.shx"
     expect run_command("out/plots.shp") == CommandResult { stdout: "0 fixable, 0 unrepaired\n" }
 
@@ -432,28 +447,26 @@ test "--replace leaves nothing of the old set" with scenarios {
   })
 }
 
-fn bow_tie() -> List<u8> { polygon([closed("0,0 6,3 6,0 0,3")]) }
-
 test "--replace with --hold leaves nothing of the old held set" with scenarios {
-  with_unversioned([bow_tie(), empty_shape], 6.0, has_index: true, () => {
-    for path in ["plots.shp", "plots.shx"] {
-      write_file(path, patched(written(path), 60, floats([3.0])))
+  with_delivery(numbered([bow_tie(), empty_shape]), reach: 6.0, () => {
+    clear_versions()
+    for path in ["in/plots.shp", "in/plots.shx"] {
+      write_file(path, patched(bytes_at(path), 60, floats([3.0])))
     }
 
     write_old("plots.shp plots.shx plots.dbf")
     write_old("held/plots.shp held/plots.shx held/plots.dbf held/plots.cpg held/faults.csv")
     stdout = """
       unrepaired: shape 1: ring 1 crosses itself between (0, 0) and (6, 3)
-      fixed: geometry: its header has the wrong version
-      fixed: index: its header has the wrong version
+      {version_fixes}
       held: shape 1 is shape 1 of the held set
       2 fixed, 1 unrepaired; 1 passed, 1 held
 
       """
-    expect run_command("plots.shp --out out --replace --hold")
+    expect run_command("in/plots.shp --out out --replace --hold")
       == CommandResult { exit_code: 1, stdout }
     expect names_in("out/held") == "faults.csv plots.dbf plots.shp plots.shx"
-    expect run_command("plots.shp --out new --hold").exit_code == 1
+    expect run_command("in/plots.shp --out new --hold").exit_code == 1
     expect contents("out") == contents("new")
   })
 }
@@ -462,7 +475,7 @@ const allowed_extensions = "shp shx dbf prj cpg dbt fpt shp.xml sbn sbx qix"
 
 test "a new, empty or full folder ends up just as a new one does without --replace" with scenarios {
   (hold, before) = (each("", " --hold"), each("new", "empty", "empty held", "full"))
-  with_delivery(crossed(), () => {
+  with_delivery(crossing_rings(), () => {
     write_file("in/plots.prj", "prj")
     if before == "empty" { make_folder("out") }
     if before == "empty held" { make_folder("out/held") }
@@ -515,7 +528,7 @@ test "a folder that holds anything else isn't replaced" with scenarios {
     "held/plots.prj/",
     "old/",
   )
-  with_delivery(backwards(), () => {
+  with_delivery(clockwise_hole(), () => {
     write_old("plots.shp plots.shx plots.dbf held/faults.csv")
     if other.strip_suffix("/") is some(path) { make_folder("out/{path}") } else { write_old(other) }
     for hold in ["", " --hold"] {
@@ -536,7 +549,7 @@ test "a set replaces its own last run, however its geometry is named" with scena
   (geometry, table) =
     each(("A.V2.SHP", "A.V2.DBF"), ("a.Shp", "a.dbf"), ("a", "a.dbf"), ("held.shp", "held.dbf"))
   with_delivery(sound(), () => {
-    write_file(geometry, geometry_of(crossed()))
+    write_file(geometry, geometry_of(crossing_rings()))
     write_file(table, table_of(2))
     first = run_command("{geometry} --out out --hold")
     expect first.exit_code == 1
@@ -545,7 +558,7 @@ test "a set replaces its own last run, however its geometry is named" with scena
 }
 
 test "a set that's refused exits with 3, whatever the folder holds" with scenarios {
-  with_delivery(crossed(), () => {
+  with_delivery(crossing_rings(), () => {
     expect run_command("in/plots.shp --out out").exit_code == 1
     if each(false, true) { write_old("notes.txt") }
     check = run_command("out/plots.shp")
@@ -562,7 +575,7 @@ test "a set that's refused exits with 3, whatever the folder holds" with scenari
 
 test "a folder that holds the delivery isn't replaced, however it's spelled" with scenarios {
   (shp, folder) = (each("out/plots.shp", "out/held/plots.shp"), each("out", "in/../out/", "OUT"))
-  with_delivery(crossed(), () => {
+  with_delivery(crossing_rings(), () => {
     main_host().edit_disk(disk => { disk.ignores_case = folder == "OUT" })
     expect run_command("in/plots.shp --out out --hold").exit_code == 1
     message = "can't replace {folder}: it holds the delivered files"
@@ -571,7 +584,7 @@ test "a folder that holds the delivery isn't replaced, however it's spelled" wit
 }
 
 test "without --replace, not even the same set is replaced" with scenarios {
-  with_delivery(crossed(), () => {
+  with_delivery(crossing_rings(), () => {
     write_old("plots.shp plots.shx plots.dbf")
     message = "can't write the repaired set: out: it already exists"
     expect_no_change("in/plots.shp --out out{each("", " --hold")}", 2, message)
@@ -588,7 +601,7 @@ test "--replace without --out is a wrong command line" with scenarios {
 
 // The last run held a shape, and the delivery has been corrected since, with its rows reordered.
 fn with_last_run(scene: fn()) {
-  with_delivery(crossed(), () => {
+  with_delivery(crossing_rings(), () => {
     write_file("in/plots.prj", "prj")
     expect run_command("in/plots.shp --out out --hold").exit_code == 1
     pieces = numbered([polygon([square(0, 9)]), empty_shape])
@@ -684,22 +697,22 @@ fn boxed(corners: Str) -> List<u8> {
 test "a shape whose points were wiped is held as it is, and no box reaches the origin"
     with scenarios {
   wiped = boxed("10,12 10,20 20,16 0,0 0,0")
-  with_unversioned([wiped], 20.0, has_index: true, () => {
-    for path in ["plots.shp", "plots.shx"] {
-      write_file(path, patched(written(path), 36, floats([10.0, 10.0])))
+  with_delivery(numbered([wiped]), reach: 20.0, () => {
+    clear_versions()
+    for path in ["in/plots.shp", "in/plots.shx"] {
+      write_file(path, patched(bytes_at(path), 36, floats([10.0, 10.0])))
     }
 
     fault = "some of its points seem to have been wiped"
     stdout = """
       unrepaired: shape 1: {fault}
-      fixed: geometry: its header has the wrong version
-      fixed: index: its header has the wrong version
+      {version_fixes}
       held: shape 1 is shape 1 of the held set
       2 fixed, 1 unrepaired; 0 passed, 1 held
 
       """
-    expect run_command("plots.shp --out out --hold") == CommandResult { exit_code: 1, stdout }
-    expect written("out/held/plots.shp")[36..] == written("plots.shp")[36..]
+    expect run_command("in/plots.shp --out out --hold") == CommandResult { exit_code: 1, stdout }
+    expect bytes_at("out/held/plots.shp")[36..] == bytes_at("in/plots.shp")[36..]
     expect read_file("out/held/faults.csv") == "shape,held_shape,x,y,fault\n1,1,,,\"{fault}\"\n"
     expect run_command("out/held/plots.shp") == CommandResult {
       exit_code: 1,
@@ -709,16 +722,16 @@ test "a shape whose points were wiped is held as it is, and no box reaches the o
 }
 
 test "a ring that just begins and ends at the origin has its box corrected" with scenarios {
-  with_unversioned([boxed("0,0 0,8 8,0")], 8.0, has_index: true, () => {
+  with_delivery(numbered([boxed("0,0 0,8 8,0")]), reach: 8.0, () => {
+    clear_versions()
     stdout = """
       fixed: shape 1: its bounding box doesn't match its points
-      fixed: geometry: its header has the wrong version
-      fixed: index: its header has the wrong version
+      {version_fixes}
       3 fixed, 0 unrepaired
 
       """
-    expect run_command("plots.shp --out out") == CommandResult { stdout }
-    expect written("out/plots.shp")[112..144] == floats([0.0, 0.0, 8.0, 8.0])
+    expect run_command("in/plots.shp --out out") == CommandResult { stdout }
+    expect bytes_at("out/plots.shp")[112..144] == floats([0.0, 0.0, 8.0, 8.0])
   })
 }
 
@@ -758,8 +771,9 @@ test "a delivery that's copied over during a run isn't mixed with the old one" w
   })
 }
 
-test "nor is one in which any files are rewritten, added or removed, at any moment" (seed: u64)
-    with scenarios {
+test "no set is mixed, whichever files are rewritten, added or removed, and at whatever moment" (
+  seed: u64,
+) with scenarios {
   var rng = random.new(seed)
   pieces = numbered([polygon([square(0, 5), square(4, 9)]), empty_shape])
   var next: Map<Text, List<u8>> = Map.of_pairs([
@@ -775,14 +789,12 @@ test "nor is one in which any files are rewritten, added or removed, at any mome
   removed = changed.filter(extension => extension != "shp" and rng.chance(0.2))
   options = ["", " --out FOLDER", " --out FOLDER --hold", " --out FOLDER --replace"][rng.below(4)]
   operation = rng.between(1, last_operation)
-  with_delivery(crossed(), () => {
+  with_delivery(crossing_rings(), () => {
     for extension in delivered { write_file("in/plots.{extension}", "old") }
 
     expect_one_set_or_none("in/plots.shp{options}", operation, () => {
       for extension in changed { write_file("in/plots.{extension}", next[extension]) }
-      main_host().edit_disk(disk => {
-        for extension in removed { _ = disk.files.swap_remove("in/plots.{extension}") }
-      })
+      for extension in removed { remove_file("in/plots.{extension}") }
     })
   })
 }
@@ -796,16 +808,12 @@ fn areas() -> List<u8> {
 
 fn with_table(table: [u8], scene: fn()) {
   shapes = [empty_shape, empty_shape, polygon([closed("0,0 0,8 8,0")])]
-  with_unversioned(shapes, 8.0, has_index: true, () => {
-    write_file("plots.dbf", table)
+  with_delivery(numbered(shapes), reach: 8.0, () => {
+    clear_versions()
+    write_file("in/plots.dbf", table)
     scene()
   })
 }
-
-const version_fixes = """
-  fixed: geometry: its header has the wrong version
-  fixed: index: its header has the wrong version
-  """
 
 test "a table whose values have shifted is reported, however many end marks it has" with scenarios {
   shifted = each(areas()[..99] + areas()[100..], patched(areas(), 8, [98]))
@@ -817,31 +825,27 @@ test "a table whose values have shifted is reported, however many end marks it h
       2 fixed, 1 unrepaired
 
       """
-    expect run_command("plots.shp --out new") == CommandResult { exit_code: 1, stdout }
-    expect written("new/plots.dbf") == table
+    expect run_command("in/plots.shp --out new") == CommandResult { exit_code: 1, stdout }
+    expect bytes_at("new/plots.dbf") == table
 
     reason = "the table has faults, so its rows can't be divided safely"
-    expect_no_change("plots.shp --out out --hold", 3, "can't repair plots.shp: {reason}")
+    expect_no_change("in/plots.shp --out out --hold", 3, "can't repair in/plots.shp: {reason}")
   })
 }
 
 test "a whole table is sound, however many end marks it has" with scenarios {
   table = areas() + List.filled(each(0, 1, 2, 101), u8(0x1a))
   with_table(table, () => {
-    expect run_command("plots.shp --out out")
+    expect run_command("in/plots.shp --out out")
       == CommandResult { stdout: "{version_fixes}\n2 fixed, 0 unrepaired\n" }
-    expect written("out/plots.dbf") == table
+    expect bytes_at("out/plots.dbf") == table
   })
 }
 
-fn triangle_at(x: Int) -> List<u8> { polygon([closed("{x},0 {x},8 {x + 8},0")]) }
-
 test "zeros that pad a geometry don't stand in for a record that it has lost" with scenarios {
   pieces = numbered([empty_shape, triangle_at(0), triangle_at(10)])
-  with_delivery(sound(), () => {
+  with_delivery(pieces, () => {
     write_file("in/plots.shp", geometry_of([pieces[0], pieces[2], List.filled(12, u8(0))]))
-    write_file("in/plots.shx", index_of(pieces, [0, 1, 2]))
-    write_file("in/plots.dbf", table_of(3))
     expect_refusal("the geometry has 2 shapes, but the table has 3 rows")
   })
 }
@@ -855,28 +859,27 @@ test "another set's index doesn't turn a polygon's measures into a shape" with s
 
     write_file("in/plots.dbf", table_of(1))
     expect run_command("in/plots.shp --out new").exit_code == 0
-    expect written("new/plots.shp")[100..] == record(1, measured)
-    expect written("new/plots.shx")[100..] == index_of(numbered([measured]), [0])[100..]
+    expect bytes_at("new/plots.shp")[100..] == record(1, measured)
+    expect bytes_at("new/plots.shx")[100..] == index_of(numbered([measured]), [0])[100..]
   })
 }
 
 test "a refusal gives no count if some of the records couldn't be found" with scenarios {
   shapes = [empty_shape, empty_shape, triangle_at(0)]
   pieces = List.filled_by(3, at => big([at, shapes[at].size]) + shapes[at])
-  scenarios.run(main, autostart: false, () => {
-    write_file("in/plots.shp", geometry_of(pieces))
-    write_file("in/plots.dbf", table_of(3))
+  with_delivery(pieces, () => {
+    remove_file("in/plots.shx")
     expect_refusal("the geometry is too damaged to be sure how many shapes it has")
   })
 }
-
-fn small_triangle() -> List<u8> { polygon([closed("0,0 0,8 8,0")]) }
 
 test "an island and its lake are turned, whatever order the rings come in" with scenarios {
   (island, land, lake) = (closed("4,4 4,12 12,4"), closed("0,0 0,32 32,0"), closed("2,2 24,2 2,24"))
   delivered = polygon([island.reversed(), land, lake.reversed()])
   shapes = [empty_shape, polygon([square(2, 6)]), delivered, empty_shape]
-  with_unversioned(shapes, 32.0, has_index: false, () => {
+  with_delivery(numbered(shapes), reach: 32.0, () => {
+    clear_versions()
+    remove_file("in/plots.shx")
     stdout = """
       fixed: shape 3: ring 1 is an island in ring 3, but runs counterclockwise
       fixed: shape 3: ring 3 is a hole in ring 2, but runs clockwise
@@ -885,16 +888,17 @@ test "an island and its lake are turned, whatever order the rings come in" with 
       4 fixed, 0 unrepaired
 
       """
-    expect run_command("plots.shp --out out") == CommandResult { stdout }
+    expect run_command("in/plots.shp --out out") == CommandResult { stdout }
     right = shapes[..2] + [polygon([island, land, lake]), empty_shape]
-    expect written("out/plots.shp") == geometry_of(numbered(right), 32.0)
+    expect bytes_at("out/plots.shp") == geometry_of(numbered(right), 32.0)
   })
 }
 
 test "a check lists the table's faults, then the shapes', then the headers'" with scenarios {
-  with_unversioned([small_triangle(), empty_shape], 8.0, has_index: true, () => {
-    write_file("plots.shp", patched(written("plots.shp"), 104, big([112])))
-    write_file("plots.dbf", patched(table_of(2), 4, little([0])))
+  with_delivery(numbered([triangle_at(0), empty_shape]), reach: 8.0, () => {
+    clear_versions()
+    write_file("in/plots.shp", patched(bytes_at("in/plots.shp"), 104, big([112])))
+    write_file("in/plots.dbf", patched(table_of(2), 4, little([0])))
     stdout = """
       fixable: table: its row count is 2, but its header says 0
       fixable: shape 1: it has 112 bytes, but its record says 224
@@ -903,12 +907,12 @@ test "a check lists the table's faults, then the shapes', then the headers'" wit
       4 fixable, 0 unrepaired
 
       """
-    expect run_command("plots.shp") == CommandResult { exit_code: 1, stdout }
+    expect run_command("in/plots.shp") == CommandResult { exit_code: 1, stdout }
   })
 }
 
 test "an index in another order than the geometry is refused" with scenarios {
-  pieces = numbered([small_triangle(), empty_shape])
+  pieces = numbered([triangle_at(0), empty_shape])
   with_delivery(pieces, () => {
     write_file("in/plots.shx", index_of(pieces, [1, 0]))
     expect_refusal("the index and the geometry put the shapes in different orders")
@@ -916,20 +920,20 @@ test "an index in another order than the geometry is refused" with scenarios {
 }
 
 test "a set that has lost its first row and its last shape is refused" with scenarios {
-  pieces = numbered([small_triangle(), empty_shape, empty_shape])
+  pieces = numbered([triangle_at(0), empty_shape, empty_shape])
   with_delivery(pieces, () => {
     write_file("in/plots.shp", geometry_of(pieces)[..232])
-    write_file("in/plots.shx", index_of(pieces, [0, 1, 2]))
     write_file("in/plots.dbf", table_of(3)[..65] + table_of(3)[74..])
     expect_refusal("rows and shapes have both been lost, and they may not have belonged together")
   })
 }
 
 test "a geometry that's cut off before an edited shape's new record is refused" with scenarios {
-  pieces = numbered([empty_shape, empty_shape]) + [record(1, small_triangle())]
+  pieces = numbered([empty_shape, empty_shape]) + [record(1, triangle_at(0))]
   with_delivery(pieces, () => {
     write_file("in/plots.shp", geometry_of(pieces)[..124])
     write_file("in/plots.shx", index_of(pieces, [2, 1]))
+    write_file("in/plots.dbf", table_of(2))
     expect_refusal("the geometry is cut short, and has only an older copy of an edited shape")
   })
 }
@@ -937,9 +941,10 @@ test "a geometry that's cut off before an edited shape's new record is refused" 
 test "rings that share a stretch are held, and a passed row that ends like an end mark is sound"
     with scenarios {
   sharing = polygon([closed("0,0 0,8 8,0"), closed("2,6 6,2 8,8")])
-  with_unversioned([empty_shape, sharing], 8.0, has_index: true, () => {
-    write_file("plots.shp", patched(written("plots.shp"), 24, big([0])))
-    write_file("plots.dbf", patched(table_of(2), 73, [0x1a]))
+  with_delivery(numbered([empty_shape, sharing]), reach: 8.0, () => {
+    clear_versions()
+    write_file("in/plots.shp", patched(bytes_at("in/plots.shp"), 24, big([0])))
+    write_file("in/plots.dbf", patched(table_of(2), 73, [0x1a]))
     fault = "ring 1 runs along ring 2 between (0, 8) and (8, 0)"
     stdout = """
       unrepaired: shape 2: {fault}
@@ -949,10 +954,10 @@ test "rings that share a stretch are held, and a passed row that ends like an en
       3 fixed, 1 unrepaired; 1 passed, 1 held
 
       """
-    expect run_command("plots.shp --out out --hold") == CommandResult { exit_code: 1, stdout }
-    expect written("out/held/plots.shp") == geometry_of([record(1, sharing)], 8.0)
+    expect run_command("in/plots.shp --out out --hold") == CommandResult { exit_code: 1, stdout }
+    expect bytes_at("out/held/plots.shp") == geometry_of([record(1, sharing)], 8.0)
     expect read_file("out/held/faults.csv") == "shape,held_shape,x,y,fault\n2,1,2,6,\"{fault}\"\n"
-    expect written("out/plots.dbf")[65..] == concat([" plot000", [26, 26, 4, 26]])
+    expect bytes_at("out/plots.dbf")[65..] == concat([" plot000", [26, 26, 4, 26]])
 
     expect run_command("out/plots.shp") == CommandResult { stdout: "0 fixable, 0 unrepaired\n" }
     message = "can't replace out: it holds the delivered files"

@@ -2,7 +2,7 @@ fn side_of_sign(cross_product: Int) -> Side {
   if cross_product > 0 { :left } else if cross_product < 0 { :right } else { :on }
 }
 
-test "agrees with whole numbers, even at scales that underflow or overflow" (
+test "the side of a line agrees with whole numbers, even at scales that underflow or overflow" (
   xs: [i8; 3],
   ys: [i8; 3],
 ) {
@@ -15,7 +15,7 @@ test "agrees with whole numbers, even at scales that underflow or overflow" (
   }
 }
 
-test "is right for points that miss a line by the last bit" {
+test "the side of a line is right for points that miss a line by the last bit" {
   for east in 0..24 {
     for north in 0..24 {
       near = Point { x: 0.5 + F64(east).ldexp(-53), y: 0.5 + F64(north).ldexp(-53) }
@@ -25,7 +25,7 @@ test "is right for points that miss a line by the last bit" {
   }
 }
 
-test "is right when huge and tiny coordinates meet" {
+test "the side of a line is right when huge and tiny coordinates meet" {
   start = Point { x: -1e308, y: -1e308 }
   end = Point { x: 1e308, y: 1e308 }
   expect side(start, end, Point { x: 0.0, y: 1e-320 }) == :left
@@ -51,7 +51,7 @@ test "an intersection is the nearest there is to the true one, at any scale" (
   }
 }
 
-test "and so it is for edges that are almost parallel, or both huge and tiny" {
+test "an intersection is the nearest there is, for edges that are almost parallel, or huge and tiny" {
   (start, end) = (at(512345.1, 6123456.7), at(513345.8, 6124156.3))
   (a, b) = (at(512345.1, 6123456.700000003), at(513345.8, 6124156.299999996))
   expect intersection(start, end, a, b) == at(512773.9714285714, 6123756.528571429)

@@ -149,7 +149,7 @@ test "a shape that has lost or gained bytes doesn't spoil the next" {
   expect shapes_in(repair_set(geometry, sound.index, sound.table).set)[1..] == shapes[1..]
 }
 
-test "nor does one whose counts are lost, even without an index" {
+test "a shape whose counts are lost doesn't spoil the next, even without an index" {
   sound = set_of([polygon([]), empty_shape])
   geometry = sound.geometry[..148] + sound.geometry[152..]
   expect shapes_in(repair_set(geometry, none, sound.table).set)[1] == empty_shape
@@ -228,7 +228,9 @@ test "a drawn set comes back sound, whichever of its lengths or its numbers are 
   }
 }
 
-test "so does one with both wrong, unless nothing shows that an empty shape is there" (seed: u64) {
+test "a set with wrong lengths and numbers comes back sound, unless they hide an empty shape" (
+  seed: u64,
+) {
   var rng = random.new(seed)
   for _ in 0..40 {
     sound = Drawn(edit rng)
@@ -360,7 +362,9 @@ test "a badly damaged set is refused for that damage, or each row keeps its own 
   expect_refused_or_paired(set_of(sound_shapes()), harms)
 }
 
-test "the same goes for a drawn set, with damage anywhere in it" (seed: u64) {
+test "a drawn set with damage anywhere is refused for that damage, or each row keeps its own shape" (
+  seed: u64,
+) {
   var rng = random.new(seed)
   for _ in 0..20 {
     drawn = Drawn(edit rng)
@@ -395,7 +399,7 @@ test "the heights that an edit leaves behind a level shape don't become its meas
   expect shapes_in(set.repaired().set) == set.shapes
 }
 
-test "nor do they hide the next record, if its header reads as one more measure" {
+test "the heights that an edit leaves behind don't hide a next record that reads as a measure" {
   var set = Edited(15, [roof(6, 12.0), roof(15, 12.0)])
   set.rewrite(0, roof(4, 12.0))
   expect shapes_in(set.repaired().set) == set.shapes
@@ -664,7 +668,7 @@ test "a geometry that's sound, padded or cut short is still counted" {
   expect repair_set(geometry, index, table_of(each(3, 5))) fails Doubt.counts_differ(4, _)
 }
 
-test "so is one that was edited, if its numbers or its index show that no record was missed" {
+test "an edited geometry is counted if its numbers or its index show that no record was missed" {
   (row, has_index) = each((0, false), (0, true), (1, true))
   var set = Edited(15, [roof(9, 12.0), roof(9, 12.0)])
   set.rewrite(row, roof(4, 12.0))

@@ -56,7 +56,7 @@ fn expect_same_as_model(paths: [List<Point>]) {
   if not found.has(:crossing) { expect found.has(:overlap) == any_overlap(paths) }
 }
 
-test "finds the same conflicts as the model, on a grid and in a survey" {
+test "the conflicts that are found are the model's, on a grid and in a survey" {
   var rng = random.new(1)
   is_surveyed = each(false, true)
   for _ in 0..10_000 {
@@ -67,7 +67,7 @@ test "finds the same conflicts as the model, on a grid and in a survey" {
 
 // Whether two paths cross where they meet depends only on the bearings that they come from and go
 // to. Random rings seldom meet there and nowhere else.
-test "and for every way in which a ring can pass one spot twice" {
+test "the conflicts are the model's for every way in which a ring can pass one spot twice" {
   set_time_limit(120s)
   spot = Point { x: 0.0, y: 0.0 }
   around = path("2,0 2,1 2,2 0,2 -2,2 -2,0 -2,-1 -2,-2 0,-2 2,-2")

@@ -37,7 +37,7 @@ test "a range may say that there are no measures" {
   expect Extent { m: Span { low: 1.0, high: 2.0 } }.fitted_to(Reach {}) == Extent {}
 }
 
-test "damage is named" {
+test "the damage to a shape that can't be read is named" {
   sound = polygon([square(0, 4), square(6, 9)])
   expect decode(sound, :polygon_z) fails :wrong_kind
   expect decode(sound[..sound.size - 1], :polygon) fails :cut_short

@@ -8,12 +8,13 @@ fn repaired(content: [u8]) -> (List<u8>, List<Text>) {
   (outcome.content, found.lines())
 }
 
-fn backwards(low: Int, high: Int) -> List<Point> { square(low, high).reversed() }
+fn counterclockwise(low: Int, high: Int) -> List<Point> { square(low, high).reversed() }
 
 test "land, a lake and its island are turned, with their heights and measures" {
   (code, has_measures) = each((5, false), (15, false), (15, true), (25, true))
-  wrong = polygon([backwards(2, 7), backwards(0, 9), square(1, 8)], code, has_measures)
-  right = polygon([square(2, 7), square(0, 9), backwards(1, 8)], code, has_measures)
+  wrong =
+    polygon([counterclockwise(2, 7), counterclockwise(0, 9), square(1, 8)], code, has_measures)
+  right = polygon([square(2, 7), square(0, 9), counterclockwise(1, 8)], code, has_measures)
   expect repaired(wrong)
     == (
       right,
@@ -33,10 +34,11 @@ test "each number of the box, and of the ranges of z and measures, is corrected"
 }
 
 test "if rings cross, no ring is turned, but the box is still corrected" {
-  crossed = polygon([closed("0,0 4,0 4,4"), closed("1,-1 2,1 3,-1"), backwards(20, 30)])
-  expect repaired(patched(crossed, 4, floats([9.0])))
+  crossing_rings =
+    polygon([closed("0,0 4,0 4,4"), closed("1,-1 2,1 3,-1"), counterclockwise(20, 30)])
+  expect repaired(patched(crossing_rings, 4, floats([9.0])))
     == (
-      crossed,
+      crossing_rings,
       [
         "unrepaired: shape 7: ring 1 crosses ring 2 between (0, 0) and (4, 0)",
         "fixable: shape 7: its bounding box doesn't match its points",
@@ -91,7 +93,7 @@ test "a polygon that was wiped after its type isn't taken for an empty one with 
 
 test "wherever a wipe begins before a polygon's last point, it's reported and nothing is cut off" {
   (code, has_measures) = each((5, false), (15, false), (15, true), (25, false), (25, true))
-  rings = each([closed("1,1 1,2 2,2")].list(), [square(1, 9), backwards(2, 3)].list())
+  rings = each([closed("1,1 1,2 2,2")].list(), [square(1, 9), counterclockwise(2, 3)].list())
   sound = polygon(rings, code, has_measures)
   for kept in 0..=polygon(rings).size - 16 {
     (content, lines) = repaired(sound[..kept] + List.filled(sound.size - kept, u8(0)))
@@ -117,7 +119,7 @@ test "a box leaves out the origin if any one side does, or isn't a number" {
 }
 
 test "a shape that can't be read is kept byte for byte" {
-  cut = polygon([backwards(0, 4)])[..100].list()
+  cut = polygon([counterclockwise(0, 4)])[..100].list()
   expect repaired(cut)
     == (cut, ["unrepaired: shape 7: it's too short for the rings and points that it counts"])
 }
@@ -134,8 +136,8 @@ fn sites(content: [u8]) -> List<Point?> {
 
 test "each fault is kept with its place on the map, if it has one" {
   open = path("0,0 4,0 4,4 1,4")
-  crossed = closed("10,0 16,3 16,0 10,3")
-  expect sites(polygon([open, closed("7,8 9,9"), [], crossed, path("5,6")])) == [
+  bow_tie = closed("10,0 16,3 16,0 10,3")
+  expect sites(polygon([open, closed("7,8 9,9"), [], bow_tie, path("5,6")])) == [
     some(Point { x: 1.0, y: 4.0 }),
     some(Point { x: 7.0, y: 8.0 }),
     none,
