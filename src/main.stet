@@ -101,7 +101,7 @@ fn refuse(file: cli.File, reason: Str) -> u8 {
   stop(:refused, "can't repair {file.text()}: {reason}")
 }
 
-fn main() -> u8 {
+pub fn main() -> u8 {
   options = cli.read<Options>("shprepair") catch e { return cli.report(e) }
   shp = options.file.setting()
   out = options.out?.path()
