@@ -1,6 +1,17 @@
 import ./index { read_index }
-import ./samples { empty_shape, geometry_of, index_of, numbered, polygon, record }
+import ./repair { repair_set }
+import ./samples {
+  big, empty_shape, geometry_of, index_of, little, numbered, patched, polygon, record, table_of,
+}
+import ./sets { sound_shapes }
 import ./sketches { square }
+
+test "an index with two entries swapped is refused, even if a third leads nowhere" {
+  pieces = numbered(sound_shapes())
+  swapped = index_of(pieces, [0, 3, 2, 1])
+  index = each(swapped, patched(swapped, 100, big([7])))
+  expect repair_set(geometry_of(pieces), index, table_of(4)) fails Doubt.index_disagrees
+}
 
 // The index has its first two entries swapped, and the table's header counts four rows.
 fn with_swapped_entries(numbers: [Int], row_count: Size) -> Pairing {
@@ -26,4 +37,12 @@ test "a refusal names lost rows before a cut, and a cut before an edit that only
     2,
     stated_rows: 2,
   ) fails :lacks_listed_edit(1)
+}
+
+test "a set that's refused for another reason keeps it, though it has a later record" {
+  pieces = numbered(sound_shapes()) + [record(1, empty_shape) + [9, 9]]
+  table = patched(table_of(4), 4, little([5]))
+  index = index_of(pieces, [0, 1, 2, 3])
+  expect repair_set(geometry_of(pieces), index, table) fails Doubt.both_have_shrunk
+  expect repair_set(geometry_of(pieces), none, table_of(4)) fails Doubt.counts_differ(5, 4)
 }

@@ -48,6 +48,10 @@ pub fn level(ring: List<Point>, height: F64) -> List<u8> {
   patched(polygon([ring]), 0, little([15])) + floats(range_of(heights)) + floats(heights)
 }
 
+pub fn roof(corner_count: Int, height: F64) -> List<u8> {
+  level(arch(Point { x: 1.0, y: 1.0 }, corner_count), height)
+}
+
 table Style      | code: Int | has_measures: Bool {
   plain          | 5         | false
   level          | 15        | false
