@@ -1,12 +1,12 @@
 #!/bin/sh
 # Changes a delivery on a real disk while it's being read. It runs in an empty folder.
 set -eu
+. "$(dirname "$0")/empty_set.sh"
 
 # A set with no shapes. Its .prj is a pipe, so a run waits there, with the other files read.
 deliver() {
   rm -rf plots.* out
-  { printf '\0\0\47\12'; head -c 23 /dev/zero; printf '\62\350\3\0\0\5'; head -c 67 /dev/zero; } > plots.shp
-  { printf '\3\177\1\10\0\0\0\0\41\0\1'; head -c 21 /dev/zero; printf '\r\32'; } > plots.dbf
+  write_empty_set plots
   cp plots.shp plots.shx
   mkfifo plots.prj
   sleep 0.1  # So that the disk's clock has ticked.

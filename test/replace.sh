@@ -1,18 +1,13 @@
 #!/bin/sh
 # Tests --replace on a real disk, with links, pipes and odd names. It runs in an empty folder.
 set -eu
-
-# A set with no shapes and no index.
-deliver() {
-  { printf '\0\0\47\12'; head -c 23 /dev/zero; printf '\62\350\3\0\0\5'; head -c 67 /dev/zero; } > "$1.shp"
-  { printf '\3\177\1\10\0\0\0\0\41\0\1'; head -c 21 /dev/zero; printf '\r\32'; } > "$1.dbf"
-}
+. "$(dirname "$0")/empty_set.sh"
 
 # Starts again, with a delivery in in/ and its last run in out/.
 begin() {
   rm -rf in out link
   mkdir in
-  deliver in/plots
+  write_empty_set in/plots
   "$PROGRAM" in/plots.shp --out out > report
 }
 
@@ -59,6 +54,6 @@ ln -f in/plots.shp out/plots.shp
 cmp in/plots.shp out/plots.shp
 
 name=$(printf 'parc\351 1')  # It isn't UTF-8.
-deliver "$name"
+write_empty_set "$name"
 for _ in new again; do "$PROGRAM" "$name.shp" --out odd --replace > report; done
 cmp "$name.shp" "odd/$name.shp"
