@@ -1,7 +1,7 @@
 # Notes
 
 ## Rules that must always hold
-1. Every shape stays paired with its own attribute row, including empty shapes, and no row gets a shape that wasn't delivered for it. If the pairing is in doubt, nothing is written. There are two exceptions:
+1. Every shape stays paired with its own attribute row, including empty shapes, and no row gets a shape that wasn't delivered for it. If the pairing is in doubt, nothing is written. Apart from damage that leaves no sign, there are two exceptions:
    - Records that count from 0 have lost their first, and zeros of just its size follow the rest. That reads as a set whose last shape was wiped.
    - Records of one size have changed places, and the index still follows the file. They're renumbered.
 2. Coordinates are never moved, added or dropped. A ring comes out as it went in, or backwards.
