@@ -36,8 +36,8 @@ pub fn Record.is_leftover(self, geometry: [u8]) -> Bool {
 
 // `place.end()` is where the search ended a record, but it may have taken in what wasn't the
 // record's: it gives a damaged shape all the bytes up to the next, and keeps any that are the size
-// of measures. So each check of the search draws the end back, by not trusting the thing that it's
-// checking.
+// of measures. So the checks for lost records each draw that end back. They differ because each
+// looks for another kind of loss, and can only go by what that loss leaves true.
 
 // For a file that's cut short. What's left of a lost record may have been taken for this one's
 // measures, which its counts would allow. Its own length was written before the cut.

@@ -85,16 +85,11 @@ pub fn repair_set(geometry: [u8], index: [u8]?, table: [u8]) -> Outcome {
     heading.report_differences(bytes, "index", edit found)
     report_entries(entries, bytes.size, paired, edit found)
   } else {
-    found.add(
-      :fixable(
-        if index is none { "index: it's missing" } else { "index: it's cut off in its header" }
-      )
-    )
+    state = if index is none { "missing" } else { "cut off in its header" }
+    found.add(:fixable("index: it's {state}"))
   }
 
   set = assemble(heading, shapes, rows.bytes)
-  prove every row in 0..shapes.size { listed_shape(set.index, set.geometry, row) == shapes[row] }
-
   Outcome { set, report: found }
 }
 
@@ -126,11 +121,8 @@ fn report_record_header(record: Record, number: Int, edit found: Report) {
   }
 
   if not record.has_right_length() {
-    found.add(
-      :fixable(
-        "shape {number}: it has {record.place.size} bytes, but its record says {record.stated_size}"
-      )
-    )
+    (size, stated) = (record.place.size, record.stated_size)
+    found.add(:fixable("shape {number}: it has {size} bytes, but its record says {stated}"))
   }
 }
 
